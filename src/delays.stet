@@ -1,0 +1,88 @@
+// The seeded delays. They're all drawn when a race is set up, and stay private to this module.
+// Other code learns of them only from a Board, which has those that were announced by some minute.
+import json { Json }
+import random
+import sha256
+import server/store
+import ./course { Minutes, Run, RunId }
+import ./race_time { Minute }
+
+pub type Seed = Text where 1 <= it.size <= 200
+pub type Percent = Int where 0 <= it <= 100
+
+// How often runs are late, by how much at most, and how long before a run leaves that can be known.
+pub data Odds is Json {
+  percent: Percent = 20,
+  max_minutes: Minutes = 120,
+  max_notice_minutes: Minutes = 120,
+}
+
+pub data Delay { minutes: Minutes, announced_at: Minute }
+
+data Fate { run: Run, delay: Delay? } where (delay?.announced_at else run.departs) < run.arrives
+
+pub type Schedule { fates: List<Fate> }
+pub Schedule is store.Row
+pub Schedule is Equal
+
+pub fn Schedule.new(runs: [Run], delay_of: fn(Run) -> Delay?) -> Schedule {
+  Schedule { fates: runs.map(run => Fate { run, delay: delay_of(run) }) }
+}
+
+// Nothing is announced before `opens`, so a player gains nothing by entering late.
+pub fn Odds.draw(self, seed: Seed, run: Run, opens: Minute) -> Delay? {
+  require opens <= run.departs
+
+  // Each run has its own keyed hash, so that the delays so far say nothing of those to come.
+  hash = sha256.hmac(seed, "{run.service}/{run.day}").to_send()
+  var rng = random.new(hash.load_le64(0))
+  if rng.below(100) >= @percent or @max_minutes == 0 { return none }
+
+  earliest = max(run.departs - @max_notice_minutes, opens)
+  Delay {
+    minutes: rng.between(1, @max_minutes),
+    announced_at: rng.between(earliest, run.arrives - 1),
+  }
+}
+
+// A run that's already under way when its delay is announced has left on time.
+fn with_delay(run: Run, delay: Delay?) -> Run {
+  Delay { minutes, announced_at } = delay else return run
+  departs = if announced_at <= run.departs { run.departs + minutes } else { run.departs }
+  Run { ..run, departs, arrives: run.arrives + minutes }
+}
+
+// What anyone can know of the runs at the minute `now`.
+pub type Board { fates: [Fate], pub readonly now: Minute }
+
+pub fn Schedule.board_at(self, now: Minute) -> Board { Board { fates: @fates, now } }
+
+pub fn Board.run_count(self) -> Size { @fates.size }
+
+// The run as the timetable has it.
+pub fn Board.scheduled(self, id: RunId) -> Run { @fates[id].run }
+
+// When the run will really leave.
+pub spec fn Board.actual_departure(self, id: RunId) -> Int {
+  Fate { run, delay } = @fates[id]
+  late = delay else return run.departs
+  if late.announced_at <= run.departs { run.departs + late.minutes } else { run.departs }
+}
+
+// When the run will really arrive.
+pub spec fn Board.actual_arrival(self, id: RunId) -> Int {
+  @fates[id].run.arrives + (@fates[id].delay?.minutes else 0)
+}
+
+// The run with its delay, if that has been announced.
+pub fn Board.expected(self, id: RunId) -> Run {
+  // The board is never wrong about the past, so a traveler can go by it alone.
+  claim if result.departs <= @now { result.departs == @actual_departure(id) }
+  claim if result.arrives <= @now { result.arrives == @actual_arrival(id) }
+
+  // A delay that's still to be announced looks just like no delay.
+  claim result == @scheduled(id) or (@fates[id].delay is some(late) and late.announced_at <= @now)
+
+  Fate { run, delay } = @fates[id]
+  if delay is some(known) and known.announced_at <= @now { with_delay(run, known) } else { run }
+}
