@@ -8,6 +8,18 @@ import ./course { Minutes, Run, RunId }
 import ./race_time { Minute }
 
 pub type Seed = Text where 1 <= it.size <= 200
+
+// Whoever has the seed can work out every delay, so it's published only once the race is over.
+pub type SealedSeed { seed: Seed, until: Minute }
+pub SealedSeed is store.Row
+pub SealedSeed is Equal
+
+pub fn SealedSeed.new(take seed: Seed, until: Minute) -> SealedSeed { SealedSeed { seed, until } }
+
+pub fn SealedSeed.open_at(self, now: Minute) -> Text? {
+  if now > @until { @seed } else { none }
+}
+
 pub type Percent = Int where 0 <= it <= 100
 
 // How often runs are late, by how much at most, and how long before a run leaves that can be known.

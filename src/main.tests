@@ -1,17 +1,49 @@
 // These tests run the real server on a simulated network, disk and clock.
-import server/scenarios { TestClient, anonymous, as_user, day, wait }
+import server/scenarios { anonymous, day, kill, start, wait }
+import ./scenes { dash, organize, sign_up }
 
 fn with_server(scenario: fn()) { scenarios.run(main, scenario) }
 
-fn sign_up(name: Str) -> TestClient {
-  as_user(name).with_login(anonymous().post("/join", "name={name}&password={name}+password", :form))
+test "a member can set up a race, which others can see after a restart" with scenarios {
+  with_server(() => {
+    expect anonymous().post("/races", dash).status() == 401
+    (race, ann) = (organize(sign_up("olga")), sign_up("ann"))
+    kill()
+    start([])
+    expect ann.get("/races").text_at("items.0.name") == "Channel Dash"
+    shown = ann.get(race)
+    expect shown.text_at("phase") == "open" and shown.int_at("services.size") == 4
+    expect shown.json_at("route") == `["Dover","Paris","Rome"]`
+    expect ann.get("/races/unknown").status() == 404
+  })
 }
 
-test "a member can set up a race" with scenarios {
+test "a race that makes no sense is refused, with the field at fault" with scenarios {
   with_server(() => {
-    race = `{"name":"Channel Dash","starts_at":"2027-03-02T08:00:00Z"}`
-    expect anonymous().post("/races", race).status() == 401
-    expect sign_up("olga").post("/races", race).status() == 201
+    olga = sign_up("olga")
+    for (right, wrong, field) in [
+      ("2027-03-01T10", "2027-03-01T08", "starts_at"),
+      ("2027-03-01T10", "9999-12-31T10", "starts_at"),
+      ("Europe/London", "Europe/Atlantis", "cities[0].zone"),
+      (`"Paris","Rome"]`, `"Paris","Paris"]`, "route[2]"),
+      (`["Dover"`, `["Deal"`, "route[0]"),
+      (`"12:30"`, `"10:30"`, "services[0].arrives"),
+      (`"12:30"`, `"12:30:20"`, "services[0].arrives"),
+      (`"fare":20`, `"fare":-20`, "services[0].fare"),
+    ] {
+      reply = olga.post("/races", dash.replace(right, wrong))
+      expect reply.status() == 400 and reply.text_at("field") == field
+    }
+  })
+}
+
+test "the seed is published only once the race is over" with scenarios {
+  with_server(() => {
+    (race, ann) = (organize(sign_up("olga")), sign_up("ann"))
+    wait(day * 3)
+    expect ann.get(race).text_at("phase") == "running" and not ann.get(race).contains("fogg")
+    wait(2h)
+    expect ann.get(race).text_at("phase") == "over" and ann.get(race).text_at("seed") == "fogg"
   })
 }
 

@@ -19,8 +19,10 @@ pub fn local_text(minute: Minute, place: Zone) -> Text {
 // How many race minutes pass in a real one. The fastest runs a day each second.
 pub type Speed = Int where 1 <= it <= 86_400
 
+pub type StartTime = Moment where 0 <= it.ms() < 32_503_680_000_000, "must be from 1970 to 2999"
+
 // Agrees with the real clock at `starts_at`, and runs `speed` times as fast.
-pub data RaceClock { starts_at: Moment, speed: Speed }
+pub data RaceClock { starts_at: StartTime, speed: Speed }
 
 pub fn RaceClock.first_minute(self) -> Minute { @starts_at.ms().ceil_div(ms_per_minute) }
 
@@ -38,11 +40,10 @@ pub fn RaceClock.real_time_of(self, minute: Minute) -> Moment {
 
 // What's scheduled for a minute is due exactly when the race's clock reaches that minute.
 pub proof fn is_due_on_time(clock: RaceClock, minute: Minute, now: Moment) {
-  require 0 <= clock.starts_at.ms() <= horizon, 0 <= now.ms() <= horizon
-  require 0 <= minute * ms_per_minute <= horizon
+  require 0 <= now.ms() <= horizon, 0 <= minute * ms_per_minute <= horizon
 
   claim (now >= clock.real_time_of(minute)) == (clock.minute_at(now) >= minute)
 }
 
-// In the year 3237. Races have to start before 3000, which keeps the clock's arithmetic in range.
+// In the year 3237, long after the last race. Until then, the clock's arithmetic stays in range.
 const horizon = 40_000_000_000_000

@@ -1,18 +1,93 @@
 // The routes for setting up a race and looking at it.
+import codec
+import format
 import json { Json }
 import server/http { Created, Reply, Request, Response, SignedIn }
 import server/verbs { Verbs }
-import ./state { database, Name, Race }
+import ./course { Minutes, Money }
+import ./delays { Odds }
+import ./paging { Page, Wanted }
+import ./race_time { moment_of }
+import ./setup { NewRace }
+import ./state { database, Phase, Race }
+import ./timetable { Cities, Services, invalid }
 
-pub fn add_routes(edit router: http.Router<Text>) { router.write("POST /races", create) }
+pub fn add_routes(edit router: http.Router<Text>) {
+  router.with(http.Options { max_body: 2_000_000 }, group => group.write("POST /races", create))
+  router.read("GET /races", list)
+  router.read("GET /races/:id", show)
+}
 
-data NewRace is Json { name: Name, starts_at: Moment }
-data NewId is Json { id: Text }
+data Summary is Json { id: Text, name: Text, phase: Phase, starts_at: Moment, speed: Int }
+
+fn summary(id: Str, race: Race, now: Moment) -> Summary {
+  Summary {
+    id,
+    name: race.name,
+    phase: race.phase(now),
+    starts_at: race.clock.starts_at,
+    speed: race.clock.speed,
+  }
+}
 
 fn create(caller: SignedIn<Text>, request: Request, new: NewRace) -> Response {
+  fresh_seed = codec.hex(Random.bytes(16))
+  setup = request.compute(() => Frozen.of(new.set_up(fresh_seed)))
   database.write(request, caller, (state, tx) => {
+    if new.starts_at <= tx.now { fail invalid("starts_at", "must be in the future") }
+
     id = tx.new_id()
-    state.races.insert(id, Race { organizer: tx.user_id, name: new.name, starts_at: new.starts_at })
-    Created(NewId { id }).respond()
+    race = Race {
+      organizer: tx.user_id,
+      name: new.name,
+      clock: new.clock(),
+      closes: setup.course.closes,
+    }
+
+    state.races.insert(id, race)
+    state.setups.insert(id, setup)
+    Created(summary(id, race, tx.now)).respond()
+  })
+}
+
+fn list(_: SignedIn<Text>, request: Request, wanted: Wanted) -> Page<Summary> {
+  now = Clock.now()
+  database.read(request, state => {
+    newest_first = state.races.all().reversed()
+    page = newest_first.page(wanted.cursor, wanted.limit, (id, race) => summary(id, race, now))
+    Page { items: page.items, next: page.next }
+  })
+}
+
+data Details is Json {
+  summary: format.Flat<Summary>,
+  closes_at: Moment,  // on the race's clock
+  purse: Money,
+  route: List<Text>,
+  skip_penalty_minutes: Minutes,
+  delays: Odds,
+  organizer_chose_seed: Bool,
+  seed: Text?,
+  cities: Cities,
+  services: Services,
+}
+
+fn show(_: SignedIn<Text>, request: Request, id: Str) -> Details {
+  now = Clock.now()
+  database.read(request, state => {
+    (race, setup) = state.race(id)
+    (course, cities) = (setup.course, setup.timetable.cities)
+    Details {
+      summary: format.Flat(summary(id, race, now)),
+      closes_at: moment_of(course.closes),
+      purse: course.purse,
+      route: ([course.origin] + course.stops).map(city => cities[city].name),
+      skip_penalty_minutes: course.skip_penalty,
+      delays: setup.odds,
+      organizer_chose_seed: setup.organizer_chose_seed,
+      seed: setup.seed.open_at(race.clock.minute_at(now)),
+      cities,
+      services: setup.timetable.services,
+    }
   })
 }

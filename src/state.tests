@@ -1,8 +1,20 @@
 // These tests break each rule in `State.rules` on purpose. The routes never do, so nothing else
 // would notice if a rule were weakened or removed.
+import json
+import ./scenes { dash }
+import ./setup { NewRace }
 
-fn add_race(edit state: State, organizer: Str, id: Str) {
-  state.races.put(id, Race { organizer, name: "Race", starts_at: Moment.epoch() })
+fn add_race(edit state: State, organizer: Str, id: Str, text: Str = dash) {
+  new = json.decode<NewRace>(text)
+  made = new.set_up("fresh")
+  state.races.put(id, Race {
+    organizer,
+    name: new.name,
+    clock: new.clock(),
+    closes: made.course.closes,
+  })
+
+  state.setups.put(id, Frozen.of(made))
 }
 
 // Returns whether the rules let `user_id` make this edit, when Olga has one race.
@@ -24,4 +36,10 @@ test "only its organizer adds or removes a race" {
 test "a member has at most 20 races" {
   expect is_allowed("olga", state => for i in 1..20 { add_race(edit state, "olga", "{i}") })
   expect not is_allowed("olga", state => for i in 1..21 { add_race(edit state, "olga", "{i}") })
+}
+
+test "a race keeps its timetable and its delays" {
+  stormy = dash.replace(`"percent":0`, `"percent":100`)
+  expect not is_allowed("olga", state => add_race(edit state, "olga", "race", stormy))
+  expect not is_allowed("olga", state => state.setups.remove("race"))
 }

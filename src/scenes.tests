@@ -1,0 +1,32 @@
+// What the tests of the server share. A scene begins on Monday 2027-03-01, just after 09:00 UTC.
+import server/scenarios { TestClient, anonymous, as_user }
+
+pub fn sign_up(name: Str) -> TestClient {
+  as_user(name).with_login(anonymous().post("/join", "name={name}&password={name}+password", :form))
+}
+
+// From Dover by Calais and Paris to Rome. The Local leaves Calais just as the Packet's passengers
+// have had their time to transfer.
+pub const dash = """
+  \{"name":"Channel Dash","starts_at":"2027-03-01T10:00:00Z","days":3,"purse":200,
+  "route":["Dover","Paris","Rome"],"skip_penalty_minutes":600,"seed":"fogg","delays":\{"percent":0},
+  "cities":[
+    \{"name":"Dover","zone":"Europe/London","transfer_minutes":10},
+    \{"name":"Calais","zone":"Europe/Paris","transfer_minutes":30},
+    \{"name":"Paris","zone":"Europe/Paris","transfer_minutes":45},
+    \{"name":"Rome","zone":"Europe/Rome","transfer_minutes":20}],
+  "services":[
+    \{"name":"Packet","kind":"ferry","from":"Dover","to":"Calais",
+      "departs":"10:00","arrives":"12:30","days":["mon","tue"],"fare":20},
+    \{"name":"Local","kind":"train","from":"Calais","to":"Paris",
+      "departs":"13:00","arrives":"17:00","days":["mon","tue"],"fare":15},
+    \{"name":"Arrow","kind":"train","from":"Calais","to":"Paris",
+      "departs":"16:00","arrives":"18:00","days":["mon"],"fare":70},
+    \{"name":"Sleeper","kind":"train","from":"Paris","to":"Rome",
+      "departs":"21:00","arrives":"09:00","arrival_day":1,"days":["mon","tue"],"fare":60}]}
+  """
+
+// Returns the race's path.
+pub fn organize(organizer: TestClient, race: Str = dash) -> Text {
+  "/races/{organizer.post("/races", race).text_at("id")}"
+}

@@ -1,0 +1,72 @@
+// What an organizer sends, and the setup that's made from it, which never changes afterward.
+import json { Json }
+import ./course { CityId, Course, Minutes, Money, Name }
+import ./delays { Odds, Schedule, SealedSeed, Seed }
+import ./race_time { RaceClock, Speed, StartTime }
+import ./timetable { Cities, Services, Timetable, invalid }
+
+pub type Days = Int where 1 <= it <= 100
+pub type CityList = List<Name> where 2 <= it.size <= 30
+
+pub data NewRace is Json {
+  name: Name,
+  starts_at: StartTime,
+  days: Days,
+  speed: Speed = 1,
+  purse: Money,
+  route: CityList,
+  skip_penalty_minutes: Minutes = 1440,
+  delays: Odds = Odds {},
+  seed: Seed? = none,
+  cities: Cities,
+  services: Services,
+}
+
+// The runs are saved along with the timetable that they came from, so that a new release's time
+// zone rules can't move a train in a race that's under way.
+pub data Setup {
+  timetable: Timetable,
+  course: Course,
+  schedule: Schedule,
+  odds: Odds,
+  seed: SealedSeed,
+  organizer_chose_seed: Bool,
+}
+
+pub fn NewRace.clock(self) -> RaceClock { RaceClock { starts_at: @starts_at, speed: @speed } }
+
+// `fresh_seed` is used unless the organizer chose one.
+pub fn NewRace.set_up(self, fresh_seed: Seed) -> Setup {
+  timetable = Timetable { cities: @cities, services: @services }
+  course = @course(timetable)
+  runs = timetable.runs(course.opens, course.closes)
+  seed = @seed else fresh_seed
+  Setup {
+    timetable,
+    course,
+    schedule: Schedule(runs, run => @delays.draw(seed, run, course.opens)),
+    odds: @delays,
+    seed: SealedSeed(seed, until: course.closes),
+    organizer_chose_seed: @seed is not none,
+  }
+}
+
+fn NewRace.course(self, timetable: Timetable) -> Course {
+  var route = List<CityId>()
+  for index, name in @route {
+    city = timetable.city_named(name, "route[{index}]")
+    if route.last() == city { fail invalid("route[{index}]", "repeats the city before it") }
+    route.push(city)
+  }
+
+  opens = @clock().first_minute()
+  Course {
+    transfer_minutes: @cities.map(city => city.transfer_minutes),
+    origin: route[0],
+    stops: route[1..],
+    purse: @purse,
+    opens,
+    closes: opens + @days * 1440,
+    skip_penalty: @skip_penalty_minutes,
+  }
+}
