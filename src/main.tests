@@ -1,6 +1,6 @@
 // These tests run the real server on a simulated network, disk and clock.
 import server/scenarios { anonymous, day, kill, start, wait }
-import ./scenes { dash, organize, sign_up }
+import ./scenes { dash, organize, sign_up, stormy_dash }
 
 fn with_server(scenario: fn()) { scenarios.run(main, scenario) }
 
@@ -44,6 +44,32 @@ test "the seed is published only once the race is over" with scenarios {
     expect ann.get(race).text_at("phase") == "running" and not ann.get(race).contains("fogg")
     wait(2h)
     expect ann.get(race).text_at("phase") == "over" and ann.get(race).text_at("seed") == "fogg"
+  })
+}
+
+test "the board lists a day's departures in local time" with scenarios {
+  with_server(() => {
+    (race, ann) = (organize(sign_up("olga")), sign_up("ann"))
+    monday = ann.get("{race}/departures?date=2027-03-01")
+    expect monday.int_at("departures.size") == 4
+    expect monday.text_at("departures.0.departs") == "2027-03-01T10:00:00+00:00"
+    expect monday.text_at("departures.0.arrives") == "2027-03-01T12:30:00+01:00"
+    expect monday.int_at("departures.0.minutes") == 90
+    expect ann.get("{race}/departures?date=2027-03-02&city=Calais").int_at("departures.size") == 1
+    expect ann.get("{race}/departures?date=2027-03-02&city=Atlantis").status() == 400
+  })
+}
+
+test "the board shows a delay only once it's announced" with scenarios {
+  with_server(() => {
+    olga = sign_up("olga")
+    (calm, stormy) = (organize(olga), organize(olga, stormy_dash))
+    (monday, tuesday) = ("departures?date=2027-03-01", "departures?date=2027-03-02")
+    wait(59m)
+    expect olga.get("{stormy}/{monday}").body == olga.get("{calm}/{monday}").body
+    wait(12h)
+    expect olga.get("{stormy}/{monday}").int_at("departures.0.delay_minutes") > 0
+    expect olga.get("{stormy}/{tuesday}").body == olga.get("{calm}/{tuesday}").body
   })
 }
 

@@ -26,6 +26,9 @@ pub const dash = """
       "departs":"21:00","arrives":"09:00","arrival_day":1,"days":["mon","tue"],"fare":60}]}
   """
 
+// The same race, with every run late by up to two hours.
+pub const stormy_dash = dash.replace(`"percent":0`, `"percent":100`)
+
 // Returns the race's path.
 pub fn organize(organizer: TestClient, race: Str = dash) -> Text {
   "/races/{organizer.post("/races", race).text_at("id")}"

@@ -1,7 +1,7 @@
 // These tests break each rule in `State.rules` on purpose. The routes never do, so nothing else
 // would notice if a rule were weakened or removed.
 import json
-import ./scenes { dash }
+import ./scenes { dash, stormy_dash }
 import ./setup { NewRace }
 
 fn add_race(edit state: State, organizer: Str, id: Str, text: Str = dash) {
@@ -39,7 +39,6 @@ test "a member has at most 20 races" {
 }
 
 test "a race keeps its timetable and its delays" {
-  stormy = dash.replace(`"percent":0`, `"percent":100`)
-  expect not is_allowed("olga", state => add_race(edit state, "olga", "race", stormy))
+  expect not is_allowed("olga", state => add_race(edit state, "olga", "race", stormy_dash))
   expect not is_allowed("olga", state => state.setups.remove("race"))
 }

@@ -5,7 +5,7 @@ import time { Date, TimeOfDay }
 import tzdata
 import zone { LocalTime, Zone }
 import ./course { CityId, Minutes, Money, Name, Run }
-import ./race_time { Minute, minute_of, moment_of }
+import ./race_time { Minute, local_text, minute_of, moment_of }
 
 pub type ZoneName = Text where tzdata.load(it) is not none, "must be a zone such as Europe/Paris"
 pub type ClockTime = TimeOfDay where it.second == 0 and it.ms == 0, "must be a whole minute"
@@ -45,7 +45,9 @@ pub fn Timetable.city_named(self, name: Str, field: Str) -> CityId {
   @cities.find_where(city => city.name == name) else fail invalid(field, "isn't one of the cities")
 }
 
-pub fn City.time_zone(self) -> Zone { tzdata.load(@zone) else panic("a ZoneName names a zone") }
+pub fn City.local_time(self, minute: Minute) -> Text { local_text(minute, @time_zone()) }
+
+fn City.time_zone(self) -> Zone { tzdata.load(@zone) else panic("a ZoneName names a zone") }
 
 // Returns every run that's meant to leave from `opens` until just before `closes`, in order of
 // departure. It fails if the timetable contradicts itself.
