@@ -1,0 +1,130 @@
+// Finds the earliest affordable arrival at the finish, going only by what's on the board.
+//
+// It's a connection scan: one pass over the runs in order of departure, which keeps the cheapest
+// way to be ready in each city by now, for each number of stops visited. Anyone who's ready can
+// wait, so a dearer way that got there sooner is no better for any later departure.
+import ./course { Course, Position, RunId }
+import ./delays { Board }
+import ./race_time { Minute }
+
+pub data Route { legs: List<RunId>, arrives: Minute, fare: Int }
+
+// A way to get somewhere. `previous` is the position of the Trail that led to its last run. A scan
+// can make millions of these, so the fields are narrow.
+data Trail { fare: u32, leg_count: u32, run: u32, previous: u32 }
+
+fn Trail.cost(self) -> (u32, u32) { (@fare, @leg_count) }
+
+// The Trails that end with one run, each with the stop that it makes for next. They can't be used
+// until their passengers have had time to transfer.
+data Arrival { ready: Minute, city: Size, trails: List<(u32, u32)> }
+
+fn is_sooner(one: Arrival, other: Arrival) -> Bool { one.ready < other.ready }
+
+data Finish { arrives: Minute, trail: Trail }
+
+type Scan {
+  trails: List<Trail>,
+  cheapest: List<List<u32?>>,  // a position in `trails`, by city and then by next stop
+  under_way: Heap<Arrival> = Heap(),
+  best: Finish? = none,
+}
+
+// Returns none if `budget` pays for no route that finishes before the race closes. Of routes that
+// arrive together it takes the cheapest, and then the one with the fewest legs.
+pub fn earliest_arrival(course: Course, board: Board, start: Position, budget: Int) -> Route? {
+  require start.spent + budget <= course.purse
+
+  if course.is_finished(start) { return Route { legs: [], arrives: start.ready, fare: 0 } }
+
+  var scan = Scan(course, start)
+  for (departs, id) in departures_from(board, start.ready) {
+    if scan.best is some(best) and best.arrives <= departs { break }
+    scan.admit_arrivals(departs)
+    scan.ride(course, board, id, budget)
+  }
+
+  scan.best_route()
+}
+
+// Delays change the order of departures, so they're sorted again for each scan.
+fn departures_from(board: Board, ready: Minute) -> List<(Minute, RunId)> {
+  var departures = List<(Minute, RunId)>()
+  for id in 0..board.run_count() {
+    departs = board.expected(id).departs
+    if departs >= ready { departures.push((departs, id)) }
+  }
+
+  departures.sort_by_int(((departs, _)) => departs)
+  departures
+}
+
+fn Scan.new(course: Course, start: Position) -> Scan {
+  unreached: u32? = none
+  var cheapest =
+    List.filled(course.transfer_minutes.size, List.filled(course.stops.size, unreached))
+  cheapest[start.city][start.next_stop] = 0
+  Scan { trails: [Trail { fare: 0, leg_count: 0, run: 0, previous: 0 }], cheapest }
+}
+
+fn Scan.improves(self, city: Size, next_stop: Size, trail: Trail) -> Bool {
+  known = @cheapest[city][next_stop] else return true
+  trail.cost() < @trails[known].cost()
+}
+
+fn Scan.admit_arrivals(edit self, now: Minute) {
+  while @under_way.peek() is some(first) and first.ready <= now {
+    arrival = @under_way.pop(is_sooner) else panic("it was just seen")
+    for (next_stop, trail) in arrival.trails {
+      if @improves(arrival.city, next_stop, @trails[trail]) {
+        @cheapest[arrival.city][next_stop] = trail
+      }
+    }
+  }
+}
+
+// Extends every Trail that's ready to take this run.
+fn Scan.ride(edit self, course: Course, board: Board, id: RunId, budget: Int) {
+  run = board.expected(id)
+  if run.arrives > course.closes { return }
+
+  var arrival = Arrival { ready: course.ready_after(run), city: run.to, trails: [] }
+  for stop in 0..course.stops.size {
+    previous = @cheapest[run.from][stop] else continue
+    so_far = @trails[previous]
+    fare = Int(so_far.fare) + run.fare
+    if fare > budget { continue }
+
+    trail = Trail { fare: u32(fare), leg_count: so_far.leg_count + 1, run: u32(id), previous }
+    next_stop = course.stop_after(stop, run.to)
+    if next_stop == course.stops.size {
+      @offer(Finish { arrives: run.arrives, trail })
+    } else if @improves(run.to, next_stop, trail) {
+      arrival.trails.push((u32(next_stop), u32(@trails.size)))
+      @trails.push(trail)
+    }
+  }
+
+  if not arrival.trails.is_empty() { @under_way.push(arrival, is_sooner) }
+}
+
+fn Scan.offer(edit self, finish: Finish) {
+  if @best is some(best)
+      and (best.arrives, best.trail.cost()) <= (finish.arrives, finish.trail.cost()) {
+    return
+  }
+
+  @best = finish
+}
+
+fn Scan.best_route(self) -> Route? {
+  finish = try @best
+  var legs = List<RunId>(), trail = finish.trail
+  while trail.leg_count > 0 {
+    legs.push(trail.run)
+    trail = @trails[trail.previous]
+  }
+
+  legs.reverse()
+  Route { legs, arrives: finish.arrives, fare: finish.trail.fare }
+}
