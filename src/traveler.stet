@@ -1,0 +1,150 @@
+// A traveler's journey, one step at a time. A step sees only the board at the minute that it was
+// due, so it makes no difference when the server gets around to it.
+import server/store
+import ./backup { Action, Instructions, replan }
+import ./course { CityId, Course, Position, RunId }
+import ./delays { Board }
+import ./race_time { Minute }
+
+pub type Status = waiting | aboard(RunId) | finished(Minute) | gave_up | out_of_time
+
+// While they're aboard, `position` still has the city that they left. `legs` are the runs that they
+// mean to board, and `due` is the minute of their next step, or none once their race is over.
+pub type Traveler {
+  pub readonly status: Status = :waiting,
+  pub readonly position: Position,
+  pub readonly skipped: List<CityId> = [],
+  pub readonly due: Minute?,
+  legs: List<RunId>,
+  instructions: Instructions,
+}
+
+pub Traveler is store.Row
+pub Traveler is Equal
+
+// What's worth a postcard.
+pub type News =
+  | set_out
+  | arrived
+  | replanned(missed: RunId, action: Action)
+  | finished
+  | gave_up(missed: RunId)
+  | out_of_time
+
+pub fn Traveler.new(
+  course: Course,
+  take legs: List<RunId>,
+  take instructions: Instructions,
+) -> Traveler {
+  claim result.position.spent == 0 and result.position.city == course.origin
+
+  Traveler { position: course.start(), due: course.opens, legs, instructions }
+}
+
+// The run that they'll board next, unless the board shows that they'll miss it.
+pub fn Traveler.next_departure(self, board: Board) -> RunId? {
+  if @status is not :waiting { return none }
+  id = @legs[0]
+  if board.expected(id).departs >= @position.ready { id } else { none }
+}
+
+pub fn Traveler.step(edit self, course: Course, board: Board) -> News? {
+  require @due == board.now
+
+  // They board only where they are, and only a run that really leaves once they're ready. That's
+  // the one time that they pay.
+  claim if old @status is not :aboard(_) and @status is :aboard(id) {
+    board.scheduled(id).from == old @position.city
+      and old @position.ready <= board.actual_departure(id) <= board.now
+      and @position.spent == old @position.spent + board.scheduled(id).fare
+      and @position.spent <= course.purse
+  } else {
+    @position.spent == old @position.spent
+  }
+
+  // They move only when their run has really arrived, and are ready a full transfer time later.
+  claim if old @status is :aboard(id) and @status != old @status and @status is not :out_of_time {
+    @status is not :aboard(_)
+      and board.actual_arrival(id) <= board.now
+      and @position.city == board.scheduled(id).to
+      and @position.ready == board.actual_arrival(id) + course.transfer_minutes[@position.city]
+  } else {
+    @position.city == old @position.city and @position.ready == old @position.ready
+  }
+
+  news = @act(course, board)
+  @due = @next_due(course, board)
+  news
+}
+
+fn Traveler.act(edit self, course: Course, board: Board) -> News? {
+  if @status is :aboard(id) and board.expected(id).arrives <= board.now {
+    return @get_off(course, board, id)
+  }
+
+  if board.now >= course.closes {
+    @status = :out_of_time
+    return :out_of_time
+  }
+
+  if @status is :waiting { @try_to_board(course, board) } else { none }
+}
+
+fn Traveler.get_off(edit self, course: Course, board: Board, id: RunId) -> News {
+  run = board.expected(id)
+  @position = course.get_off(@position, run)
+  if course.is_finished(@position) {
+    @status = :finished(run.arrives)
+    return :finished
+  }
+
+  @status = :waiting
+  :arrived
+}
+
+fn Traveler.try_to_board(edit self, course: Course, board: Board) -> News? {
+  id = @legs[0]
+  run = board.expected(id)
+  if run.departs > board.now { return none }
+
+  match course.obstacle(@position, run) {
+    some(:too_soon) => @recover(course, board, missed: id)
+    some(:elsewhere | :too_dear) => panic("a plan's legs join up, and its fares fit the purse")
+    none => {
+      _ = @legs.remove(0)
+      @position.spent += run.fare
+      @status = :aboard(id)
+      none
+    }
+  }
+}
+
+fn Traveler.recover(edit self, course: Course, board: Board, missed: RunId) -> News {
+  plan = replan(course, board, @position, @legs, @instructions) else {
+    @status = :gave_up
+    return :gave_up(missed)
+  }
+
+  if plan.next_stop > @position.next_stop { @skipped.push(course.stops[@position.next_stop]) }
+  @position.next_stop = plan.next_stop
+  @legs = plan.route.legs
+
+  // Skipping a last side trip can leave them standing at the finish.
+  if course.is_finished(@position) {
+    @status = :finished(plan.route.arrives)
+    return :finished
+  }
+
+  :replanned(missed, plan.action)
+}
+
+// A delay may be announced before this minute comes. That step then does nothing but wait longer.
+fn Traveler.next_due(self, course: Course, board: Board) -> Minute? {
+  wanted = match @status {
+    :waiting => max(@position.ready, board.expected(@legs[0]).departs)
+    :aboard(id) => board.expected(id).arrives
+    :finished(_) | :gave_up | :out_of_time => return none
+  }
+
+  min(wanted, course.closes)
+}

@@ -1,0 +1,150 @@
+import random
+import ./backup { Instruction }
+import ./course { Run }
+import ./delays { Delay, Schedule }
+import ./planner { earliest_arrival }
+import ./worlds { World }
+
+data Step { now: Minute, news: News?, after: Traveler }
+
+fn journey(world: World, legs: [RunId], instructions: Instructions = []) -> List<Step> {
+  schedule = world.schedule()
+  var traveler = Traveler(world.course, legs, instructions), steps = List<Step>()
+  while traveler.due is some(now) {
+    news = traveler.step(world.course, schedule.board_at(now))
+    steps.push(Step { now, news, after: traveler })
+  }
+
+  steps
+}
+
+// The plan is runs 0 and 1, with 10 minutes between them, of which the transfer takes 5. Run 2
+// follows run 1 an hour later.
+fn news_with(first: Delay?, second: Delay? = none, closes: Minute = 999) -> List<(Minute, News)> {
+  course = Course {
+    transfer_minutes: [99, 5, 99],
+    origin: 0,
+    stops: [2],
+    purse: 20,
+    opens: 0,
+    closes,
+    skip_penalty: 0,
+  }
+
+  connection = Run { service: 1, day: 0, from: 1, to: 2, departs: 30, arrives: 40, fare: 10 }
+  runs: List<Run> = [
+    Run { service: 0, day: 0, from: 0, to: 1, departs: 0, arrives: 20, fare: 10 },
+    connection,
+    Run { ..connection, service: 2, departs: 90, arrives: 100 },
+  ]
+
+  steps = journey(World { course, runs, delays: [first, second, none] }, [0, 1])
+  steps.filter_map(step => (step.now, try step.news))
+}
+
+fn late(minutes: Int, announced_at: Minute = 10) -> Delay { Delay { minutes, announced_at } }
+
+test "a connection holds with exactly the transfer time, and breaks with a minute less" {
+  expect news_with(late(5)) == [(25, :arrived), (40, :finished)]
+  expect news_with(late(6)) == [(26, :arrived), (31, :replanned(1, :wait)), (100, :finished)]
+}
+
+test "a connection that's late too is caught, even if that's announced during the transfer" {
+  expect news_with(late(6), late(1, announced_at: 30)) == [(26, :arrived), (41, :finished)]
+}
+
+test "a connection that's delayed after it has left is still missed" {
+  expect news_with(late(6), late(50, announced_at: 31)).last() == (100, :finished)
+}
+
+test "a traveler gives up if nothing can finish before the race closes" {
+  expect news_with(late(6), closes: 100).last() == (100, :finished)
+  expect news_with(late(6), closes: 99).last() == (31, :gave_up(1))
+}
+
+test "the race closes on a traveler who's still aboard, or still transferring" {
+  expect news_with(none, late(11, announced_at: 39), closes: 50).last() == (50, :out_of_time)
+  expect news_with(late(30), closes: 50) == [(50, :arrived), (50, :out_of_time)]
+}
+
+data Attempt { world: World, legs: List<RunId>, instructions: Instructions }
+
+// The plan is the tightest that the timetable allows, so that delays often break it.
+fn random_attempt(seed: Int) -> Attempt? {
+  var rng = random.new(seed)
+  world = World(edit rng, 90)
+  punctual = Schedule(world.runs, _ => none)
+  route = try earliest_arrival(
+    world.course,
+    punctual.board_at(0),
+    world.course.start(),
+    world.course.purse,
+  )
+  instructions = List.filled_by(rng.below(3), _ => Instruction {
+    action: Action.all[rng.below(3)],
+    max_late_minutes: rng.below(20),
+  })
+
+  Attempt { world, legs: route.legs, instructions }
+}
+
+test "every journey could really have been made, and cost what its rides did" (seed: Int) {
+  Attempt { world, legs, instructions } = random_attempt(seed) else return
+  (course, actual) = (world.course, world.runs_known_at(999))
+  steps = journey(world, legs, instructions)
+  expect steps.map(step => step.now).is_sorted()
+
+  var rides =
+    steps.filter_map(step => if step.after.status is :aboard(id) { actual[id] } else { none })
+  rides.dedup()
+  for i in 1..rides.size {
+    expect rides[i].from == rides[i - 1].to
+    expect rides[i].departs - rides[i - 1].arrives >= course.transfer_minutes[rides[i].from]
+  }
+
+  ending = steps[steps.size - 1].after
+  expect ending.position.spent == rides.sum(ride => Int(ride.fare))
+    and ending.position.spent <= course.purse
+  if instructions.all(instruction => instruction.action is :wait) {
+    expect ending.position.spent <= legs.sum(id => Int(actual[id].fare))
+  }
+
+  if instructions.all(instruction => instruction.action is not :skip_stop) {
+    expect ending.skipped.is_empty()
+  }
+
+  if ending.status is :finished(_) {
+    expect course.stops.all(stop => ending.skipped.has(stop) or rides.any(ride => ride.to == stop))
+  }
+}
+
+test "delays that are still to be announced change nothing that a traveler does" (
+  seed: Int,
+  cut: u8,
+) {
+  Attempt { world, legs, instructions } = random_attempt(seed) else return
+  now = Int(cut) % 40
+  var calmer = copy world
+  for edit delay in calmer.delays {
+    if delay is some(known) and known.announced_at > now { delay = none }
+  }
+
+  expect journey(world, legs, instructions).filter(step => step.now <= now)
+    == journey(calmer, legs, instructions).filter(step => step.now <= now)
+}
+
+test "random journeys meet every kind of trouble" {
+  var steps = List<Step>()
+  for seed in 0..500 {
+    Attempt { world, legs, instructions } = random_attempt(seed) else continue
+    steps.append(journey(world, legs, instructions))
+  }
+
+  for action in Action.all {
+    expect steps.any(step => step.news is some(:replanned(_, used)) and used == action)
+  }
+
+  expect steps.any(step => not step.after.skipped.is_empty())
+  expect steps.any(step => step.news is some(:gave_up(_)))
+  expect steps.any(step => step.news is some(:out_of_time))
+}
