@@ -1,6 +1,6 @@
 // These tests run the real server on a simulated network, disk and clock.
 import server/scenarios { anonymous, day, kill, start, wait }
-import ./scenes { dash, organize, sign_up, stormy_dash }
+import ./scenes { dash, organize, plan, sign_up, stormy_dash }
 
 fn with_server(scenario: fn()) { scenarios.run(main, scenario) }
 
@@ -70,6 +70,38 @@ test "the board shows a delay only once it's announced" with scenarios {
     wait(12h)
     expect olga.get("{stormy}/{monday}").int_at("departures.0.delay_minutes") > 0
     expect olga.get("{stormy}/{tuesday}").body == olga.get("{calm}/{tuesday}").body
+  })
+}
+
+test "a player can change or withdraw an entry until the race starts" with scenarios {
+  with_server(() => {
+    (race, ann, bo) = (organize(sign_up("olga")), sign_up("ann"), sign_up("bo"))
+    entry = "{race}/entry"
+    final_plan = plan("Aouda", `{"action":"pay_more","max_extra":5}`)
+    expect ann.put(entry, plan("Fogg")).status() == 204
+      and ann.put(entry, final_plan).status() == 204
+    expect bo.get(entry).status() == 404
+    expect bo.put(entry, plan("Fix")).status() == 204 and bo.delete(entry).status() == 204
+    expect bo.get(race).int_at("entries") == 1
+
+    wait(1h)
+    for reply in [ann.put(entry, plan("Fogg")), ann.delete(entry), bo.put(entry, plan("Fix"))] {
+      expect reply.status() == 409 and reply.text_at("error") == "race_started"
+    }
+
+    expect ann.get(entry).body == final_plan
+  })
+}
+
+test "a plan that can't work is refused" with scenarios {
+  with_server(() => {
+    (race, ann) = (organize(sign_up("olga")), sign_up("ann"))
+    expect ann.put("{race}/entry", plan("Fogg").replace("Local", "Sleeper")).text_at("field")
+      == "itinerary[1]"
+    expect ann.put("{race}/entry", plan("Fogg", `{"action":"wait","max_extra":5}`)).status() == 400
+    expect ann.put("{race}/entry", plan("Fogg", `{"action":"fly"}`)).status() == 400
+    expect ann.put("/races/unknown/entry", plan("Fogg")).status() == 404
+    expect ann.get("{race}/entry").status() == 404
   })
 }
 

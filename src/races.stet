@@ -62,6 +62,7 @@ fn list(_: SignedIn<Text>, request: Request, wanted: Wanted) -> Page<Summary> {
 data Details is Json {
   summary: format.Flat<Summary>,
   closes_at: Moment,  // on the race's clock
+  entries: Int,
   purse: Money,
   route: List<Text>,
   skip_penalty_minutes: Minutes,
@@ -80,6 +81,7 @@ fn show(_: SignedIn<Text>, request: Request, id: Str) -> Details {
     Details {
       summary: format.Flat(summary(id, race, now)),
       closes_at: moment_of(course.closes),
+      entries: state.entries.count_under(id),
       purse: course.purse,
       route: ([course.origin] + course.stops).map(city => cities[city].name),
       skip_penalty_minutes: course.skip_penalty,

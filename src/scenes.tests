@@ -1,4 +1,5 @@
 // What the tests of the server share. A scene begins on Monday 2027-03-01, just after 09:00 UTC.
+import json
 import server/scenarios { TestClient, anonymous, as_user }
 
 pub fn sign_up(name: Str) -> TestClient {
@@ -32,4 +33,11 @@ pub const stormy_dash = dash.replace(`"percent":0`, `"percent":100`)
 // Returns the race's path.
 pub fn organize(organizer: TestClient, race: Str = dash) -> Text {
   "/races/{organizer.post("/races", race).text_at("id")}"
+}
+
+// An entry that takes Monday's Packet, Local and Sleeper, for 95 coins.
+pub fn plan(traveler: Str, if_missed: Str = "") -> Text {
+  legs = "Packet Local Sleeper".words()
+    .map(service => json.object().put("service", service).put("date", "2027-03-01").finish())
+  "\{\"traveler\":{json.quote(traveler)},\"itinerary\":[{legs.join(",")}],\"if_missed\":[{if_missed}]}"
 }

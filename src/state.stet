@@ -1,8 +1,11 @@
 // The stored data, and the rules that every change to it has to pass.
 import error
+import server/private_rows { Private }
 import server/saved_state { Tx }
 import server/store
-import ./course { Name }
+import ./backup { Instructions }
+import ./course { Name, RunId }
+import ./itinerary { Itinerary }
 import ./race_time { Minute, RaceClock }
 import ./setup { Setup }
 
@@ -21,10 +24,28 @@ pub RaceIndexes is store.Indexes<Text, Race> {
   fn add_keys(edit self, _id: Text, race: Race) { @organizer.add(race.organizer) }
 }
 
+// A race's id, and a player's.
+pub type EntryKey = (Text, Text)
+
+// `runs` has the run for each leg of the itinerary.
+pub data Entry {
+  traveler: Name,
+  itinerary: Itinerary,
+  runs: List<RunId>,
+  instructions: Instructions,
+}
+
+pub data EntryIndexes { player: store.Index<Text> }
+
+pub EntryIndexes is store.Indexes<EntryKey, Private<Entry>> {
+  fn add_keys(edit self, key: EntryKey, _entry: Private<Entry>) { @player.add(key.1) }
+}
+
 // A race's setup can take megabytes, so it has a table of its own, with the same keys.
 pub type State {
   pub races: store.Table<Text, Race, store.InMemory, RaceIndexes> = store.Table(),
   pub setups: store.Table<Text, Frozen<Setup>> = store.Table(),
+  pub entries: store.Table<EntryKey, Private<Entry>, store.InMemory, EntryIndexes> = store.Table(),
 }
 
 pub State is store.Tables
@@ -36,10 +57,15 @@ pub fn State.race(self, id: Str) -> (Race, Frozen<Setup>) {
   (error.found(@races.get(id)), @setups.get(id) else panic("every race has a setup"))
 }
 
-// The library calls this as the member who has left.
+// The library calls this as the member who has left. A race of theirs that others have entered goes
+// on without them.
 pub fn State.remove_member(edit self, edit tx: Tx, _member_id: Str) {
-  State { races: _, setups: _ } = self  // A new table won't compile until it's listed here.
+  // A new table won't compile until it's listed here.
+  State { races: _, setups: _, entries: _ } = self
+
+  for key in @entries.all_with_key(it => it.player, tx.user_id).keys() { @entries.remove(key) }
   for id in @races.all_with_key(it => it.organizer, tx.user_id).keys() {
+    if @entries.count_under(id) > 0 { continue }
     @races.remove(id)
     @setups.remove(id)
   }
@@ -50,7 +76,7 @@ pub State is saved_state.Stored {
 
   fn rules(before: State, after: State, edit tx: Tx) {
     // A new table won't compile until it's listed here. Give it a rule, or write `name: _`.
-    State { races, setups } = after
+    State { races, setups, entries } = after
 
     only_organizer = races.all_old_rows(before.races, race => race.organizer == tx.user_id)
       and races.all_new_values(before.races, race => race.organizer, id => id == tx.user_id)
@@ -59,6 +85,29 @@ pub State is saved_state.Stored {
     setup_is_fixed =
       setups.all_changes(before.setups, (id, _, _) => races.has(id) != before.races.has(id))
     tx.guard_rule("a race keeps its timetable and its delays", setup_is_fixed)
+
+    only_own_entry = entries.all_changes(
+      before.entries,
+      ((_, player), _, _) => player == tx.user_id,
+    ) and entries.all_new_values(before.entries, entry => entry.owner, id => id == tx.user_id)
+    tx.guard_rule("a player changes only their own entry", only_own_entry)
+
+    in_time = entries.all_changes(before.entries, ((id, _), _, entry) => {
+      entry is none or races.get(id)?.phase(tx.now) == :open
+    })
+
+    tx.guard_rule("no plan is saved once its race has started", in_time)
+
+    has_room =
+      entries.all_changes(before.entries, ((id, _), _, _) => entries.count_under(id) <= 200)
+    tx.guard_rule("a race has at most 200 entries", has_room, message: "The race is full.")
+
+    few_entries = entries.count_by(it => it.player, tx.user_id) <= 1_000
+    tx.guard_rule(
+      "a member has at most 1,000 entries",
+      few_entries,
+      message: "You have entered too many races.",
+    )
 
     few_races = races.count_by(it => it.organizer, tx.user_id) <= 20
     tx.guard_rule("a member has at most 20 races", few_races, message: "You have too many races.")

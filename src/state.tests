@@ -1,6 +1,7 @@
 // These tests break each rule in `State.rules` on purpose. The routes never do, so nothing else
 // would notice if a rule were weakened or removed.
 import json
+import ./itinerary { Leg }
 import ./scenes { dash, stormy_dash }
 import ./setup { NewRace }
 
@@ -17,11 +18,22 @@ fn add_race(edit state: State, organizer: Str, id: Str, text: Str = dash) {
   state.setups.put(id, Frozen.of(made))
 }
 
-// Returns whether the rules let `user_id` make this edit, when Olga has one race.
-fn is_allowed(user_id: Str, make_edit: fn(edit State)) -> Bool {
+fn enter(edit state: State, player: Str, race: Str = "race", traveler: Str = "Fogg") {
+  leg = json.decode<Leg>(`{"service":"Packet","date":"2027-03-01"}`)
+  state.entries.put((race, player), Private(player, Entry {
+    traveler,
+    itinerary: [leg],
+    runs: [0],
+    instructions: [],
+  }))
+}
+
+// Returns whether the rules let `user_id` make this edit, when Ann has entered Olga's one race.
+fn is_allowed(user_id: Str, make_edit: fn(edit State), now: Moment = Moment.epoch()) -> Bool {
   var before = State {}
   add_race(edit before, "olga", "race")
-  var after = copy before, tx = saved_state.fake_tx(user_id, Moment.epoch())
+  enter(edit before, "ann")
+  var after = copy before, tx = saved_state.fake_tx(user_id, now)
   make_edit(edit after)
   saved_state.run_rules(before, after, edit tx)
   tx.broken_rule is none
@@ -41,4 +53,16 @@ test "a member has at most 20 races" {
 test "a race keeps its timetable and its delays" {
   expect not is_allowed("olga", state => add_race(edit state, "olga", "race", stormy_dash))
   expect not is_allowed("olga", state => state.setups.remove("race"))
+}
+
+test "a player changes only their own entry" {
+  expect is_allowed("ann", state => state.entries.remove(("race", "ann")))
+  expect not is_allowed("bo", state => state.entries.remove(("race", "ann")))
+  expect not is_allowed("olga", state => enter(edit state, "ann", traveler: "Fix"))
+}
+
+test "no plan is saved once its race has started" {
+  start = json.decode<NewRace>(dash).starts_at
+  expect is_allowed("ann", state => enter(edit state, "ann", traveler: "Fix"), now: start - 1ms)
+  expect not is_allowed("ann", state => enter(edit state, "ann", traveler: "Fix"), now: start)
 }
