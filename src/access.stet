@@ -1,6 +1,8 @@
-// Who may see what. Any member may see a race, but an entry is only for its player.
+// Who may see what. Any member may see a race, but an entry and its postcards are only for their
+// player.
 import server/http
 import server/private_rows { Private, Reader }
+import ./state { Entry }
 
 // Who is asking. The field is private, so that a handler can't read a row by itself.
 pub check Viewer { reader: Reader }
@@ -16,4 +18,9 @@ pub fn Viewer.read<T: Copy>(self, stored: Private<T>) -> T? {
   claim if result is not none { stored.owner == @reader.owner }
 
   stored.read(@reader)
+}
+
+// For the job that starts a race, which is all that package.stet lets call this.
+pub fn entry_for_start(stored: Private<Entry>) -> Entry {
+  stored.read(private_rows.read_as(stored.owner)) else panic("a row's owner can read it")
 }

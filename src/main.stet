@@ -13,17 +13,21 @@ import ./access
 import ./accounts
 import ./departures
 import ./entries
+import ./postcards
 import ./races
+import ./running
 import ./state { database }
 
-// An entry can be read only for its player.
-claim never uses private_rows.read_as except [access.viewer_for]
+// An entry or a postcard is read only for its player, or to send an entry's traveler off.
+claim never uses private_rows.read_as except [access.viewer_for, access.entry_for_start]
 
 fn add_routes(edit router: http.Router<Text>) {
   accounts.add_routes(edit router)
   races.add_routes(edit router)
   departures.add_routes(edit router)
   entries.add_routes(edit router)
+  postcards.add_routes(edit router)
+  running.add_jobs(edit router)
   router.health("/healthz", () => true)
 }
 

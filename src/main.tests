@@ -105,6 +105,58 @@ test "a plan that can't work is refused" with scenarios {
   })
 }
 
+test "a traveler sends postcards as the race goes on" with scenarios {
+  with_server(() => {
+    (race, ann) = (organize(sign_up("olga")), sign_up("ann"))
+    _ = ann.put("{race}/entry", plan("Fogg"))
+    expect ann.get("{race}/postcards").int_at("items.size") == 0
+    wait(149m)
+    expect ann.get("{race}/postcards").int_at("items.size") == 1
+    wait(2m)
+    cards = ann.get("{race}/postcards")
+    expect cards.text_at("items.1.message") == "Greetings from Calais! Next is the Local to Paris."
+    expect cards.text_at("items.1.sent_at") == "2027-03-01T12:30:00+01:00"
+    expect cards.int_at("items.1.race_minute") == 90
+    expect cards.int_at("items.1.spent") == 20 and cards.int_at("items.1.left") == 180
+    expect cards.text_at("items.1.next_departure.departs") == "2027-03-01T13:00:00+01:00"
+
+    wait(day)
+    cursor = ann.get("{race}/postcards?limit=3").text_at("next")
+    last = ann.get("{race}/postcards?cursor={cursor}")
+    expect last.text_at("items.0.location") == "Rome" and last.int_at("items.0.spent") == 95
+    expect last.int_at("items.0.race_minute") == 22 * 60
+    expect sign_up("bo").get("{race}/postcards").status() == 404
+  })
+}
+
+// Runs the stormy race while `meanwhile` lets time pass, and returns a traveler's postcards.
+fn stormy_postcards(speed: Int, meanwhile: fn()) -> Text {
+  var cards = ""
+  with_server(() => {
+    race =
+      organize(sign_up("olga"), stormy_dash.replace(`"days":3`, "\"days\":3,\"speed\":{speed}"))
+    ann = sign_up("ann")
+    _ = ann.put("{race}/entry", plan("Fogg", `{"action":"pay_more"}`))
+    meanwhile()
+    cards = ann.get("{race}/postcards").body
+  })
+
+  cards
+}
+
+test "a race goes the same way at any speed, and through an outage" with scenarios {
+  steady = stormy_postcards(1, () => wait(day * 2))
+  expect steady.contains("Missed the Local to Paris") and steady.contains("Made it to Rome")
+  expect stormy_postcards(86_400, () => wait(61m)) == steady
+  expect steady == stormy_postcards(1, () => {
+    wait(2h)
+    kill()
+    wait(day * 5)
+    start([])
+    wait(1m)
+  })
+}
+
 test "an old session needs the password to delete the account" with scenarios {
   with_server(() => {
     ann = sign_up("ann")

@@ -4,24 +4,37 @@ import server/private_rows { Private }
 import server/saved_state { Tx }
 import server/store
 import ./backup { Instructions }
-import ./course { Name, RunId }
+import ./course { CityId, Name, RunId }
 import ./itinerary { Itinerary }
 import ./race_time { Minute, RaceClock }
 import ./setup { Setup }
+import ./traveler { News, Traveler }
 
-pub data Race { organizer: Text, name: Name, clock: RaceClock, closes: Minute }
+// `has_started` keeps a race shut to entries even if the machine's clock is set back.
+pub data Race {
+  organizer: Text,
+  name: Name,
+  clock: RaceClock,
+  closes: Minute,
+  has_started: Bool = false,
+}
 
 pub type Phase = open | running | over
 
 pub fn Race.phase(self, now: Moment) -> Phase {
-  if now < @clock.starts_at { return :open }
+  if now < @clock.starts_at and not @has_started { return :open }
   if @clock.minute_at(now) <= @closes { :running } else { :over }
 }
 
-pub data RaceIndexes { organizer: store.Index<Text> }
+pub data RaceIndexes { organizer: store.Index<Text>, starts: store.Due }
 
 pub RaceIndexes is store.Indexes<Text, Race> {
-  fn add_keys(edit self, _id: Text, race: Race) { @organizer.add(race.organizer) }
+  fn add_keys(edit self, _id: Text, race: Race) {
+    @organizer.add(race.organizer)
+    if not race.has_started {
+      @starts.add(race.clock.real_time_of(race.clock.first_minute()))
+    }
+  }
 }
 
 // A race's id, and a player's.
@@ -41,11 +54,35 @@ pub EntryIndexes is store.Indexes<EntryKey, Private<Entry>> {
   fn add_keys(edit self, key: EntryKey, _entry: Private<Entry>) { @player.add(key.1) }
 }
 
+// Each entry gets one when its race starts. `wakes_at` is the real time of the traveler's next
+// step.
+pub data Journey { name: Name, traveler: Traveler, wakes_at: Moment? }
+
+pub data JourneyIndexes { wakes: store.Due }
+
+pub JourneyIndexes is store.Indexes<EntryKey, Journey> {
+  fn add_keys(edit self, _key: EntryKey, journey: Journey) { @wakes.add(journey.wakes_at) }
+}
+
+// `skipped` is a stop that the traveler has just decided to leave out.
+pub data Postcard {
+  sent_at: Minute,
+  news: News,
+  skipped: CityId?,
+  city: CityId,
+  spent: Size,
+  next_departure: RunId?,
+}
+
 // A race's setup can take megabytes, so it has a table of its own, with the same keys.
 pub type State {
   pub races: store.Table<Text, Race, store.InMemory, RaceIndexes> = store.Table(),
   pub setups: store.Table<Text, Frozen<Setup>> = store.Table(),
   pub entries: store.Table<EntryKey, Private<Entry>, store.InMemory, EntryIndexes> = store.Table(),
+  pub journeys: store.Table<EntryKey, Journey, store.InMemory, JourneyIndexes> = store.Table(),
+
+  // By race, player and the order in which they were sent.
+  pub postcards: store.Table<(Text, Text, Int), Private<Postcard>> = store.Table(),
 }
 
 pub State is store.Tables
@@ -61,9 +98,14 @@ pub fn State.race(self, id: Str) -> (Race, Frozen<Setup>) {
 // on without them.
 pub fn State.remove_member(edit self, edit tx: Tx, _member_id: Str) {
   // A new table won't compile until it's listed here.
-  State { races: _, setups: _, entries: _ } = self
+  State { races: _, setups: _, entries: _, journeys: _, postcards: _ } = self
 
-  for key in @entries.all_with_key(it => it.player, tx.user_id).keys() { @entries.remove(key) }
+  for key in @entries.all_with_key(it => it.player, tx.user_id).keys() {
+    @entries.remove(key)
+    @journeys.remove(key)
+    _ = @postcards.remove_range(:under(key))
+  }
+
   for id in @races.all_with_key(it => it.organizer, tx.user_id).keys() {
     if @entries.count_under(id) > 0 { continue }
     @races.remove(id)
@@ -76,10 +118,16 @@ pub State is saved_state.Stored {
 
   fn rules(before: State, after: State, edit tx: Tx) {
     // A new table won't compile until it's listed here. Give it a rule, or write `name: _`.
-    State { races, setups, entries } = after
+    State { races, setups, entries, journeys, postcards } = after
 
-    only_organizer = races.all_old_rows(before.races, race => race.organizer == tx.user_id)
-      and races.all_new_values(before.races, race => race.organizer, id => id == tx.user_id)
+    only_organizer = races.all_changes(
+      before.races,
+      (_, old_race, new_race) => match (old_race, new_race) {
+        (some(earlier), some(later)) => later == Race { ..earlier, has_started: true }
+        (some(race), none) | (none, some(race)) => race.organizer == tx.user_id
+        (none, none) => true
+      },
+    )
     tx.guard_rule("only its organizer adds or removes a race", only_organizer)
 
     setup_is_fixed =
@@ -97,6 +145,16 @@ pub State is saved_state.Stored {
     })
 
     tx.guard_rule("no plan is saved once its race has started", in_time)
+
+    hands_off =
+      journeys.all_changes(before.journeys, (_, _, journey) => journey is none or tx.user_id == "")
+    tx.guard_rule("no member moves a traveler", hands_off)
+
+    cards_are_kept = postcards.all_changes(before.postcards, ((id, player, _), old_card, _) => {
+      old_card is none or not entries.has((id, player))
+    })
+
+    tx.guard_rule("a postcard stays as it was sent, for as long as its entry", cards_are_kept)
 
     has_room =
       entries.all_changes(before.entries, ((id, _), _, _) => entries.count_under(id) <= 200)

@@ -33,6 +33,16 @@ fn is_allowed(user_id: Str, make_edit: fn(edit State), now: Moment = Moment.epoc
   var before = State {}
   add_race(edit before, "olga", "race")
   enter(edit before, "ann")
+  postcard = Postcard {
+    sent_at: 0,
+    news: :set_out,
+    skipped: none,
+    city: 0,
+    spent: 0,
+    next_departure: 0,
+  }
+
+  before.postcards.put(("race", "ann", 0), Private("ann", postcard))
   var after = copy before, tx = saved_state.fake_tx(user_id, now)
   make_edit(edit after)
   saved_state.run_rules(before, after, edit tx)
@@ -65,4 +75,15 @@ test "no plan is saved once its race has started" {
   start = json.decode<NewRace>(dash).starts_at
   expect is_allowed("ann", state => enter(edit state, "ann", traveler: "Fix"), now: start - 1ms)
   expect not is_allowed("ann", state => enter(edit state, "ann", traveler: "Fix"), now: start)
+}
+
+test "no member moves a traveler" {
+  traveler = Traveler(json.decode<NewRace>(dash).set_up("fresh").course, [0], [])
+  journey = Journey { name: "Fogg", traveler, wakes_at: none }
+  expect is_allowed("", state => state.journeys.put(("race", "ann"), journey))
+  expect not is_allowed("ann", state => state.journeys.put(("race", "ann"), journey))
+}
+
+test "a postcard stays as it was sent, for as long as its entry" {
+  expect not is_allowed("ann", state => state.postcards.remove(("race", "ann", 0)))
 }

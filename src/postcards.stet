@@ -1,0 +1,81 @@
+// The route by which a player reads what their traveler has sent back.
+import error
+import json { Json }
+import server/http { Request, SignedIn }
+import server/verbs { Verbs }
+import ./access
+import ./backup { Action }
+import ./course { RunId }
+import ./delays { Board }
+import ./departures { Departure, describe }
+import ./paging { Page, Wanted }
+import ./setup { Setup }
+import ./state { database, Postcard }
+
+pub fn add_routes(edit router: http.Router<Text>) { router.read("GET /races/:id/postcards", list) }
+
+data Card is Json {
+  sent_at: Text,
+  race_minute: Int,
+  location: Text,
+  message: Text,
+  instruction: Action?,
+  spent: Int,
+  left: Int,
+  next_departure: Departure?,
+}
+
+fn list(caller: SignedIn<Text>, request: Request, id: Str, wanted: Wanted) -> Page<Card> {
+  database.read(request, state => {
+    if not state.entries.has((id, caller.id)) { fail error.not_found() }
+
+    (_, setup) = state.race(id)
+    viewer = access.viewer_for(caller)
+    rows = state.postcards.all().under((id, caller.id))
+    page =
+      rows.page(wanted.cursor, wanted.limit, (_, stored) => write(setup, try viewer.read(stored)))
+    Page { items: page.items, next: page.next }
+  })
+}
+
+// A postcard shows the board as it was when it was sent, so it reads the same ever after.
+fn write(setup: Setup, postcard: Postcard) -> Card {
+  board = setup.schedule.board_at(postcard.sent_at)
+  city = setup.timetable.cities[postcard.city]
+  Card {
+    sent_at: city.local_time(postcard.sent_at),
+    race_minute: postcard.sent_at - setup.course.opens,
+    location: city.name,
+    message: message(setup, board, postcard),
+    instruction: if postcard.news is :replanned(_, action) { action } else { none },
+    spent: postcard.spent,
+    left: setup.course.purse - postcard.spent,
+    next_departure: postcard.next_departure.map(id => describe(setup, board, id)),
+  }
+}
+
+fn message(setup: Setup, board: Board, postcard: Postcard) -> Text {
+  cities = setup.timetable.cities
+  here = cities[postcard.city].name
+  var text = match postcard.news {
+    :set_out => "Bags packed in {here}!"
+    :arrived if postcard.next_departure is none => "Late into {here}, and I fear for my connection."
+    :arrived => "Greetings from {here}!"
+    :replanned(missed, _) => "Missed {phrase(setup, board, missed)}, so I've made new plans."
+    :finished => "Made it to {here}, and the finish!"
+    :gave_up(missed) => "Missed {phrase(setup, board, missed)}, and I can't see a way to finish. I'm staying in {here}."
+    :out_of_time => "The race has closed, and I only got as far as {here}."
+  }
+
+  if postcard.skipped is some(city) {
+    text.add(" {cities[city].name} will have to wait for another trip.")
+  }
+
+  if postcard.next_departure is some(id) { text.add(" Next is {phrase(setup, board, id)}.") }
+  text
+}
+
+fn phrase(setup: Setup, board: Board, id: RunId) -> Text {
+  service = setup.timetable.services[board.scheduled(id).service]
+  "the {service.name} to {service.to}"
+}
