@@ -16,6 +16,7 @@ import ./entries
 import ./postcards
 import ./races
 import ./running
+import ./standings
 import ./state { database }
 
 // An entry or a postcard is read only for its player, or to send an entry's traveler off.
@@ -27,6 +28,7 @@ fn add_routes(edit router: http.Router<Text>) {
   departures.add_routes(edit router)
   entries.add_routes(edit router)
   postcards.add_routes(edit router)
+  standings.add_routes(edit router)
   running.add_jobs(edit router)
   router.health("/healthz", () => true)
 }

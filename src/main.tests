@@ -1,4 +1,5 @@
 // These tests run the real server on a simulated network, disk and clock.
+import json
 import server/scenarios { anonymous, day, kill, start, wait }
 import ./scenes { dash, organize, plan, sign_up, stormy_dash }
 
@@ -154,6 +155,38 @@ test "a race goes the same way at any speed, and through an outage" with scenari
     wait(day * 5)
     start([])
     wait(1m)
+  })
+}
+
+test "three travelers miss the same connection, and each follows their own instructions"
+    with scenarios {
+  with_server(() => {
+    mail = `{"name":"Mail","kind":"train","from":"Calais","to":"Rome","departs":"17:00","arrives":"05:00","arrival_day":1,"days":["mon"],"fare":150}`
+    race = organize(sign_up("olga"), stormy_dash.replace(`"fare":60}`, `"fare":60},` + mail))
+    players = [("ann", "wait"), ("bo", "pay_more"), ("cy", "skip_stop")].map(((name, action)) => {
+      player = sign_up(name)
+      _ = player.put("{race}/entry", plan(action, json.object().put("action", action).finish()))
+      player
+    })
+
+    expect players[0].get("{race}/standings").body == `{"phase":"open","travelers":[]}`
+    wait(14h)
+    midway = players[0].get("{race}/standings")
+    expect midway.text_at("travelers.0.aboard") == "Sleeper" and not midway.contains("rank")
+    expect midway.text_at("travelers.1.status") == "waiting"
+      and midway.text_at("travelers.1.location") == "Calais"
+
+    wait(day * 3)
+    results = players[0].get("{race}/standings")
+    for i, (agent, spent, penalty) in [("bo", 150, 0), ("cy", 170, 600), ("ann", 95, 0)] {
+      row = "travelers.{i}"
+      expect results.int_at("{row}.rank") == i + 1 and results.text_at("{row}.agent") == agent
+      expect results.int_at("{row}.spent") == spent
+      expect results.int_at("{row}.total_minutes") == results.int_at("{row}.race_minutes") + penalty
+    }
+
+    expect results.json_at("travelers.1.skipped") == `["Paris"]`
+    expect players[2].get("{race}/postcards").contains("Paris will have to wait")
   })
 }
 

@@ -1,0 +1,99 @@
+// Where everyone in a race is, and who's winning.
+import json { Json }
+import server/http { Request, SignedIn }
+import server/verbs { Verbs }
+import ./race_time { moment_of }
+import ./setup { Setup }
+import ./state { database, Journey, Phase }
+import ./traveler { Status }
+
+pub fn add_routes(edit router: http.Router<Text>) { router.read("GET /races/:id/standings", show) }
+
+// Only a finisher has a rank and a time. `total_minutes` includes the penalties for skipped stops.
+data Standing is Json {
+  rank: Int? = none,
+  traveler: Text,
+  agent: Text,
+  status: Text,
+  location: Text,
+  aboard: Text? = none,
+  stops_visited: Int,
+  skipped: List<Text>,
+  spent: Int,
+  race_minutes: Int? = none,
+  total_minutes: Int? = none,
+}
+
+// `race_clock` is there while the race is running.
+data Standings is Json { phase: Phase, race_clock: Moment?, travelers: List<Standing> }
+
+fn show(_: SignedIn<Text>, request: Request, id: Str) -> Standings {
+  (now, members) = (Clock.now(), database.members())
+  database.read(request, state => {
+    (race, setup) = state.race(id)
+    var travelers = List<Standing>()
+    for row in state.journeys.all().under(id) {
+      // A member who has just left still has rows, until a job removes them.
+      agent = members.get(row.key().1) else continue
+      travelers.push(standing(setup, row.value(), agent.name))
+    }
+
+    rank(edit travelers)
+    phase = race.phase(now)
+    race_clock = if phase is :running { moment_of(race.clock.minute_at(now)) } else { none }
+    Standings { phase, race_clock, travelers }
+  })
+}
+
+table status_name(status: Status) -> Str {
+  :waiting     => "waiting"
+  :aboard(_)   => "aboard"
+  :finished(_) => "finished"
+  :gave_up     => "gave_up"
+  :out_of_time => "out_of_time"
+}
+
+fn standing(setup: Setup, journey: Journey, agent: Str) -> Standing {
+  (traveler, course, cities) = (journey.traveler, setup.course, setup.timetable.cities)
+  var shown = Standing {
+    traveler: journey.name,
+    agent,
+    status: status_name(traveler.status),
+    location: cities[traveler.position.city].name,
+    stops_visited: traveler.position.next_stop - traveler.skipped.size,
+    skipped: traveler.skipped.map(city => cities[city].name),
+    spent: traveler.position.spent,
+  }
+
+  if traveler.status is :aboard(id) {
+    run = setup.schedule.board_at(course.opens).scheduled(id)
+    shown.aboard = setup.timetable.services[run.service].name
+  }
+
+  if traveler.status is :finished(minute) {
+    shown.race_minutes = minute - course.opens
+    shown.total_minutes = minute - course.opens + traveler.skipped.size * course.skip_penalty
+  }
+
+  shown
+}
+
+// Finishers come first, by time and then by thrift. The rest follow by how many stops they've
+// visited.
+fn Standing.order(self) -> (Bool, Int, Int) {
+  if @total_minutes is some(minutes) {
+    (false, minutes, @spent)
+  } else {
+    (true, -@stops_visited, @spent)
+  }
+}
+
+fn rank(edit travelers: List<Standing>) {
+  travelers.sort_by(traveler => traveler.order())
+  orders = travelers.map(traveler => traveler.order())
+  for edit traveler in travelers {
+    if traveler.total_minutes is not none {
+      traveler.rank = 1 + orders.count(other => other < traveler.order())
+    }
+  }
+}
