@@ -1,8 +1,10 @@
 // Who may see what. Any member may see a race, but an entry and its postcards are only for their
 // player.
+import error
 import server/http
 import server/private_rows { Private, Reader }
-import ./state { Entry }
+import server/saved_state { Tx }
+import ./state { Entry, Race }
 
 // Who is asking. The field is private, so that a handler can't read a row by itself.
 pub check Viewer { reader: Reader }
@@ -23,4 +25,10 @@ pub fn Viewer.read<T: Copy>(self, stored: Private<T>) -> T? {
 // For the job that starts a race, which is all that package.stet lets call this.
 pub fn entry_for_start(stored: Private<Entry>) -> Entry {
   stored.read(private_rows.read_as(stored.owner)) else panic("a row's owner can read it")
+}
+
+pub fn check_organizer(tx: Tx, race: Race) {
+  if race.organizer != tx.user_id {
+    fail error.forbidden("only the race's organizer may do that")
+  }
 }

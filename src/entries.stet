@@ -56,7 +56,7 @@ fn withdraw(caller: SignedIn<Text>, request: Request, id: Str) -> Response {
   database.write(request, caller, (state, tx) => {
     if not state.entries.has((id, tx.user_id)) { fail error.not_found() }
     check_open(state, id, tx.now)
-    state.entries.remove((id, tx.user_id))
+    state.remove_entry((id, tx.user_id), tx.now)
     http.empty(204)
   })
 }

@@ -190,6 +190,40 @@ test "three travelers miss the same connection, and each follows their own instr
   })
 }
 
+test "an organizer can delete a race that's empty, or a week past its close" with scenarios {
+  with_server(() => {
+    (olga, ann) = (sign_up("olga"), sign_up("ann"))
+    (empty, entered) = (organize(olga), organize(olga))
+    _ = ann.put("{entered}/entry", plan("Fogg"))
+    expect ann.delete(empty).status() == 403 and olga.delete(empty).status() == 204
+    wait(day * 10)
+    expect olga.delete(entered).status() == 409
+    wait(1h)
+    expect olga.delete(entered).status() == 204
+    wait(1m)
+    for part in ["", "/entry", "/postcards", "/standings"] {
+      expect ann.get(entered + part).status() == 404
+    }
+  })
+}
+
+test "a race outlasts its organizer's account, and a player who leaves takes only their traveler"
+    with scenarios {
+  with_server(() => {
+    (olga, ann, bo) = (sign_up("olga"), sign_up("ann"), sign_up("bo"))
+    (empty, race) = (organize(olga), organize(olga))
+    for player in [ann, bo] { _ = player.put("{race}/entry", plan("Fogg")) }
+    wait(3h)
+    expect olga.call("DELETE", "/me", `{"password":"olga password"}`).status() == 204
+    expect bo.call("DELETE", "/me", `{"password":"bo password"}`).status() == 204
+    wait(day)
+    expect ann.get(empty).status() == 404 and ann.get(race).int_at("entries") == 1
+    results = ann.get("{race}/standings")
+    expect results.int_at("travelers.size") == 1 and results.int_at("travelers.0.rank") == 1
+    expect ann.get("{race}/postcards").int_at("items.size") == 4
+  })
+}
+
 test "an old session needs the password to delete the account" with scenarios {
   with_server(() => {
     ann = sign_up("ann")

@@ -1,9 +1,11 @@
 // The routes for setting up a race and looking at it.
 import codec
+import error
 import format
 import json { Json }
 import server/http { Created, Reply, Request, Response, SignedIn }
 import server/verbs { Verbs }
+import ./access
 import ./course { Minutes, Money }
 import ./delays { Odds }
 import ./paging { Page, Wanted }
@@ -16,6 +18,7 @@ pub fn add_routes(edit router: http.Router<Text>) {
   router.with(http.Options { max_body: 2_000_000 }, group => group.write("POST /races", create))
   router.read("GET /races", list)
   router.read("GET /races/:id", show)
+  router.write("DELETE /races/:id", delete)
 }
 
 data Summary is Json { id: Text, name: Text, phase: Phase, starts_at: Moment, speed: Int }
@@ -91,5 +94,20 @@ fn show(_: SignedIn<Text>, request: Request, id: Str) -> Details {
       cities,
       services: setup.timetable.services,
     }
+  })
+}
+
+fn delete(caller: SignedIn<Text>, request: Request, id: Str) -> Response {
+  database.write(request, caller, (state, tx) => {
+    access.check_organizer(tx, error.found(state.races.get(id)))
+    if state.is_in_use(id, tx.now) {
+      fail error.conflict(
+        "a race with entries is kept until a week after it closes",
+        code: "race_in_use",
+      )
+    }
+
+    state.remove_race(id, tx.now)
+    http.empty(204)
   })
 }

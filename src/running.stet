@@ -16,6 +16,9 @@ pub fn add_jobs(edit router: http.Router<Text>) {
   router.background(
     () => jobs.when_due(database, state => state.journeys.times(it => it.wakes), wake)
   )
+  router.background(
+    () => jobs.when_due(database, state => state.discarded.times(it => it.since), sweep)
+  )
 }
 
 fn start_race(edit state: State, edit _tx: Tx, id: Str) {
@@ -85,4 +88,9 @@ fn send_postcard(
     (race, player, state.postcards.count_under(key)),
     Private(player, postcard),
   )
+}
+
+fn sweep(edit state: State, edit _tx: Tx, key: EntryKey) {
+  _ = state.postcards.remove_range(:under(key))
+  state.discarded.remove(key)
 }

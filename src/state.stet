@@ -74,6 +74,13 @@ pub data Postcard {
   next_departure: RunId?,
 }
 
+// Removed entries can leave more postcards than one change should touch, so a job sweeps them up.
+pub data DiscardedIndexes { since: store.Due }
+
+pub DiscardedIndexes is store.Indexes<EntryKey, Moment> {
+  fn add_keys(edit self, _key: EntryKey, since: Moment) { @since.add(since) }
+}
+
 // A race's setup can take megabytes, so it has a table of its own, with the same keys.
 pub type State {
   pub races: store.Table<Text, Race, store.InMemory, RaceIndexes> = store.Table(),
@@ -83,6 +90,7 @@ pub type State {
 
   // By race, player and the order in which they were sent.
   pub postcards: store.Table<(Text, Text, Int), Private<Postcard>> = store.Table(),
+  pub discarded: store.Table<EntryKey, Moment, store.InMemory, DiscardedIndexes> = store.Table(),
 }
 
 pub State is store.Tables
@@ -94,22 +102,35 @@ pub fn State.race(self, id: Str) -> (Race, Frozen<Setup>) {
   (error.found(@races.get(id)), @setups.get(id) else panic("every race has a setup"))
 }
 
-// The library calls this as the member who has left. A race of theirs that others have entered goes
-// on without them.
+// A race that anyone has entered is kept until its players have had a week to see the results.
+pub fn State.is_in_use(self, id: Str, now: Moment) -> Bool {
+  race = @races.get(id) else return false
+  @entries.count_under(id) > 0 and now < race.clock.real_time_of(race.closes) + 24h * 7
+}
+
+pub fn State.remove_race(edit self, id: Str, now: Moment) {
+  for key in @entries.all().under(id).keys() { @remove_entry(key, now) }
+  @races.remove(id)
+  @setups.remove(id)
+}
+
+pub fn State.remove_entry(edit self, key: EntryKey, now: Moment) {
+  @entries.remove(key)
+  @journeys.remove(key)
+  if @postcards.count_under(key) > 0 { @discarded.put(key, now) }
+}
+
+// The library calls this as the member who has left. A race that's in use goes on without them.
 pub fn State.remove_member(edit self, edit tx: Tx, _member_id: Str) {
   // A new table won't compile until it's listed here.
-  State { races: _, setups: _, entries: _, journeys: _, postcards: _ } = self
+  State { races: _, setups: _, entries: _, journeys: _, postcards: _, discarded: _ } = self
 
   for key in @entries.all_with_key(it => it.player, tx.user_id).keys() {
-    @entries.remove(key)
-    @journeys.remove(key)
-    _ = @postcards.remove_range(:under(key))
+    @remove_entry(key, tx.now)
   }
 
   for id in @races.all_with_key(it => it.organizer, tx.user_id).keys() {
-    if @entries.count_under(id) > 0 { continue }
-    @races.remove(id)
-    @setups.remove(id)
+    if not @is_in_use(id, tx.now) { @remove_race(id, tx.now) }
   }
 }
 
@@ -118,7 +139,7 @@ pub State is saved_state.Stored {
 
   fn rules(before: State, after: State, edit tx: Tx) {
     // A new table won't compile until it's listed here. Give it a rule, or write `name: _`.
-    State { races, setups, entries, journeys, postcards } = after
+    State { races, setups, entries, journeys, postcards, discarded: _ } = after
 
     only_organizer = races.all_changes(
       before.races,
@@ -130,13 +151,19 @@ pub State is saved_state.Stored {
     )
     tx.guard_rule("only its organizer adds or removes a race", only_organizer)
 
+    race_is_kept = races.all_changes(
+      before.races,
+      (id, _, race) => race is not none or not before.is_in_use(id, tx.now),
+    )
+    tx.guard_rule("a race isn't taken from its players", race_is_kept)
+
     setup_is_fixed =
       setups.all_changes(before.setups, (id, _, _) => races.has(id) != before.races.has(id))
     tx.guard_rule("a race keeps its timetable and its delays", setup_is_fixed)
 
     only_own_entry = entries.all_changes(
       before.entries,
-      ((_, player), _, _) => player == tx.user_id,
+      ((id, player), _, _) => player == tx.user_id or not races.has(id),
     ) and entries.all_new_values(before.entries, entry => entry.owner, id => id == tx.user_id)
     tx.guard_rule("a player changes only their own entry", only_own_entry)
 

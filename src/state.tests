@@ -50,8 +50,9 @@ fn is_allowed(user_id: Str, make_edit: fn(edit State), now: Moment = Moment.epoc
 }
 
 test "only its organizer adds or removes a race" {
-  expect is_allowed("olga", state => state.races.remove("race"))
-  expect not is_allowed("bo", state => state.races.remove("race"))
+  later = json.decode<NewRace>(dash).starts_at + 24h * 10
+  expect is_allowed("olga", state => state.remove_race("race", later), now: later)
+  expect not is_allowed("bo", state => state.remove_race("race", later), now: later)
   expect not is_allowed("bo", state => add_race(edit state, "olga", "other"))
 }
 
@@ -86,4 +87,8 @@ test "no member moves a traveler" {
 
 test "a postcard stays as it was sent, for as long as its entry" {
   expect not is_allowed("ann", state => state.postcards.remove(("race", "ann", 0)))
+}
+
+test "a race isn't taken from its players" {
+  expect not is_allowed("olga", state => state.remove_race("race", Moment.epoch()))
 }
