@@ -1,6 +1,10 @@
 // These tests run the real server on a simulated network, disk and clock.
 import json
+import tasks
+import server/access_test { Customer }
+import server/request_search
 import server/scenarios { anonymous, day, kill, start, wait }
+import server/two_worlds
 import ./scenes { dash, organize, plan, sign_up, stormy_dash }
 
 fn with_server(scenario: fn()) { scenarios.run(main, scenario) }
@@ -224,6 +228,17 @@ test "a race outlasts its organizer's account, and a player who leaves takes onl
   })
 }
 
+test "an organizer who was a race's only player takes it with them" with scenarios {
+  with_server(() => {
+    olga = sign_up("olga")
+    race = organize(olga)
+    expect olga.put("{race}/entry", plan("Fogg")).status() == 204
+      and olga.delete("/me").status() == 204
+    wait(5m)
+    expect sign_up("ann").get(race).status() == 404
+  })
+}
+
 test "an old session needs the password to delete the account" with scenarios {
   with_server(() => {
     ann = sign_up("ann")
@@ -231,4 +246,87 @@ test "an old session needs the password to delete the account" with scenarios {
     expect ann.delete("/me").status() == 403
     expect ann.call("DELETE", "/me", `{"password":"ann password"}`).status() == 204
   })
+}
+
+test "whatever fails during a race, no postcard is lost or sent twice" with scenarios {
+  set_time_limit(5m)
+  with_server(() => {
+    (olga, ann) = (sign_up("olga"), sign_up("ann"))
+    quick = stormy_dash.replace(`"days":3`, `"days":3,"speed":86400`)
+    steady = organize(olga, quick.replace("T10:00:00Z", "T09:00:05Z"))
+    shaken = organize(olga, quick.replace("T10:00:00Z", "T09:00:12Z"))
+    for race in [steady, shaken] { expect ann.put("{race}/entry", plan("Fogg")).status() == 204 }
+
+    wait(10s)
+    simulate(() => wait(5s))
+    wait(5m)
+    cards = ann.get("{shaken}/postcards")
+    expect cards.contains("Made it to Rome") and cards.body == ann.get("{steady}/postcards").body
+  })
+}
+
+test "when a race is entered and deleted at once, just one of the two succeeds" with scenarios {
+  with_server(() => {
+    (olga, ann) = (sign_up("olga"), sign_up("ann"))
+    race = organize(olga)
+    statuses = simulate(only: [], () => tasks.map_index(2, i => {
+      if i == 0 {
+        ann.put("{race}/entry", plan("Fogg")).status()
+      } else {
+        olga.delete(race).status()
+      }
+    }))
+
+    expect statuses == [204, 409] or statuses == [404, 204]
+  })
+}
+
+test "before the start, nobody else can tell what Ann's plan is" with scenarios {
+  two_worlds.run(with_server, worlds => {
+    (olga, ann, bo) = (sign_up("olga"), sign_up("ann"), sign_up("bo"))
+    race = organize(olga)
+    _ = bo.put("{race}/entry", plan("Fix"))
+    _ = worlds.secretly_either(
+      owner: ann,
+      outsiders: [olga, bo, anonymous()],
+      () => ann.put("{race}/entry", plan("Fogg")),
+      () => ann.put(
+        "{race}/entry",
+        plan("Fogg", `{"action":"pay_more"}`).replace("Local", "Arrow"),
+      ),
+    )
+  })
+}
+
+// A member with an entry in one race that's running, and in one that's still open.
+fn set_up_customer(name: Str) -> Customer {
+  member = sign_up(name)
+  for lead in [2s, day] {
+    race = stormy_dash
+      .replace("2027-03-01T10:00:00Z", "{Clock.now() + lead}")
+      .replace(`"days":3`, `"days":14`)
+    next_week = plan("{name}'s traveler").replace("03-01", "03-08")
+    path = organize(member, race)
+    expect member.put("{path}/entry", next_week).status() == 204
+    expect member.get("{path}/departures?date=2027-03-08&city=Dover").status() == 200
+  }
+
+  wait(2m)
+  Customer { people: [member] }
+}
+
+test "each route keeps players apart" with scenarios {
+  set_time_limit(5m)
+  access_test.run(with_server, set_up_customer, [
+    // Races and their standings are for every member to see, and any member may enter one.
+    :shared_reply("GET /races"),
+    :shared_input("GET /races/:id", "id"),
+    :shared("GET /races/:id/departures"),
+    :shared_input("GET /races/:id/standings", "id"),
+    :shared_input("PUT /races/:id/entry", "id"),
+  ])
+}
+
+test "no sequence of requests breaks a rule" (seed: request_search.Seed) with scenarios {
+  request_search.run(with_server, seed, set_up_customer)
 }

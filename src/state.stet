@@ -102,10 +102,12 @@ pub fn State.race(self, id: Str) -> (Race, Frozen<Setup>) {
   (error.found(@races.get(id)), @setups.get(id) else panic("every race has a setup"))
 }
 
-// A race that anyone has entered is kept until its players have had a week to see the results.
+// A race that anyone but its organizer has entered is kept until its players have had a week to see
+// the results.
 pub fn State.is_in_use(self, id: Str, now: Moment) -> Bool {
   race = @races.get(id) else return false
-  @entries.count_under(id) > 0 and now < race.clock.real_time_of(race.closes) + 24h * 7
+  own_entries = if @entries.has((id, race.organizer)) { 1 } else { 0 }
+  @entries.count_under(id) > own_entries and now < race.clock.real_time_of(race.closes) + 24h * 7
 }
 
 pub fn State.remove_race(edit self, id: Str, now: Moment) {
