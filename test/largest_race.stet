@@ -1,0 +1,123 @@
+// Runs the largest race that the limits allow on the built server, which is killed along the way.
+//
+// The timetable is a hard one to replan in. A tight shuttle between two cities covers all but the
+// last stop, the finish is 90 days off, and every other service is a long ride to nowhere.
+import clock
+import exec
+import json { Json }
+import settings
+import time { Date, TimeOfDay }
+import web
+
+data Login is Json { name: Text, password: Text }
+data Joined is Json { token: Text }
+data Created is Json { id: Text }
+data City is Json { name: Text, zone: Text = "UTC", transfer_minutes: Int = 0 }
+data Leg is Json { service: Text, date: Date }
+data Instruction is Json { action: Text = "skip_stop", max_late_minutes: Int = 0 }
+data Postcard is Json { message: Text, instruction: Text? }
+data Postcards is Json { items: List<Postcard> }
+
+data Service is Json {
+  name: Text,
+  kind: Text = "train",
+  from: Text,
+  to: Text,
+  departs: TimeOfDay,
+  arrives: TimeOfDay,
+  arrival_day: Int,
+  days: List<Text> = ["mon", "tue", "wed", "thu", "fri", "sat", "sun"],
+  fare: Int = 1,
+}
+
+const shuttles = 28
+
+fn service(number: Int) -> Service {
+  (to, arrival_day) = if number < shuttles {
+    (1 - number % 2, 0)
+  } else if number == shuttles {
+    (2, 90)
+  } else {
+    (3 + number % 197, 50)
+  }
+
+  departs = TimeOfDay.from_ms_since_midnight(number * 600_000)
+  Service {
+    name: "service {number}",
+    from: "city {number % 2}",
+    to: "city {to}",
+    departs,
+    arrives: departs.plus(10m),
+    arrival_day,
+  }
+}
+
+fn largest_race(starts_at: Moment) -> Text {
+  json.object()
+    .put("name", "The largest race")
+    .put("starts_at", "{starts_at}")
+    .put("days", 100)
+    .put("speed", 86_400)
+    .put("purse", 1_000_000_000)
+    .put("route", List.filled_by(30, i => "city {if i <= shuttles { i % 2 } else { 2 }}"))
+    .put("seed", "largest")
+    .object("delays", json.object().put("percent", 100).put("max_minutes", 9))
+    .put("cities", List.filled_by(200, i => City { name: "city {i}" }))
+    .put("services", List.filled_by(1_000, i => service(i)))
+    .finish()
+}
+
+fn entry(date: Date) -> Text {
+  json.object()
+    .put("traveler", "Fogg")
+    .put("itinerary", List.filled_by(shuttles + 1, i => Leg { service: "service {i}", date }))
+    .put("if_missed", List.filled(5, Instruction {}))
+    .finish()
+}
+
+// Starts the server, and waits until it says that it's ready.
+fn start() -> exec.Child {
+  program = settings.program("PROGRAM") else panic("PROGRAM isn't set")
+  options = exec.Start { output: :pipe, error: :inherit, overrides: exec.any_environment() }
+  :started(server) = exec.start(program, options) else panic("the server didn't start")
+  if Exec.stream(server, :output)?.next() is none { panic("the server didn't start") }
+  server
+}
+
+// Returns the postcards so far, once one of them is the one that's wanted.
+fn wait_for_postcard(api: web.Client, id: Str, is_wanted: fn(Postcard) -> Bool) -> List<Postcard> {
+  for _ in 0..600 {
+    cards = api.get_json<Postcards>("/races/{id}/postcards?limit=200").items
+    if cards.any(is_wanted) { return cards }
+    _ = clock.sleep_until(Clock.now() + 100ms)
+  }
+
+  panic("the postcard never came")
+}
+
+fn main() {
+  url = settings.url("URL") else panic("URL isn't set")
+  var api = web.Client { site: web.site(url) }, server = start()
+  token = api.post_json<Joined>("/join", json.encode(Login {
+    name: "ann",
+    password: "a long password",
+  })).token
+
+  api.auth = web.bearer_from_secret(copy token, url)
+
+  starts_at = Clock.now() + 10s
+  id = api.post_json<Created>("/races", largest_race(starts_at)).id
+  _ = api.request("/races/{id}/entry", web.Request {
+    method: "PUT",
+    body: :json(entry(time.date(starts_at + 24h))),
+  })
+
+  earlier = wait_for_postcard(api, id, card => card.instruction is not none)
+
+  _ = exec.stop(server, :kill, 0s)
+  server = start()
+  later = wait_for_postcard(api, id, card => card.message.ends_with("to city 2."))
+  if later[..earlier.size] != earlier { panic("a postcard was lost or changed") }
+
+  if exec.stop(server, :term, 10s) is not :exited(0) { panic("the server didn't stop cleanly") }
+}
