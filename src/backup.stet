@@ -16,8 +16,12 @@ pub data Instruction is Json {
 
 pub type Instructions = List<Instruction> where it.size <= 5
 
-// What's tried when none of the player's instructions works, since it can't go against them.
-const last_resort = Instruction { action: :wait }
+// What's tried when none of the player's instructions works. Money is no use to someone who doesn't
+// finish, so a traveler would sooner empty the purse than give up.
+const last_resorts: List<Instruction> = [
+  Instruction { action: :wait },
+  Instruction { action: :pay_more },
+]
 
 // The most that a new plan may cost, given the broken plan's unused fares and the money that's
 // left.
@@ -47,7 +51,7 @@ pub fn replan(
   meant_to_finish = board.scheduled(last_leg).arrives
   unused = broken.sum(id => Int(board.scheduled(id).fare))
 
-  for instruction in instructions + [last_resort] {
+  for instruction in instructions + last_resorts {
     budget = instruction.budget(unused, course.purse - position.spent)
     plan = plan_for(instruction.action, course, board, position, budget) else continue
     if instruction.max_late_minutes is some(limit)

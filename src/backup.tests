@@ -16,14 +16,19 @@ const runs: List<Run> = [
 ]
 
 // The traveler is in city 0 at minute 5, and has missed the first run.
-fn plan_with(instructions: [Instruction], purse: Int = 100, stops: [Size] = [1, 2]) -> NewPlan? {
+fn plan_with(
+  instructions: [Instruction],
+  purse: Int = 100,
+  stops: [Size] = [1, 2],
+  closes: Int = 999,
+) -> NewPlan? {
   course = Course {
     transfer_minutes: [5, 5, 5],
     origin: 0,
     stops,
     purse,
     opens: 0,
-    closes: 999,
+    closes,
     skip_penalty: 0,
   }
 
@@ -57,6 +62,11 @@ test "an instruction that would finish too late gives way to the next" {
   expect plan_with([Instruction { ..wait, max_late_minutes: 500 }, pay_more])?.action == :wait
   expect plan_with([Instruction { ..wait, max_late_minutes: 499 }, pay_more])?.action == :pay_more
   expect plan_with([Instruction { ..pay_more, max_late_minutes: 0 }]) == plan_with([wait])
+}
+
+test "a traveler whose instructions can't finish the race pays more, but never skips unbidden" {
+  expect plan_with([wait], closes: 200)?.route.legs == [4, 5]
+  expect plan_with([wait], closes: 100) is none
 }
 
 test "a stop is skipped only if that finishes sooner" {

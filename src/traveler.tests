@@ -105,7 +105,7 @@ test "every journey could really have been made, and cost what its rides did" (s
   ending = steps[steps.size - 1].after
   expect ending.position.spent == rides.sum(ride => Int(ride.fare))
     and ending.position.spent <= course.purse
-  if instructions.all(instruction => instruction.action is :wait) {
+  if not steps.any(step => step.news is some(:replanned(_, :pay_more | :skip_stop))) {
     expect ending.position.spent <= legs.sum(id => Int(actual[id].fare))
   }
 
