@@ -119,7 +119,8 @@ test "a traveler sends postcards as the race goes on" with scenarios {
     expect ann.get("{race}/postcards").int_at("items.size") == 1
     wait(2m)
     cards = ann.get("{race}/postcards")
-    expect cards.text_at("items.1.message") == "Greetings from Calais! Next is the Local to Paris."
+    expect cards.text_at("items.1.message")
+      == "Greetings from Calais! Next is the Local to Paris, on Monday 1 March at 13:00."
     expect cards.text_at("items.1.sent_at") == "2027-03-01T12:30:00+01:00"
     expect cards.int_at("items.1.race_minute") == 90
     expect cards.int_at("items.1.spent") == 20 and cards.int_at("items.1.left") == 180

@@ -9,6 +9,7 @@ import ./course { RunId }
 import ./delays { Board }
 import ./departures { Departure, describe }
 import ./paging { Page, Wanted }
+import ./race_time { moment_of }
 import ./setup { Setup }
 import ./state { database, Postcard }
 
@@ -71,7 +72,12 @@ fn message(setup: Setup, board: Board, postcard: Postcard) -> Text {
     text.add(" {cities[city].name} will have to wait for another trip.")
   }
 
-  if postcard.next_departure is some(id) { text.add(" Next is {phrase(setup, board, id)}.") }
+  if postcard.next_departure is some(id) {
+    leaves = moment_of(board.expected(id).departs)
+    text.add(" Next is {phrase(setup, board, id)}, ")
+    text.add(cities[postcard.city].time_zone().format("on %A %-d %B at %R.", leaves))
+  }
+
   text
 }
 

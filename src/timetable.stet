@@ -47,7 +47,7 @@ pub fn Timetable.city_named(self, name: Str, field: Str) -> CityId {
 
 pub fn City.local_time(self, minute: Minute) -> Text { local_text(minute, @time_zone()) }
 
-fn City.time_zone(self) -> Zone { tzdata.load(@zone) else panic("a ZoneName names a zone") }
+pub fn City.time_zone(self) -> Zone { tzdata.load(@zone) else panic("a ZoneName names a zone") }
 
 // Returns every run that's meant to leave from `opens` until just before `closes`, in order of
 // departure. It fails if the timetable contradicts itself.
