@@ -92,7 +92,11 @@ pub fn Board.expected(self, id: RunId) -> Run {
   claim if result.departs <= @now { result.departs == @actual_departure(id) }
   claim if result.arrives <= @now { result.arrives == @actual_arrival(id) }
 
-  // A delay that's still to be announced looks just like no delay.
+  // A delay shows in full once it's announced, and until then looks just like no delay.
+  claim if @fates[id].delay is some(late) and late.announced_at <= @now {
+    result.departs == @actual_departure(id) and result.arrives == @actual_arrival(id)
+  }
+
   claim result == @scheduled(id) or (@fates[id].delay is some(late) and late.announced_at <= @now)
 
   Fate { run, delay } = @fates[id]

@@ -92,3 +92,19 @@ test "a postcard stays as it was sent, for as long as its entry" {
 test "a race isn't taken from its players" {
   expect not is_allowed("olga", state => state.remove_race("race", Moment.epoch()))
 }
+
+test "a race has at most 200 entries, and a member at most 1,000" {
+  (is_one_race, is_over_limit) = (each(true, false), each(true, false))
+  var before = State {}, tx = saved_state.fake_tx("ann", Moment.epoch())
+  add_race(edit before, "olga", "race")
+  limit = if is_one_race { 200 } else { 1_000 }
+  earlier_entries = if is_over_limit { limit } else { limit - 1 }
+  for i in 0..earlier_entries {
+    if is_one_race { enter(edit before, "{i}") } else { enter(edit before, "ann", "{i}") }
+  }
+
+  var after = copy before
+  enter(edit after, "ann")
+  saved_state.run_rules(before, after, edit tx)
+  expect (tx.broken_rule is not none) == is_over_limit
+}

@@ -62,6 +62,14 @@ pub fn Traveler.step(edit self, course: Course, board: Board) -> News? {
     @position.spent == old @position.spent
   }
 
+  // They don't let a run of their plan leave without them, if they were ready for it.
+  claim if old @status is :waiting
+      and (old @legs).first() is some(id)
+      and board.now < course.closes
+      and old @position.ready <= board.actual_departure(id) <= board.now {
+    @status == :aboard(id)
+  }
+
   // They move only when their run has really arrived, and are ready a full transfer time later.
   claim if old @status is :aboard(id) and @status != old @status and @status is not :out_of_time {
     @status is not :aboard(_)
