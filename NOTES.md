@@ -5,6 +5,7 @@ SPEC.md leaves these open. Each has the answer that the program gives today.
 
 - **The earliest arrival where?** At the finish, by way of the stops that are left. Aiming only at the next stop could spend the money that the rest of the trip needs.
 - **Does "waiting" mean the same train, later?** It means spending nothing extra. The traveler takes the earliest arrival that the unused fares pay for, which may be on other services.
+- **What if no instruction works?** The traveler waits if that can finish, and otherwise pays what the purse allows, even past a `max_extra`. They never skip a stop unbidden. With no route at all they give up for good, even if a later delay would have opened one.
 - **What does skipping a stop cost?** A time penalty, which the organizer sets.
 - **When is a connection missed?** When the traveler has finished the transfer and it has already left. Nobody replans ahead of that, since the connection may turn out to be late too.
 - **May an organizer play?** Yes. One who chose the seed could work out the delays, so a race says whether its organizer did.
@@ -17,3 +18,17 @@ SPEC.md leaves these open. Each has the answer that the program gives today.
 5. Everyone meets the same delays, and the result is the same even if the server was down for a while.
 6. Crossing a time zone never adds or removes a minute of race time.
 7. Nobody else can read or change my plan, and nobody can change one once the race has started.
+
+## Other rules
+- A service goes from one city to one other. Every change takes the city's transfer time, but the first boarding needs none.
+- Fares are paid on boarding, so a missed run costs nothing. Runs are never full or canceled.
+- A stop counts on arrival, and only in its turn. The finish can't be skipped, each missed connection allows one skip, and a skip is final.
+- A run has at most one delay. One that's announced after it has left makes only its arrival late. None is announced before the race starts.
+- Of routes that arrive together, replanning takes the cheapest, and then the one with the fewest legs.
+- A departure at a time that the clocks skip doesn't run that day, and one that they repeat runs the first time. A skipped arrival time moves forward with the clocks, and a repeated one is the first after the departure.
+- A timetable is refused if any run of the race wouldn't arrive after it leaves. Names are matched exactly.
+- Entries close at `starts_at`, which is in the future and before the year 3000. Race time counts from the first whole minute. Arriving in the closing minute counts as finishing.
+- Finishers rank by time with penalties, and then by least spent. A dead heat shares its rank, and other travelers have none.
+- A traveler who's aboard is listed at the city that they left. A postcard has no next departure if the traveler expects to miss it, or their race is over.
+- A race can't be edited. One that others have entered can't be deleted until a week after it closes, and outlasts its organizer's account. A player who leaves takes their travelers out of every race.
+- A member may have 20 races and 1,000 entries, with one in each race. A race takes 200 entries.
