@@ -15,7 +15,8 @@ data Created is Json { id: Text }
 data City is Json { name: Text, zone: Text = "UTC", transfer_minutes: Int = 0 }
 data Leg is Json { service: Text, date: Date }
 data Instruction is Json { action: Text = "skip_stop", max_late_minutes: Int = 0 }
-data Postcard is Json { message: Text, instruction: Text? }
+data Departure is Json { to: Text }
+data Postcard is Json { message: Text, instruction: Text?, next_departure: Departure? }
 data Postcards is Json { items: List<Postcard> }
 
 data Service is Json {
@@ -116,7 +117,7 @@ fn main() {
 
   _ = exec.stop(server, :kill, 0s)
   server = start()
-  later = wait_for_postcard(api, id, card => card.message.ends_with("to city 2."))
+  later = wait_for_postcard(api, id, card => card.next_departure?.to == "city 2")
   if later[..earlier.size] != earlier { panic("a postcard was lost or changed") }
 
   if exec.stop(server, :term, 10s) is not :exited(0) { panic("the server didn't stop cleanly") }
