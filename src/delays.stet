@@ -45,15 +45,21 @@ pub fn Schedule.new(runs: [Run], delay_of: fn(Run) -> Delay?) -> Schedule {
 pub fn Odds.draw(self, seed: Seed, run: Run, opens: Minute) -> Delay? {
   require opens <= run.departs
 
+  claim if result is some(delay) {
+    1 <= delay.minutes <= @max_minutes
+      and max(opens, run.departs - @max_notice_minutes) <= delay.announced_at < run.arrives
+  }
+
   // Each run has its own keyed hash, so that the delays so far say nothing of those to come.
   hash = sha256.hmac(seed, "{run.service}/{run.day}").to_send()
   var rng = random.new(hash.load_le64(0))
   if rng.below(100) >= @percent or @max_minutes == 0 { return none }
 
+  // This keeps to `below`, whose numbers the library promises not to change in a later release.
   earliest = max(run.departs - @max_notice_minutes, opens)
   Delay {
-    minutes: rng.between(1, @max_minutes),
-    announced_at: rng.between(earliest, run.arrives - 1),
+    minutes: 1 + rng.below(@max_minutes),
+    announced_at: earliest + rng.below(run.arrives - earliest),
   }
 }
 

@@ -27,6 +27,18 @@ test "the seed decides the delays" {
   expect drawn(Odds {}, "fogg") != drawn(Odds {}, "fix")
 }
 
+// A published seed has to go on giving the same race, so never update these numbers. They were
+// worked out apart from this program, from the definitions of HMAC, SplitMix64 and xoshiro256**.
+test "a known seed gives known delays" {
+  delays = drawn(Odds {}, "fogg")
+  expect delays[..9].all(delay => delay is none)
+  expect delays[9] == Delay { minutes: 64, announced_at: 13_112 }
+  expect delays[10] == Delay { minutes: 111, announced_at: 14_479 }
+  expect delays.count(delay => delay is not none) == 183
+  expect delays.sum(delay => Int(delay?.minutes else 0)) == 10_698
+  expect delays.sum(delay => delay?.announced_at else 0) == 130_855_863
+}
+
 test "runs are late as often as the odds say" {
   expect drawn(Odds { percent: 0 }, "fogg").all(delay => delay is none)
   expect drawn(Odds { percent: 100 }, "fogg").all(delay => delay is not none)

@@ -1,0 +1,23 @@
+import ./scenes { stormy_dash }
+
+// Each run's delay, and the race minute at which the board first shows it.
+fn announcements(race: Str, fresh_seed: Seed) -> List<(Int, Int)> {
+  Setup { course, schedule, .. } = json.decode<NewRace>(race).set_up(fresh_seed)
+  List.filled_by(schedule.board_at(0).run_count(), id => {
+    for now in course.opens - 1..course.closes {
+      board = schedule.board_at(now)
+      late = board.expected(id).arrives - board.scheduled(id).arrives
+      if late > 0 { return (late, now - course.opens) }
+    }
+
+    panic("every run of a stormy race is late")
+  })
+}
+
+// Like those in delays.tests, these numbers were worked out apart from this program, and must stay.
+test "a known seed gives a known race, whether the organizer or the server chose it" {
+  expect announcements(stormy_dash, "unused")
+    == [(111, 65), (108, 4), (30, 406), (73, 1152), (27, 1406), (14, 1772), (61, 2527)]
+  expect announcements(stormy_dash.replace(`"seed":"fogg",`, ""), "Passepartout à Suez")
+    == [(71, 68), (59, 242), (64, 198), (18, 1266), (51, 1424), (72, 1653), (13, 2366)]
+}
