@@ -70,41 +70,61 @@ fn with_delay(run: Run, delay: Delay?) -> Run {
   Run { ..run, departs, arrives: run.arrives + minutes }
 }
 
-// What anyone can know of the runs at the minute `now`.
-pub type Board { fates: [Fate], pub readonly now: Minute }
-
-pub fn Schedule.board_at(self, now: Minute) -> Board { Board { fates: @fates, now } }
-
-pub fn Board.run_count(self) -> Size { @fates.size }
-
-// The run as the timetable has it.
-pub fn Board.scheduled(self, id: RunId) -> Run { @fates[id].run }
+// For claims, what the timetable says of a run. An id that's no run's gets 0.
+pub spec fn Schedule.size(self) -> Int { @fates.size }
+pub spec fn Schedule.from(self, id: Int) -> Int { @fates.get(id)?.run.from else 0 }
+pub spec fn Schedule.to(self, id: Int) -> Int { @fates.get(id)?.run.to else 0 }
+pub spec fn Schedule.fare(self, id: Int) -> Int { @fates.get(id)?.run.fare else 0 }
 
 // When the run will really leave.
-pub spec fn Board.actual_departure(self, id: RunId) -> Int {
-  Fate { run, delay } = @fates[id]
+pub spec fn Schedule.actual_departure(self, id: Int) -> Int {
+  Fate { run, delay } = @fates.get(id) else return 0
   late = delay else return run.departs
   if late.announced_at <= run.departs { run.departs + late.minutes } else { run.departs }
 }
 
 // When the run will really arrive.
-pub spec fn Board.actual_arrival(self, id: RunId) -> Int {
-  @fates[id].run.arrives + (@fates[id].delay?.minutes else 0)
+pub spec fn Schedule.actual_arrival(self, id: Int) -> Int {
+  Fate { run, delay } = @fates.get(id) else return 1
+  run.arrives + (delay?.minutes else 0)
+}
+
+// What anyone can know of the runs at the minute `now`.
+pub type Board { source: read Schedule, pub readonly now: Minute }
+
+pub fn Schedule.board_at(self, now: Minute) -> Board { Board { source: self, now } }
+
+pub fn Board.run_count(self) -> Size { @source.fates.size }
+
+// The run as the timetable has it.
+pub fn Board.scheduled(self, id: RunId) -> Run { @source.fates[id].run }
+
+pub spec fn Board.schedule(self) -> Schedule { @source }
+
+// A delay shows in full once it's announced, and until then looks just like no delay.
+pub spec fn Board.shown_departure(self, id: Int) -> Int {
+  Fate { run, delay } = @source.fates.get(id) else return 0
+  is_known = delay is some(late) and late.announced_at <= @now
+  if is_known { @source.actual_departure(id) } else { run.departs }
+}
+
+pub spec fn Board.shown_arrival(self, id: Int) -> Int {
+  claim result > @shown_departure(id)
+
+  Fate { run, delay } = @source.fates.get(id) else return 1
+  is_known = delay is some(late) and late.announced_at <= @now
+  if is_known { @source.actual_arrival(id) } else { run.arrives }
 }
 
 // The run with its delay, if that has been announced.
 pub fn Board.expected(self, id: RunId) -> Run {
+  claim result.departs == @shown_departure(id) and result.arrives == @shown_arrival(id)
+  claim result == Run { ..@scheduled(id), departs: result.departs, arrives: result.arrives }
+
   // The board is never wrong about the past, so a traveler can go by it alone.
-  claim if result.departs <= @now { result.departs == @actual_departure(id) }
-  claim if result.arrives <= @now { result.arrives == @actual_arrival(id) }
+  claim if result.departs <= @now { result.departs == @source.actual_departure(id) }
+  claim if result.arrives <= @now { result.arrives == @source.actual_arrival(id) }
 
-  // A delay shows in full once it's announced, and until then looks just like no delay.
-  claim if @fates[id].delay is some(late) and late.announced_at <= @now {
-    result.departs == @actual_departure(id) and result.arrives == @actual_arrival(id)
-  }
-
-  claim result == @scheduled(id) or (@fates[id].delay is some(late) and late.announced_at <= @now)
-
-  Fate { run, delay } = @fates[id]
+  Fate { run, delay } = @source.fates[id]
   if delay is some(known) and known.announced_at <= @now { with_delay(run, known) } else { run }
 }

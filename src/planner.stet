@@ -3,9 +3,12 @@
 // It's a connection scan: one pass over the runs in order of departure, which keeps the cheapest
 // way to be ready in each city by now, for each number of stops visited. Anyone who's ready can
 // wait, so a dearer way that got there sooner is no better for any later departure.
+part proofs/planner
+
 import ./course { Course, Position, RunId }
 import ./delays { Board }
 import ./race_time { Minute }
+import ./trips { Reached, after_taking, can_take, finish, follow, standing_at }
 
 pub data Route { legs: List<RunId>, arrives: Minute, fare: Int }
 
@@ -28,20 +31,33 @@ type Scan {
   cheapest: List<List<u32?>>,  // a position in `trails`, by city and then by next stop
   under_way: Heap<Arrival> = Heap(),
   best: Finish? = none,
+  paths: ProofOnly<List<Path>>,  // the trip that each Trail stands for
 }
 
 // Returns none if `budget` pays for no route that finishes before the race closes. Of routes that
 // arrive together it takes the cheapest, and then the one with the fewest legs.
 pub fn earliest_arrival(course: Course, board: Board, start: Position, budget: Int) -> Route? {
-  require start.spent + budget <= course.purse
+  require 0 <= budget <= course.purse - start.spent
+
+  // The route joins up, leaves each transfer time, visits the stops in order and keeps to the
+  // budget.
+  claim if result is some(route) {
+    finish(course, board, start, budget, route.legs) is some(end)
+      and end.arrives == route.arrives
+      and end.fare == route.fare
+  }
 
   if course.is_finished(start) { return Route { legs: [], arrives: start.ready, fare: 0 } }
 
   var scan = Scan(course, start)
-  for (departs, id) in departures_from(board, start.ready) {
+  departures = departures_from(board, start.ready)
+  for at, (departs, id) in departures {
+    invariant scan.is_filed(if at == 0 { start.ready } else { departures[at - 1].0 })
+    invariant scan.is_real(course, board, start, budget)
+
     if scan.best is some(best) and best.arrives <= departs { break }
     scan.admit_arrivals(departs)
-    scan.ride(course, board, id, budget)
+    scan.ride(course, board, id, budget, proof_only(start))
   }
 
   scan.best_route()
@@ -49,6 +65,14 @@ pub fn earliest_arrival(course: Course, board: Board, start: Position, budget: I
 
 // Delays change the order of departures, so they're sorted again for each scan.
 fn departures_from(board: Board, ready: Minute) -> List<(Minute, RunId)> {
+  claim every (departs, id) in result {
+    id < board.schedule().size() and departs == board.shown_departure(id) and departs >= ready
+  }
+
+  claim every j in 0..result.size {
+    every i in 0..j { result[i].0 <= result[j].0 }
+  }
+
   var departures = List<(Minute, RunId)>()
   for id in 0..board.run_count() {
     departs = board.expected(id).departs
@@ -60,11 +84,18 @@ fn departures_from(board: Board, ready: Minute) -> List<(Minute, RunId)> {
 }
 
 fn Scan.new(course: Course, start: Position) -> Scan {
+  claim result.is_filed(start.ready) and result.is_linked() and result.best is none
+  claim result.paths == [Path { legs: [], end: standing_at(start) }]
+
   unreached: u32? = none
   var cheapest =
     List.filled(course.transfer_minutes.size, List.filled(course.stops.size, unreached))
   cheapest[start.city][start.next_stop] = 0
-  Scan { trails: [Trail { fare: 0, leg_count: 0, run: 0, previous: 0 }], cheapest }
+  Scan {
+    trails: [Trail { fare: 0, leg_count: 0, run: 0, previous: 0 }],
+    cheapest,
+    paths: proof_only([Path { legs: [], end: standing_at(start) }]),
+  }
 }
 
 fn Scan.improves(self, city: Size, next_stop: Size, trail: Trail) -> Bool {
@@ -73,9 +104,18 @@ fn Scan.improves(self, city: Size, next_stop: Size, trail: Trail) -> Bool {
 }
 
 fn Scan.admit_arrivals(edit self, now: Minute) {
+  proved require @is_filed(now)
+
+  claim @is_filed(now)
+  claim @trails == old @trails and @paths == old @paths and @best == old @best
+
   while @under_way.peek() is some(first) and first.ready <= now {
+    invariant @is_filed(now)
+
     arrival = @under_way.pop(is_sooner) else panic("it was just seen")
     for (next_stop, trail) in arrival.trails {
+      invariant @is_filed(now)
+
       if @improves(arrival.city, next_stop, @trails[trail]) {
         @cheapest[arrival.city][next_stop] = trail
       }
@@ -84,12 +124,28 @@ fn Scan.admit_arrivals(edit self, now: Minute) {
 }
 
 // Extends every Trail that's ready to take this run.
-fn Scan.ride(edit self, course: Course, board: Board, id: RunId, budget: Int) {
+fn Scan.ride(
+  edit self,
+  course: Course,
+  board: Board,
+  id: RunId,
+  budget: Int,
+  start: ProofOnly<Position>,
+) {
+  proved require @is_filed(board.shown_departure(id)), @is_real(course, board, start, budget)
+
+  claim @is_filed(board.shown_departure(id))
+  claim @is_real(course, board, start, budget)
+
   run = board.expected(id)
   if run.arrives > course.closes { return }
 
   var arrival = Arrival { ready: course.ready_after(run), city: run.to, trails: [] }
   for stop in 0..course.stops.size {
+    invariant @is_filed(run.departs)
+    invariant @is_real(course, board, start, budget)
+    invariant holds_trails(@paths, arrival)
+
     previous = @cheapest[run.from][stop] else continue
     so_far = @trails[previous]
     fare = Int(so_far.fare) + run.fare
@@ -97,34 +153,50 @@ fn Scan.ride(edit self, course: Course, board: Board, id: RunId, budget: Int) {
 
     trail = Trail { fare: u32(fare), leg_count: so_far.leg_count + 1, run: u32(id), previous }
     next_stop = course.stop_after(stop, run.to)
+    spec path = extended(course, board, @paths[previous], id)
+    prove can_take(course, board, @paths[previous].end, id)
+    prove follow(course, board, start, path.legs) == path.end
     if next_stop == course.stops.size {
       @offer(Finish { arrives: run.arrives, trail })
     } else if @improves(run.to, next_stop, trail) {
       arrival.trails.push((u32(next_stop), u32(@trails.size)))
       @trails.push(trail)
+      @paths = proof_only(@paths + [path])
     }
   }
 
   if not arrival.trails.is_empty() { @under_way.push(arrival, is_sooner) }
 }
 
-fn Scan.offer(edit self, finish: Finish) {
+fn Scan.offer(edit self, candidate: Finish) {
   if @best is some(best)
-      and (best.arrives, best.trail.cost()) <= (finish.arrives, finish.trail.cost()) {
+      and (best.arrives, best.trail.cost()) <= (candidate.arrives, candidate.trail.cost()) {
     return
   }
 
-  @best = finish
+  @best = candidate
 }
 
 fn Scan.best_route(self) -> Route? {
-  finish = try @best
-  var legs = List<RunId>(), trail = finish.trail
+  proved require @is_linked()
+
+  claim (result is none) == (@best is none)
+  claim if result is some(route) and @best is some(best) {
+    route.legs == legs_of(@paths, best.trail)
+      and route.arrives == best.arrives
+      and route.fare == best.trail.fare
+  }
+
+  best = try @best
+  var legs = List<RunId>(), trail = best.trail
   while trail.leg_count > 0 {
+    invariant trail.previous < @trails.size
+    invariant legs_of(@paths, trail) + legs.reversed() == legs_of(@paths, best.trail)
+
     legs.push(trail.run)
     trail = @trails[trail.previous]
   }
 
   legs.reverse()
-  Route { legs, arrives: finish.arrives, fare: finish.trail.fare }
+  Route { legs, arrives: best.arrives, fare: best.trail.fare }
 }

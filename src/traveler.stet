@@ -55,7 +55,7 @@ pub fn Traveler.step(edit self, course: Course, board: Board) -> News? {
   // the one time that they pay.
   claim if old @status is not :aboard(_) and @status is :aboard(id) {
     board.scheduled(id).from == old @position.city
-      and old @position.ready <= board.actual_departure(id) <= board.now
+      and old @position.ready <= board.schedule().actual_departure(id) <= board.now
       and @position.spent == old @position.spent + board.scheduled(id).fare
       and @position.spent <= course.purse
   } else {
@@ -66,16 +66,17 @@ pub fn Traveler.step(edit self, course: Course, board: Board) -> News? {
   claim if old @status is :waiting
       and (old @legs).first() is some(id)
       and board.now < course.closes
-      and old @position.ready <= board.actual_departure(id) <= board.now {
+      and old @position.ready <= board.schedule().actual_departure(id) <= board.now {
     @status == :aboard(id)
   }
 
   // They move only when their run has really arrived, and are ready a full transfer time later.
   claim if old @status is :aboard(id) and @status != old @status and @status is not :out_of_time {
     @status is not :aboard(_)
-      and board.actual_arrival(id) <= board.now
+      and board.schedule().actual_arrival(id) <= board.now
       and @position.city == board.scheduled(id).to
-      and @position.ready == board.actual_arrival(id) + course.transfer_minutes[@position.city]
+      and @position.ready
+        == board.schedule().actual_arrival(id) + course.transfer_minutes[@position.city]
   } else {
     @position.city == old @position.city and @position.ready == old @position.ready
   }

@@ -1,0 +1,83 @@
+// What a trip is, for the claims on itineraries, replanning and travelers. None of this runs, and
+// it shares no code with what it describes.
+import ./course { Course, Position, RunId }
+import ./delays { Board }
+
+// Where a trip ends up. `next_stop` is how many stops are behind it.
+pub spec data Reached {
+  city: Int,
+  arrives: Int,
+  ready: Int,
+  next_stop: Int,
+  fare: Int,
+  leg_count: Int,
+}
+
+// A stop counts on arrival, and only in its turn.
+pub spec fn stops_behind(course: Course, next_stop: Int, city: Int) -> Int {
+  if 0 <= next_stop < course.stops.size and course.stops[next_stop] == city {
+    next_stop + 1
+  } else {
+    next_stop
+  }
+}
+
+pub spec fn transfer_time(course: Course, city: Int) -> Int {
+  if 0 <= city < course.transfer_minutes.size { course.transfer_minutes[city] } else { 0 }
+}
+
+// Whether a trip can go on by this run, if the board is right.
+pub spec fn can_take(course: Course, board: Board, so_far: Reached, id: Int) -> Bool {
+  0 <= id < board.schedule().size()
+    and so_far.next_stop < course.stops.size
+    and board.schedule().from(id) == so_far.city
+    and board.shown_departure(id) >= so_far.ready
+    and board.shown_arrival(id) <= course.closes
+}
+
+pub spec fn after_taking(course: Course, board: Board, so_far: Reached, id: Int) -> Reached {
+  city = board.schedule().to(id)
+  Reached {
+    city,
+    arrives: board.shown_arrival(id),
+    ready: board.shown_arrival(id) + transfer_time(course, city),
+    next_stop: stops_behind(course, so_far.next_stop, city),
+    fare: so_far.fare + board.schedule().fare(id),
+    leg_count: so_far.leg_count + 1,
+  }
+}
+
+pub spec fn standing_at(start: Position) -> Reached {
+  Reached {
+    city: start.city,
+    arrives: start.ready,
+    ready: start.ready,
+    next_stop: start.next_stop,
+    fare: 0,
+    leg_count: 0,
+  }
+}
+
+// Returns none unless these runs can be taken one after another from `start`.
+pub spec fn follow(course: Course, board: Board, start: Position, legs: [RunId]) -> Reached? {
+  claim if result is some(end) {
+    end.leg_count == legs.size and end.fare >= 0 and end.next_stop >= start.next_stop
+  }
+
+  if legs.size == 0 { return standing_at(start) }
+  so_far = try follow(course, board, start, legs[..legs.size - 1])
+  id = legs[legs.size - 1]
+  if can_take(course, board, so_far, id) { after_taking(course, board, so_far, id) } else { none }
+}
+
+// Returns none unless they also visit every stop that's left, for no more than `budget`.
+pub spec fn finish(
+  course: Course,
+  board: Board,
+  start: Position,
+  budget: Int,
+  legs: [RunId],
+) -> Reached? {
+  end = try follow(course, board, start, legs)
+  if end.next_stop >= course.stops.size and end.fare <= budget { end } else { none }
+}
