@@ -47,6 +47,15 @@ pub fn earliest_arrival(course: Course, board: Board, start: Position, budget: I
       and end.fare == route.fare
   }
 
+  // No other is better, and there's none only if no list of runs would do.
+  claim every legs: List<RunId> {
+    if finish(course, board, start, budget, legs) is some(other) {
+      result is some(route)
+        and (route.arrives, route.fare, route.legs.size)
+          <= (other.arrives, other.fare, other.leg_count)
+    }
+  }
+
   if course.is_finished(start) { return Route { legs: [], arrives: start.ready, fare: 0 } }
 
   var scan = Scan(course, start)
@@ -54,10 +63,26 @@ pub fn earliest_arrival(course: Course, board: Board, start: Position, budget: I
   for at, (departs, id) in departures {
     invariant scan.is_filed(if at == 0 { start.ready } else { departures[at - 1].0 })
     invariant scan.is_real(course, board, start, budget)
+    invariant is_heap(scan.under_way.items(), is_sooner)
+    invariant every legs: List<RunId> {
+      scan.covers_trip(course, board, start, budget, departures[..at], legs)
+    }
 
     if scan.best is some(best) and best.arrives <= departs { break }
     scan.admit_arrivals(departs)
+    spec before = scan
     scan.ride(course, board, id, budget, proof_only(start))
+    prove every legs: List<RunId> {
+      scan.covers_trip(course, board, start, budget, departures[..at + 1], legs)
+    } by {
+      one_more_run(course, board, start, budget, departures, at, before, scan, legs)
+    }
+  }
+
+  prove every legs: List<RunId> {
+    if finish(course, board, start, budget, legs) is some(other) { scan.beats(other) }
+  } by {
+    ends_in_order(course, board, start, legs)
   }
 
   scan.best_route()
@@ -65,16 +90,14 @@ pub fn earliest_arrival(course: Course, board: Board, start: Position, budget: I
 
 // Delays change the order of departures, so they're sorted again for each scan.
 fn departures_from(board: Board, ready: Minute) -> List<(Minute, RunId)> {
-  claim every (departs, id) in result {
-    id < board.schedule().size() and departs == board.shown_departure(id) and departs >= ready
-  }
-
-  claim every j in 0..result.size {
-    every i in 0..j { result[i].0 <= result[j].0 }
-  }
+  claim lists_departures(board, ready, result)
 
   var departures = List<(Minute, RunId)>()
   for id in 0..board.run_count() {
+    invariant every other in 0..id {
+      if board.shown_departure(other) >= ready { has_run(departures, other) }
+    }
+
     departs = board.expected(id).departs
     if departs >= ready { departures.push((departs, id)) }
   }
@@ -86,6 +109,7 @@ fn departures_from(board: Board, ready: Minute) -> List<(Minute, RunId)> {
 fn Scan.new(course: Course, start: Position) -> Scan {
   claim result.is_filed(start.ready) and result.is_linked() and result.best is none
   claim result.paths == [Path { legs: [], end: standing_at(start) }]
+  claim result.under_way.size == 0 and result.has_ready(standing_at(start))
 
   unreached: u32? = none
   var cheapest =
@@ -104,17 +128,28 @@ fn Scan.improves(self, city: Size, next_stop: Size, trail: Trail) -> Bool {
 }
 
 fn Scan.admit_arrivals(edit self, now: Minute) {
-  proved require @is_filed(now)
+  proved require @is_filed(now), is_heap(@under_way.items(), is_sooner)
 
-  claim @is_filed(now)
+  claim @is_filed(now) and is_heap(@under_way.items(), is_sooner)
+  claim every arrival in @under_way.items() { arrival.ready > now }
+  claim every way: Reached {
+    if (old self).keeps(way) { @keeps(way) }
+  }
+
   claim @trails == old @trails and @paths == old @paths and @best == old @best
 
   while @under_way.peek() is some(first) and first.ready <= now {
-    invariant @is_filed(now)
+    invariant @is_filed(now) and is_heap(@under_way.items(), is_sooner)
+    invariant every way: Reached {
+      if (old self).keeps(way) { @keeps(way) }
+    }
 
     arrival = @under_way.pop(is_sooner) else panic("it was just seen")
-    for (next_stop, trail) in arrival.trails {
+    for at, (next_stop, trail) in arrival.trails {
       invariant @is_filed(now)
+      invariant every way: Reached {
+        if (old self).keeps(way) { @keeps(way) or brings(@trails, arrival, at, way) }
+      }
 
       if @improves(arrival.city, next_stop, @trails[trail]) {
         @cheapest[arrival.city][next_stop] = trail
@@ -133,9 +168,19 @@ fn Scan.ride(
   start: ProofOnly<Position>,
 ) {
   proved require @is_filed(board.shown_departure(id)), @is_real(course, board, start, budget)
+  proved require is_heap(@under_way.items(), is_sooner)
 
-  claim @is_filed(board.shown_departure(id))
+  claim @is_filed(board.shown_departure(id)) and is_heap(@under_way.items(), is_sooner)
   claim @is_real(course, board, start, budget)
+  claim every way: Reached {
+    if (old self).covers(course, way) { @covers(course, way) }
+  }
+
+  claim every way: Reached {
+    if (old self).has_ready(way) and can_afford(course, board, budget, way, id) {
+      @covers(course, after_taking(course, board, way, id))
+    }
+  }
 
   run = board.expected(id)
   if run.arrives > course.closes { return }
@@ -145,6 +190,18 @@ fn Scan.ride(
     invariant @is_filed(run.departs)
     invariant @is_real(course, board, start, budget)
     invariant holds_trails(@paths, arrival)
+    invariant (old @trails).is_prefix_of(@trails)
+    invariant every way: Reached {
+      if (old self).beats(way) { @beats(way) }
+    }
+
+    invariant every way: Reached {
+      if way.next_stop < stop
+          and (old self).has_ready(way)
+          and can_afford(course, board, budget, way, id) {
+        @covers_with(course, arrival, after_taking(course, board, way, id))
+      }
+    }
 
     previous = @cheapest[run.from][stop] else continue
     so_far = @trails[previous]

@@ -57,3 +57,130 @@ spec fn Scan.is_filed(self, now: Int) -> Bool {
     }
   } and every arrival in @under_way.items() { holds_trails(@paths, arrival) }
 }
+
+// The rest shows that the scan misses nothing: it always has a Trail that's as good as any trip
+// that ends with one of the runs so far.
+
+spec fn has_run(departures: [(Minute, RunId)], id: Int) -> Bool {
+  any departure in departures { departure.1 == id }
+}
+
+spec fn lists_departures(board: Board, ready: Int, departures: [(Minute, RunId)]) -> Bool {
+  every (departs, id) in departures {
+    id < board.schedule().size() and departs == board.shown_departure(id) and departs >= ready
+  }
+    and every j in 0..departures.size {
+      every i in 0..j { departures[i].0 <= departures[j].0 }
+    }
+    and every id in 0..board.schedule().size() {
+      if board.shown_departure(id) >= ready { has_run(departures, id) }
+    }
+}
+
+spec fn can_afford(course: Course, board: Board, budget: Int, way: Reached, id: Int) -> Bool {
+  can_take(course, board, way, id) and way.fare + board.schedule().fare(id) <= budget
+}
+
+spec fn is_as_cheap(trails: [Trail], trail: Int, way: Reached) -> Bool {
+  0 <= trail < trails.size
+    and (Int(trails[trail].fare), Int(trails[trail].leg_count)) <= (way.fare, way.leg_count)
+}
+
+spec fn Scan.has_ready(self, way: Reached) -> Bool {
+  0 <= way.city < @cheapest.size
+    and 0 <= way.next_stop < @cheapest[way.city].size
+    and @cheapest[way.city][way.next_stop] is some(trail)
+    and is_as_cheap(@trails, trail, way)
+}
+
+// Whether one of this Arrival's Trails, from position `first` on, is as good as `way`.
+spec fn brings(trails: [Trail], arrival: Arrival, first: Int, way: Reached) -> Bool {
+  arrival.city == way.city and arrival.ready <= way.ready and any i in 0..arrival.trails.size {
+    i >= first
+      and arrival.trails[i].0 == way.next_stop
+      and is_as_cheap(trails, arrival.trails[i].1, way)
+  }
+}
+
+spec fn Scan.keeps(self, way: Reached) -> Bool {
+  @has_ready(way) or any arrival in @under_way.items() { brings(@trails, arrival, 0, way) }
+}
+
+spec fn Scan.beats(self, way: Reached) -> Bool {
+  @best is some(best)
+    and (best.arrives, Int(best.trail.fare), Int(best.trail.leg_count))
+      <= (way.arrives, way.fare, way.leg_count)
+}
+
+spec fn Scan.covers(self, course: Course, way: Reached) -> Bool {
+  if way.next_stop >= course.stops.size { @beats(way) } else { @keeps(way) }
+}
+
+// The same, counting an Arrival that's still to be put under way.
+spec fn Scan.covers_with(self, course: Course, arrival: Arrival, way: Reached) -> Bool {
+  if way.next_stop >= course.stops.size { return @beats(way) }
+  @has_ready(way) or brings(@trails, arrival, 0, way)
+}
+
+spec fn Scan.covers_trip(
+  self,
+  course: Course,
+  board: Board,
+  start: Position,
+  budget: Int,
+  scanned: [(Minute, RunId)],
+  legs: [RunId],
+) -> Bool {
+  way = follow(course, board, start, legs) else return true
+  if way.fare <= budget and (legs.size == 0 or has_run(scanned, legs[legs.size - 1])) {
+    @covers(course, way)
+  } else {
+    true
+  }
+}
+
+// A trip that ends with this run got to it by earlier ones, so its Trail was ready to be extended.
+proof fn one_more_run(
+  course: Course,
+  board: Board,
+  start: Position,
+  budget: Int,
+  departures: [(Minute, RunId)],
+  at: Int,
+  before: Scan,
+  after: Scan,
+  legs: List<RunId>,
+) {
+  require 0 <= at < departures.size, lists_departures(board, start.ready, departures)
+  require before.covers_trip(course, board, start, budget, departures[..at], legs)
+  require if legs.size > 0 {
+    before.covers_trip(course, board, start, budget, departures[..at], legs[..legs.size - 1])
+  }
+
+  require every arrival in before.under_way.items() { arrival.ready > departures[at].0 }
+  require every way: Reached {
+    if before.covers(course, way) { after.covers(course, way) }
+  }
+
+  require every way: Reached {
+    if before.has_ready(way) and can_afford(course, board, budget, way, departures[at].1) {
+      after.covers(course, after_taking(course, board, way, departures[at].1))
+    }
+  }
+
+  claim after.covers_trip(course, board, start, budget, departures[..at + 1], legs)
+
+  if legs.size > 0 and legs[legs.size - 1] == departures[at].1 {
+    ends_in_order(course, board, start, legs[..legs.size - 1])
+  }
+}
+
+proof fn ends_in_order(course: Course, board: Board, start: Position, legs: [RunId]) {
+  claim if follow(course, board, start, legs) is some(end) {
+    end.ready >= start.ready
+      and if legs.size > 0 {
+        legs[legs.size - 1] < board.schedule().size()
+          and start.ready <= board.shown_departure(legs[legs.size - 1]) < end.arrives <= end.ready
+      }
+  }
+}
