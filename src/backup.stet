@@ -3,6 +3,7 @@ import json { Json }
 import ./course { Course, Minutes, Money, Position, RunId }
 import ./delays { Board }
 import ./planner { Route, earliest_arrival }
+import ./trips { Reached, fares, finish, stops_behind }
 
 pub type Action = wait | pay_more | skip_stop
 
@@ -30,6 +31,11 @@ fn Instruction.budget(self, unused: Int, left: Int) -> Int {
   claim if @action is :wait { result <= unused }
   claim if @max_extra is some(extra) { result <= unused + extra }
 
+  // Nor does it hold back anything that the player allowed.
+  claim result == left
+    or (@action is :wait and result == unused)
+    or (@max_extra is some(extra) and result == unused + extra)
+
   if @action is :wait { return min(unused, left) }
   extra = @max_extra else return left
   min(unused + extra, left)
@@ -37,6 +43,83 @@ fn Instruction.budget(self, unused: Int, left: Int) -> Int {
 
 // `next_stop` is further on than it was if the new plan skips a stop.
 pub data NewPlan { action: Action, route: Route, next_stop: Size }
+
+// For claims, what a traveler knows when they've missed the first run of `broken`.
+pub spec data Stranded { course: Course, board: Board, position: Position, broken: List<RunId> }
+
+pub spec fn Stranded.left(self) -> Int { @course.purse - @position.spent }
+
+pub spec fn Stranded.allowance(self, instruction: Instruction) -> Int {
+  unused = fares(@board.schedule(), @broken)
+  match (instruction.action, instruction.max_extra) {
+    (:wait, _) => min(unused, @left())
+    (_, some(extra)) => min(unused + extra, @left())
+    (_, none) => @left()
+  }
+}
+
+// Only `skip_stop` leaves a stop out. That's the next one, and never the finish.
+pub spec fn Stranded.may_make_for(self, action: Action, next_stop: Int) -> Bool {
+  following = @position.next_stop + 1
+  next_stop == @position.next_stop
+    or (action is :skip_stop
+      and following < @course.stops.size
+      and next_stop == stops_behind(@course, following, @position.city))
+}
+
+// Returns none unless the instruction allows this way to the finish, and pays for it.
+pub spec fn Stranded.way(
+  self,
+  instruction: Instruction,
+  next_stop: Size,
+  legs: [RunId],
+) -> Reached? {
+  if not @may_make_for(instruction.action, next_stop) { return none }
+  finish(@course, @board, Position { ..@position, next_stop }, @allowance(instruction), legs)
+}
+
+pub spec fn Stranded.is_soon_enough(self, instruction: Instruction, arrives: Int) -> Bool {
+  limit = instruction.max_late_minutes else return true
+  arrives <= @board.schedule().planned_arrival(@broken.last() else 0) + limit
+}
+
+pub spec fn Stranded.cannot_follow(self, instruction: Instruction) -> Bool {
+  every next_stop: Size {
+    every legs: List<RunId> {
+      if @way(instruction, next_stop, legs) is some(end) {
+        not @is_soon_enough(instruction, end.arrives)
+      }
+    }
+  }
+}
+
+// The plan is the earliest that the instruction allows, and skips a stop only if that's sooner.
+pub spec fn Stranded.is_best(self, instruction: Instruction, plan: NewPlan) -> Bool {
+  plan.action == instruction.action
+    and @way(instruction, plan.next_stop, plan.route.legs) is some(end)
+    and end.arrives == plan.route.arrives
+    and every next_stop: Size {
+      every legs: List<RunId> {
+        if @way(instruction, next_stop, legs) is some(other) {
+          if next_stop < plan.next_stop {
+            end.arrives < other.arrives
+          } else {
+            end.arrives <= other.arrives
+          }
+        }
+      }
+    }
+}
+
+// The plan is the best for the first instruction that works.
+pub spec fn Stranded.obeys(self, instructions: [Instruction], plan: NewPlan) -> Bool {
+  tried = instructions + [Instruction { action: :wait }, Instruction { action: :pay_more }]
+  any chosen in 0..tried.size {
+    @is_best(tried[chosen], plan)
+      and @is_soon_enough(tried[chosen], plan.route.arrives)
+      and every earlier in 0..chosen { @cannot_follow(tried[earlier]) }
+  }
+}
 
 // Follows the first instruction that works. `broken` is the rest of the old plan, from the run that
 // was missed. Returns none if there's no way left to finish.
@@ -47,18 +130,36 @@ pub fn replan(
   broken: [RunId],
   instructions: [Instruction],
 ) -> NewPlan? {
+  spec stranded = Stranded { course, board, position, broken }
+  claim if result is some(plan) { stranded.obeys(instructions, plan) }
+  claim if result is none {
+    every instruction in instructions { stranded.cannot_follow(instruction) }
+  }
+
+  // Nobody gives up while the money that's left could get them to the finish.
+  claim if result is none {
+    every legs: List<RunId> {
+      finish(course, board, position, stranded.left(), legs) is none
+    }
+  }
+
   last_leg = broken.last() else panic("a broken plan includes the run that was missed")
   meant_to_finish = board.scheduled(last_leg).arrives
   unused = broken.sum(id => Int(board.scheduled(id).fare))
 
-  for instruction in instructions + last_resorts {
+  tried = instructions + last_resorts
+  for at, instruction in tried {
+    invariant every earlier in 0..at { stranded.cannot_follow(tried[earlier]) }
+
     budget = instruction.budget(unused, course.purse - position.spent)
+    prove budget == stranded.allowance(instruction)
     plan = plan_for(instruction.action, course, board, position, budget) else continue
     if instruction.max_late_minutes is some(limit)
         and plan.route.arrives - meant_to_finish > limit {
       continue
     }
 
+    prove stranded.is_best(instruction, plan)
     return plan
   }
 

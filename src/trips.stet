@@ -1,7 +1,7 @@
 // What a trip is, for the claims on itineraries, replanning and travelers. None of this runs, and
 // it shares no code with what it describes.
 import ./course { Course, Position, RunId }
-import ./delays { Board }
+import ./delays { Board, Schedule }
 
 // Where a trip ends up. `next_stop` is how many stops are behind it.
 pub spec data Reached {
@@ -80,4 +80,10 @@ pub spec fn finish(
 ) -> Reached? {
   end = try follow(course, board, start, legs)
   if end.next_stop >= course.stops.size and end.fare <= budget { end } else { none }
+}
+
+pub spec fn fares(schedule: Schedule, legs: [RunId]) -> Int {
+  claim result >= 0
+
+  legs.sum(id => schedule.fare(id))
 }
