@@ -75,6 +75,7 @@ pub spec fn Schedule.size(self) -> Int { @fates.size }
 pub spec fn Schedule.from(self, id: Int) -> Int { @fates.get(id)?.run.from else 0 }
 pub spec fn Schedule.to(self, id: Int) -> Int { @fates.get(id)?.run.to else 0 }
 pub spec fn Schedule.fare(self, id: Int) -> Int { @fates.get(id)?.run.fare else 0 }
+pub spec fn Schedule.planned_departure(self, id: Int) -> Int { @fates.get(id)?.run.departs else 0 }
 pub spec fn Schedule.planned_arrival(self, id: Int) -> Int { @fates.get(id)?.run.arrives else 0 }
 
 // When the run will really leave.

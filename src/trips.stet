@@ -87,3 +87,59 @@ pub spec fn fares(schedule: Schedule, legs: [RunId]) -> Int {
 
   legs.sum(id => schedule.fare(id))
 }
+
+// A delay can spoil a plan's times, but not the rest of it, which is what follows.
+
+pub spec data Place { city: Int, next_stop: Int }
+
+// Returns none unless the runs join up, and none of them comes after the finish.
+pub spec fn place_after(course: Course, schedule: Schedule, place: Place, legs: [RunId]) -> Place? {
+  id = legs.first() else return place
+  if id >= schedule.size() or schedule.from(id) != place.city { return none }
+  if place.next_stop >= course.stops.size { return none }
+  place_after(course, schedule, landing(course, schedule, place.next_stop, id), legs[1..])
+}
+
+pub spec fn landing(course: Course, schedule: Schedule, next_stop: Int, id: Int) -> Place {
+  Place { city: schedule.to(id), next_stop: stops_behind(course, next_stop, schedule.to(id)) }
+}
+
+pub spec fn leads_to_finish(
+  course: Course,
+  schedule: Schedule,
+  place: Place,
+  legs: [RunId],
+) -> Bool {
+  place_after(course, schedule, place, legs) is some(end) and end.next_stop >= course.stops.size
+}
+
+// Whether a traveler can set out with these legs.
+pub spec fn is_plan(course: Course, schedule: Schedule, legs: [RunId]) -> Bool {
+  legs.size > 0
+    and course.opens <= course.closes
+    and leads_to_finish(course, schedule, Place { city: course.origin, next_stop: 0 }, legs)
+    and fares(schedule, legs) <= course.purse
+}
+
+pub proof fn one_more_leg(
+  course: Course,
+  schedule: Schedule,
+  place: Place,
+  legs: [RunId],
+  id: RunId,
+) {
+  claim if place_after(course, schedule, place, legs) is some(end) {
+    place_after(course, schedule, place, legs + [id]) == place_after(course, schedule, end, [id])
+  }
+
+  if legs.size > 0 {
+    prove (legs + [id])[1..] == legs[1..] + [id]
+    one_more_leg(
+      course,
+      schedule,
+      landing(course, schedule, place.next_stop, legs[0]),
+      legs[1..],
+      id,
+    )
+  }
+}
