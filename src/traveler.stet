@@ -3,8 +3,9 @@
 import server/store
 import ./backup { Action, Instructions, replan }
 import ./course { CityId, Course, Position, RunId }
-import ./delays { Board }
+import ./delays { Board, Schedule }
 import ./race_time { Minute }
+import ./trips { Place, fares, is_plan, landing, leads_to_finish, trip_joins_up }
 
 pub type Status = waiting | aboard(RunId) | finished(Minute) | gave_up | out_of_time
 
@@ -31,12 +32,38 @@ pub type News =
   | gave_up(missed: RunId)
   | out_of_time
 
+// True of a traveler from the start, and after every step: the legs that are left lead from where
+// they are through the stops that are left, the purse covers them, and the next step isn't late.
+pub spec fn Traveler.is_on_course(self, course: Course, schedule: Schedule) -> Bool {
+  Position { city, ready, next_stop, spent } = @position
+  is_racing = next_stop < course.stops.size and spent + fares(schedule, @legs) <= course.purse
+  match @status {
+    :waiting => is_racing
+      and leads_to_finish(course, schedule, Place { city, next_stop }, @legs)
+      and @legs.first() is some(id)
+      and @due is some(due)
+      and min(ready, course.closes)
+        <= due
+        <= min(max(ready, schedule.actual_departure(id)), course.closes)
+    :aboard(id) => is_racing
+      and leads_to_finish(course, schedule, landing(course, schedule, next_stop, id), @legs)
+      and @due is some(due)
+      and due <= min(schedule.actual_arrival(id), course.closes)
+    :finished(_) | :gave_up | :out_of_time => @due is none and spent <= course.purse
+  }
+}
+
 pub fn Traveler.new(
   course: Course,
   take legs: List<RunId>,
   take instructions: Instructions,
 ) -> Traveler {
   claim result.position.spent == 0 and result.position.city == course.origin
+  claim result.status is :waiting and result.due == course.opens and result.skipped.is_empty()
+  claim result.legs == legs and result.instructions == instructions
+  claim every schedule: Schedule {
+    if is_plan(course, schedule, legs) { result.is_on_course(course, schedule) }
+  }
 
   Traveler { position: course.start(), due: course.opens, legs, instructions }
 }
@@ -51,11 +78,14 @@ pub fn Traveler.next_departure(self, board: Board) -> RunId? {
 pub fn Traveler.step(edit self, course: Course, board: Board) -> News? {
   require @due == board.now
 
+  spec schedule = board.schedule()
+  claim if (old self).is_on_course(course, schedule) { @is_on_course(course, schedule) }
+
   // They board only where they are, and only a run that really leaves once they're ready. That's
   // the one time that they pay.
   claim if old @status is not :aboard(_) and @status is :aboard(id) {
     board.scheduled(id).from == old @position.city
-      and old @position.ready <= board.schedule().actual_departure(id) <= board.now
+      and old @position.ready <= schedule.actual_departure(id) <= board.now
       and @position.spent == old @position.spent + board.scheduled(id).fare
       and @position.spent <= course.purse
   } else {
@@ -66,17 +96,16 @@ pub fn Traveler.step(edit self, course: Course, board: Board) -> News? {
   claim if old @status is :waiting
       and (old @legs).first() is some(id)
       and board.now < course.closes
-      and old @position.ready <= board.schedule().actual_departure(id) <= board.now {
+      and old @position.ready <= schedule.actual_departure(id) <= board.now {
     @status == :aboard(id)
   }
 
   // They move only when their run has really arrived, and are ready a full transfer time later.
   claim if old @status is :aboard(id) and @status != old @status and @status is not :out_of_time {
     @status is not :aboard(_)
-      and board.schedule().actual_arrival(id) <= board.now
+      and schedule.actual_arrival(id) <= board.now
       and @position.city == board.scheduled(id).to
-      and @position.ready
-        == board.schedule().actual_arrival(id) + course.transfer_minutes[@position.city]
+      and @position.ready == schedule.actual_arrival(id) + course.transfer_minutes[@position.city]
   } else {
     @position.city == old @position.city and @position.ready == old @position.ready
   }
@@ -118,7 +147,11 @@ fn Traveler.try_to_board(edit self, course: Course, board: Board) -> News? {
 
   match course.obstacle(@position, run) {
     some(:too_soon) => @recover(course, board, missed: id)
-    some(:elsewhere | :too_dear) => panic("a plan's legs join up, and its fares fit the purse")
+    some(:elsewhere | :too_dear) => {
+      // This is only a backstop against damaged data.
+      prove not (@status is :waiting and @is_on_course(course, board.schedule()))
+      panic("a plan's legs join up, and its fares fit the purse")
+    }
     none => {
       _ = @legs.remove(0)
       @position.spent += run.fare
@@ -134,6 +167,12 @@ fn Traveler.recover(edit self, course: Course, board: Board, missed: RunId) -> N
     return :gave_up(missed)
   }
 
+  proof trip_joins_up(
+    course,
+    board,
+    Position { ..@position, next_stop: plan.next_stop },
+    plan.route.legs,
+  )
   if plan.next_stop > @position.next_stop { @skipped.push(course.stops[@position.next_stop]) }
   @position.next_stop = plan.next_stop
   @legs = plan.route.legs

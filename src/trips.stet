@@ -143,3 +143,29 @@ pub proof fn one_more_leg(
     )
   }
 }
+
+pub proof fn trip_joins_up(course: Course, board: Board, start: Position, legs: [RunId]) {
+  claim if follow(course, board, start, legs) is some(end) {
+    place_after(
+      course,
+      board.schedule(),
+      Place { city: start.city, next_stop: start.next_stop },
+      legs,
+    ) == Place { city: end.city, next_stop: end.next_stop }
+      and fares(board.schedule(), legs) == end.fare
+      and if legs.size > 0 { board.shown_departure(legs[0]) >= start.ready }
+  }
+
+  if legs.size > 0 {
+    (earlier, id) = (legs[..legs.size - 1], legs[legs.size - 1])
+    trip_joins_up(course, board, start, earlier)
+    one_more_leg(
+      course,
+      board.schedule(),
+      Place { city: start.city, next_stop: start.next_stop },
+      earlier,
+      id,
+    )
+    prove earlier + [id] == legs
+  }
+}
