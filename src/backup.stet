@@ -121,6 +121,12 @@ pub spec fn Stranded.obeys(self, instructions: [Instruction], plan: NewPlan) -> 
   }
 }
 
+// No instruction works, and nor would spending all the money that's left.
+pub spec fn Stranded.has_no_way(self, instructions: [Instruction]) -> Bool {
+  every instruction in instructions { @cannot_follow(instruction) }
+    and every legs: List<RunId> { finish(@course, @board, @position, @left(), legs) is none }
+}
+
 // Follows the first instruction that works. `broken` is the rest of the old plan, from the run that
 // was missed. Returns none if there's no way left to finish.
 pub fn replan(
@@ -132,16 +138,7 @@ pub fn replan(
 ) -> NewPlan? {
   spec stranded = Stranded { course, board, position, broken }
   claim if result is some(plan) { stranded.obeys(instructions, plan) }
-  claim if result is none {
-    every instruction in instructions { stranded.cannot_follow(instruction) }
-  }
-
-  // Nobody gives up while the money that's left could get them to the finish.
-  claim if result is none {
-    every legs: List<RunId> {
-      finish(course, board, position, stranded.left(), legs) is none
-    }
-  }
+  claim if result is none { stranded.has_no_way(instructions) }
 
   last_leg = broken.last() else panic("a broken plan includes the run that was missed")
   meant_to_finish = board.scheduled(last_leg).arrives

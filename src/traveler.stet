@@ -1,11 +1,13 @@
 // A traveler's journey, one step at a time. A step sees only the board at the minute that it was
 // due, so it makes no difference when the server gets around to it.
+part right_step
+
 import server/store
-import ./backup { Action, Instructions, replan }
+import ./backup { Action, Instructions, NewPlan, Stranded, replan }
 import ./course { CityId, Course, Position, RunId }
 import ./delays { Board, Schedule }
 import ./race_time { Minute }
-import ./trips { Place, fares, is_plan, landing, leads_to_finish, trip_joins_up }
+import ./trips { Place, fares, is_plan, landing, leads_to_finish, stops_behind, trip_joins_up }
 
 pub type Status = waiting | aboard(RunId) | finished(Minute) | gave_up | out_of_time
 
@@ -80,6 +82,7 @@ pub fn Traveler.step(edit self, course: Course, board: Board) -> News? {
 
   spec schedule = board.schedule()
   claim if (old self).is_on_course(course, schedule) { @is_on_course(course, schedule) }
+  claim if (old self).is_on_course(course, schedule) { plan_is_damaged never called }
 
   // They board only where they are, and only a run that really leaves once they're ready. That's
   // the one time that they pay.
@@ -108,6 +111,30 @@ pub fn Traveler.step(edit self, course: Course, board: Board) -> News? {
       and @position.ready == schedule.actual_arrival(id) + course.transfer_minutes[@position.city]
   } else {
     @position.city == old @position.city and @position.ready == old @position.ready
+  }
+
+  // The next step is at the first minute at which anything can happen, going by the board.
+  claim match @status {
+    :waiting => @legs.first() is some(id)
+      and @due == min(max(@position.ready, board.shown_departure(id)), course.closes)
+    :aboard(id) => @due == min(board.shown_arrival(id), course.closes)
+    :finished(_) | :gave_up | :out_of_time => @due is none
+  }
+
+  // Each step does just what's due at its minute, and no minute at which something is due goes by.
+  claim if (old self).is_on_course(course, schedule) {
+    is_right_step(old self, self, result, course, board)
+  }
+
+  claim if (old self).is_on_course(course, schedule) and @due is some(next) { next >= board.now }
+  claim @instructions == old @instructions
+
+  // Nobody finishes with a stop still ahead of them, away from the finish, or at another minute.
+  claim if (old self).is_on_course(course, schedule) and @status is :finished(minute) {
+    @position.next_stop == course.stops.size
+      and course.stops.last() == @position.city
+      and minute == board.now
+      and minute <= course.closes
   }
 
   news = @act(course, board)
@@ -147,11 +174,7 @@ fn Traveler.try_to_board(edit self, course: Course, board: Board) -> News? {
 
   match course.obstacle(@position, run) {
     some(:too_soon) => @recover(course, board, missed: id)
-    some(:elsewhere | :too_dear) => {
-      // This is only a backstop against damaged data.
-      prove not (@status is :waiting and @is_on_course(course, board.schedule()))
-      panic("a plan's legs join up, and its fares fit the purse")
-    }
+    some(:elsewhere | :too_dear) => plan_is_damaged()
     none => {
       _ = @legs.remove(0)
       @position.spent += run.fare
@@ -160,6 +183,9 @@ fn Traveler.try_to_board(edit self, course: Course, board: Board) -> News? {
     }
   }
 }
+
+// This is only a backstop, since `step` claims that a traveler who's on course never gets here.
+fn plan_is_damaged() -> never { panic("a plan's legs join up, and its fares fit the purse") }
 
 fn Traveler.recover(edit self, course: Course, board: Board, missed: RunId) -> News {
   plan = replan(course, board, @position, @legs, @instructions) else {
