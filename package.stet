@@ -7,3 +7,5 @@ limits src/main.stet
   // `including` lets an operator link a subfolder to another disk, which they name in MORE_DATA.
   may edit ($DATA or data) including $MORE_DATA
   only src/running may use src/access.entry_for_start
+  // Moving a traveler on, even a copy, would show their plan.
+  only src/running may use src/journey.Journey.wake, src/journey.set_out

@@ -13,6 +13,7 @@ import ./state { database, Entry, State }
 pub fn add_routes(edit router: http.Router<Text>) {
   router.with(
     http.Options { max_body: 1_000_000 },
+    // allow(mass-assignment): every field of an Instruction is the player's to set.
     group => group.write("PUT /races/:id/entry", submit),
   )
   router.read("GET /races/:id/entry", show)

@@ -299,6 +299,34 @@ test "before the start, nobody else can tell what Ann's plan is" with scenarios 
   })
 }
 
+// Both plans begin with the Packet, which is late. In one world Ann then misses the Local and
+// replans, at minute 231. In the other she's waiting for the Arrow, which leaves at minute 300.
+test "during the race, nobody else can tell what Ann means to do next" with scenarios {
+  set_time_limit(5m)
+  two_worlds.run(with_server, worlds => {
+    (olga, ann, bo) = (sign_up("olga"), sign_up("ann"), sign_up("bo"))
+    race = organize(olga, stormy_dash)
+    _ = bo.put("{race}/entry", plan("Fix"))
+    _ = worlds.secretly_either(
+      owner: ann,
+      outsiders: [olga, bo, anonymous()],
+      () => ann.put("{race}/entry", plan("Fogg", `{"action":"wait"}`)),
+      () => ann.put(
+        "{race}/entry",
+        plan("Fogg", `{"action":"pay_more"}`).replace("Local", "Arrow"),
+      ),
+    )
+
+    wait(1h)
+    for _ in 0..8 {
+      wait(30m)
+      expect bo.get("{race}/standings").int_at("travelers.size") == 2
+    }
+
+    expect olga.delete(race).status() == 409 and bo.delete("{race}/entry").status() == 409
+  })
+}
+
 // A member with an entry in one race that's running, and in one that's still open.
 fn set_up_customer(name: Str) -> Customer {
   member = sign_up(name)

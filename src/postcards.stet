@@ -8,10 +8,11 @@ import ./backup { Action }
 import ./course { RunId }
 import ./delays { Board }
 import ./departures { Departure, describe }
+import ./journey { Postcard }
 import ./paging { Page, Wanted }
 import ./race_time { moment_of }
 import ./setup { Setup }
-import ./state { database, Postcard }
+import ./state { database }
 
 pub fn add_routes(edit router: http.Router<Text>) { router.read("GET /races/:id/postcards", list) }
 

@@ -33,7 +33,13 @@ pub fn RaceClock.minute_at(self, real_time: Moment) -> Minute {
   (@starts_at.ms() + elapsed * @speed).floor_div(ms_per_minute)
 }
 
+pub spec fn RaceClock.real_ms_of(self, minute: Int) -> Int {
+  @starts_at.ms() + (minute * ms_per_minute - @starts_at.ms()).ceil_div(@speed)
+}
+
 pub fn RaceClock.real_time_of(self, minute: Minute) -> Moment {
+  claim result.ms() == @real_ms_of(minute)
+
   ahead = minute * ms_per_minute - @starts_at.ms()
   Moment.from_ms(@starts_at.ms() + ahead.ceil_div(@speed))
 }

@@ -1,16 +1,9 @@
 import server/saved_state
+import ./scenes { sample_journey }
 
 test "a removed entry's postcards are swept up, and nobody else's are" {
   var state = State {}, tx = saved_state.fake_tx("", Moment.epoch())
-  postcard = Postcard {
-    sent_at: 0,
-    news: :set_out,
-    skipped: none,
-    city: 0,
-    spent: 0,
-    next_departure: 0,
-  }
-
+  (_, postcard) = sample_journey()
   for player in ["ann", "bo"] {
     state.postcards.put(("race", player, 0), Private(player, postcard))
   }

@@ -1,6 +1,8 @@
 // What the tests of the server share. A scene begins on Monday 2027-03-01, just after 09:00 UTC.
 import json
 import server/scenarios { TestClient, anonymous, as_user }
+import ./journey { Journey, Postcard, set_out }
+import ./setup { NewRace }
 
 pub fn sign_up(name: Str) -> TestClient {
   as_user(name).with_login(anonymous().post("/join", "name={name}&password={name}+password", :form))
@@ -40,4 +42,10 @@ pub fn plan(traveler: Str, if_missed: Str = "") -> Text {
   legs = "Packet Local Sleeper".words()
     .map(service => json.object().put("service", service).put("date", "2027-03-01").finish())
   "\{\"traveler\":{json.quote(traveler)},\"itinerary\":[{legs.join(",")}],\"if_missed\":[{if_missed}]}"
+}
+
+// A traveler at the start of the dash with that entry, and their first postcard.
+pub fn sample_journey() -> (Journey, Postcard) {
+  race = json.decode<NewRace>(dash)
+  set_out("Fogg", [0, 1, 3], [], race.set_up("fresh"), race.clock())
 }

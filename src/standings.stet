@@ -2,9 +2,10 @@
 import json { Json }
 import server/http { Request, SignedIn }
 import server/verbs { Verbs }
+import ./journey { Progress }
 import ./race_time { moment_of }
 import ./setup { Setup }
-import ./state { database, Journey, Phase }
+import ./state { database, Phase }
 import ./traveler { Status }
 
 pub fn add_routes(edit router: http.Router<Text>) { router.read("GET /races/:id/standings", show) }
@@ -35,7 +36,7 @@ fn show(_: SignedIn<Text>, request: Request, id: Str) -> Standings {
     for row in state.journeys.all().under(id) {
       // A member who has just left still has rows, until a job removes them.
       agent = members.get(row.key().1) else continue
-      travelers.push(standing(setup, row.value(), agent.name))
+      travelers.push(standing(setup, row.value().progress(), agent.name))
     }
 
     rank(edit travelers)
@@ -53,16 +54,16 @@ table status_name(status: Status) -> Str {
   :out_of_time => "out_of_time"
 }
 
-fn standing(setup: Setup, journey: Journey, agent: Str) -> Standing {
-  (traveler, course, cities) = (journey.traveler, setup.course, setup.timetable.cities)
+fn standing(setup: Setup, traveler: Progress, agent: Str) -> Standing {
+  (course, cities) = (setup.course, setup.timetable.cities)
   var shown = Standing {
-    traveler: journey.name,
+    traveler: traveler.name,
     agent,
     status: status_name(traveler.status),
-    location: cities[traveler.position.city].name,
-    stops_visited: traveler.position.next_stop - traveler.skipped.size,
+    location: cities[traveler.city].name,
+    stops_visited: traveler.stops_visited,
     skipped: traveler.skipped.map(city => cities[city].name),
-    spent: traveler.position.spent,
+    spent: traveler.spent,
   }
 
   if traveler.status is :aboard(id) {

@@ -4,11 +4,11 @@ import server/private_rows { Private }
 import server/saved_state { Tx }
 import server/store
 import ./backup { Instructions }
-import ./course { CityId, Name, RunId }
+import ./course { Name, RunId }
 import ./itinerary { Itinerary }
+import ./journey { Journey, JourneyIndexes, Postcard }
 import ./race_time { Minute, RaceClock }
 import ./setup { Setup }
-import ./traveler { News, Traveler }
 
 // `has_started` keeps a race shut to entries even if the machine's clock is set back.
 pub data Race {
@@ -52,26 +52,6 @@ pub data EntryIndexes { player: store.Index<Text> }
 
 pub EntryIndexes is store.Indexes<EntryKey, Private<Entry>> {
   fn add_keys(edit self, key: EntryKey, _entry: Private<Entry>) { @player.add(key.1) }
-}
-
-// Each entry gets one when its race starts. `wakes_at` is the real time of the traveler's next
-// step.
-pub data Journey { name: Name, traveler: Traveler, wakes_at: Moment? }
-
-pub data JourneyIndexes { wakes: store.Due }
-
-pub JourneyIndexes is store.Indexes<EntryKey, Journey> {
-  fn add_keys(edit self, _key: EntryKey, journey: Journey) { @wakes.add(journey.wakes_at) }
-}
-
-// `skipped` is a stop that the traveler has just decided to leave out.
-pub data Postcard {
-  sent_at: Minute,
-  news: News,
-  skipped: CityId?,
-  city: CityId,
-  spent: Size,
-  next_departure: RunId?,
 }
 
 // Removed entries can leave more postcards than one change should touch, so a job sweeps them up.

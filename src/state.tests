@@ -2,7 +2,7 @@
 // would notice if a rule were weakened or removed.
 import json
 import ./itinerary { Leg }
-import ./scenes { dash, stormy_dash }
+import ./scenes { dash, sample_journey, stormy_dash }
 import ./setup { NewRace }
 
 fn add_race(edit state: State, organizer: Str, id: Str, text: Str = dash) {
@@ -33,15 +33,7 @@ fn is_allowed(user_id: Str, make_edit: fn(edit State), now: Moment = Moment.epoc
   var before = State {}
   add_race(edit before, "olga", "race")
   enter(edit before, "ann")
-  postcard = Postcard {
-    sent_at: 0,
-    news: :set_out,
-    skipped: none,
-    city: 0,
-    spent: 0,
-    next_departure: 0,
-  }
-
+  (_, postcard) = sample_journey()
   before.postcards.put(("race", "ann", 0), Private("ann", postcard))
   var after = copy before, tx = saved_state.fake_tx(user_id, now)
   make_edit(edit after)
@@ -79,8 +71,7 @@ test "no plan is saved once its race has started" {
 }
 
 test "no member moves a traveler" {
-  traveler = Traveler(json.decode<NewRace>(dash).set_up("fresh").course, [0], [])
-  journey = Journey { name: "Fogg", traveler, wakes_at: none }
+  (journey, _) = sample_journey()
   expect is_allowed("", state => state.journeys.put(("race", "ann"), journey))
   expect not is_allowed("ann", state => state.journeys.put(("race", "ann"), journey))
 }
