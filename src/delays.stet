@@ -70,6 +70,11 @@ fn with_delay(run: Run, delay: Delay?) -> Run {
   Run { ..run, departs, arrives: run.arrives + minutes }
 }
 
+pub fn Schedule.run_count(self) -> Size { @fates.size }
+
+// The run as the timetable has it.
+pub fn Schedule.scheduled(self, id: RunId) -> Run { @fates[id].run }
+
 // For claims, what the timetable says of a run. An id that's no run's gets 0.
 pub spec fn Schedule.size(self) -> Int { @fates.size }
 pub spec fn Schedule.from(self, id: Int) -> Int { @fates.get(id)?.run.from else 0 }
@@ -94,12 +99,12 @@ pub spec fn Schedule.actual_arrival(self, id: Int) -> Int {
 // What anyone can know of the runs at the minute `now`.
 pub type Board { source: read Schedule, pub readonly now: Minute }
 
+// src/main.stet lists the few functions that may choose the minute.
 pub fn Schedule.board_at(self, now: Minute) -> Board { Board { source: self, now } }
 
-pub fn Board.run_count(self) -> Size { @source.fates.size }
+pub fn Board.run_count(self) -> Size { @source.run_count() }
 
-// The run as the timetable has it.
-pub fn Board.scheduled(self, id: RunId) -> Run { @source.fates[id].run }
+pub fn Board.scheduled(self, id: RunId) -> Run { @source.scheduled(id) }
 
 pub spec fn Board.schedule(self) -> Schedule { @source }
 

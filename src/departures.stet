@@ -5,6 +5,7 @@ import server/http { Request, SignedIn }
 import server/verbs { Verbs }
 import ./course { Money, RunId }
 import ./delays { Board }
+import ./race_time { present }
 import ./setup { Setup }
 import ./state { database }
 import ./timetable { Vehicle }
@@ -47,10 +48,10 @@ data Wanted is http.Query { date: Date, city: Text? }
 data Departures is Json { departures: List<Departure> }
 
 fn list(_: SignedIn<Text>, request: Request, id: Str, wanted: Wanted) -> Departures {
-  now = Clock.now()
+  now = present()
   database.read(request, state => {
     (race, setup) = state.race(id)
-    board = setup.schedule.board_at(race.clock.minute_at(now))
+    board = race.board(setup, now)
     city = wanted.city.map(name => setup.timetable.city_named(name, "city"))
     day = wanted.date.day_number()
 

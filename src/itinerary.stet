@@ -38,11 +38,10 @@ pub fn book(setup: Setup, legs: Itinerary) -> List<RunId> {
 
   claim if succeeds { is_in_time(setup, result) }
 
-  course = setup.course
-  board = setup.schedule.board_at(course.opens - 1)
+  (course, schedule) = (setup.course, setup.schedule)
   var run_ids = Map<(Size, Int), RunId>()
-  for id in 0..board.run_count() {
-    run = board.scheduled(id)
+  for id in 0..schedule.run_count() {
+    run = schedule.scheduled(id)
     run_ids[(run.service, run.day)] = id
   }
 
@@ -63,7 +62,7 @@ pub fn book(setup: Setup, legs: Itinerary) -> List<RunId> {
     id = run_ids.get((service, leg.date.day_number()))
       else fail invalid("{field}.date", "isn't a day of the race on which that service runs")
 
-    run = board.scheduled(id)
+    run = schedule.scheduled(id)
     if course.obstacle(position, run) is some(obstacle) {
       fail invalid(field, "{complaint(obstacle)}")
     }

@@ -3,7 +3,7 @@
 import server/store
 import ./backup { Instructions }
 import ./course { CityId, Name, RunId }
-import ./delays { Board }
+import ./delays { Board, Schedule }
 import ./race_time { Minute, RaceClock }
 import ./setup { Setup }
 import ./traveler { News, Status, Traveler }
@@ -55,6 +55,13 @@ pub type Postcard {
 pub Postcard is store.Row
 pub Postcard is Equal
 
+// A postcard shows the board as it was when it was sent, so it reads the same ever after.
+pub fn Postcard.board(self, setup: Setup) -> Board {
+  claim result.now == @sent_at
+
+  setup.schedule.board_at(@sent_at)
+}
+
 fn postcard(traveler: Traveler, board: Board, news: News, skipped: CityId?) -> Postcard {
   Postcard {
     sent_at: board.now,
@@ -82,20 +89,36 @@ pub fn set_out(
   take instructions: Instructions,
   setup: Setup,
   clock: RaceClock,
+  now: Moment,
 ) -> (Journey, Postcard) {
+  claim before Schedule.board_at(_, minute) { clock.real_ms_of(minute) <= now.ms() }
   claim if is_plan(setup.course, setup.schedule, legs) { result.0.is_sound(setup, clock) }
   claim result.1.sent_at == setup.course.opens
+
+  wakes_at = clock.real_time_of(setup.course.opens)
+  if now < wakes_at { panic("a race isn't started early") }
 
   board = setup.schedule.board_at(setup.course.opens)
   traveler = Traveler(setup.course, legs, instructions)
   first = postcard(traveler, board, :set_out, skipped: none)
-  (Journey { name, traveler, wakes_at: clock.real_time_of(board.now) }, first)
+  (Journey { name, traveler, wakes_at }, first)
 }
 
 // Takes the steps that are due, and returns their postcards. Each goes by the minute for which it
 // was scheduled. After an outage this is called once for each step that was missed, and the race
 // goes just as it would have.
-pub fn Journey.wake(edit self, setup: Setup, clock: RaceClock) -> List<Postcard> {
+pub fn Journey.wake(edit self, setup: Setup, clock: RaceClock, now: Moment) -> List<Postcard> {
+  require @wakes_at is some(moment) and moment <= now
+
+  // No step looks at the board for a minute that the race's clock hasn't reached.
+  claim before Schedule.board_at(_, minute) {
+    if (old self).is_on_time(clock) { clock.real_ms_of(minute) <= now.ms() }
+  }
+
+  claim if (old self).is_on_time(clock) {
+    @is_on_time(clock) and every card in result { clock.real_ms_of(card.sent_at) <= now.ms() }
+  }
+
   claim if (old self).is_sound(setup, clock) { @is_sound(setup, clock) }
 
   // Several steps can fall at one real time, and a job has to leave its row with another.
@@ -103,6 +126,9 @@ pub fn Journey.wake(edit self, setup: Setup, clock: RaceClock) -> List<Postcard>
   var cards = List<Postcard>()
   while @wakes_at == woke_at and @traveler.due is some(minute) {
     invariant if (old self).is_sound(setup, clock) { @is_sound(setup, clock) }
+    invariant if (old self).is_on_time(clock) {
+      @is_on_time(clock) and every card in cards { clock.real_ms_of(card.sent_at) <= now.ms() }
+    }
 
     board = setup.schedule.board_at(minute)
     earlier_skips = @traveler.skipped.size

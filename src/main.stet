@@ -11,8 +11,10 @@ import server/private_rows
 import server/saved_state
 import ./access
 import ./accounts
+import ./delays
 import ./departures
 import ./entries
+import ./journey
 import ./postcards
 import ./races
 import ./running
@@ -21,6 +23,17 @@ import ./state { database }
 
 // An entry or a postcard is read only for its player, or to send an entry's traveler off.
 claim never uses private_rows.read_as except [access.viewer_for, access.entry_for_start]
+
+// Delays are read only as of now, or as of a step that has come due. The seed is read only as of
+// now.
+claim never uses delays.Schedule.board_at except [
+  state.Race.board,
+  journey.Postcard.board,
+  journey.set_out,
+  journey.Journey.wake,
+]
+
+claim never uses delays.SealedSeed.open_at except [state.Race.seed]
 
 fn add_routes(edit router: http.Router<Text>) {
   accounts.add_routes(edit router)

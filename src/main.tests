@@ -323,7 +323,9 @@ test "during the race, nobody else can tell what Ann means to do next" with scen
       expect bo.get("{race}/standings").int_at("travelers.size") == 2
     }
 
-    expect olga.delete(race).status() == 409 and bo.delete("{race}/entry").status() == 409
+    outsiders = [olga, bo, anonymous()]
+    expect outsiders.map(outsider => outsider.delete(race).status()) == [409, 403, 401]
+    expect outsiders.map(outsider => outsider.delete("{race}/entry").status()) == [404, 409, 401]
   })
 }
 

@@ -40,9 +40,8 @@ fn list(caller: SignedIn<Text>, request: Request, id: Str, wanted: Wanted) -> Pa
   })
 }
 
-// A postcard shows the board as it was when it was sent, so it reads the same ever after.
 fn write(setup: Setup, postcard: Postcard) -> Card {
-  board = setup.schedule.board_at(postcard.sent_at)
+  board = postcard.board(setup)
   city = setup.timetable.cities[postcard.city]
   Card {
     sent_at: city.local_time(postcard.sent_at),

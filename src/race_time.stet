@@ -16,6 +16,11 @@ pub fn local_text(minute: Minute, place: Zone) -> Text {
   place.format("%FT%T%:z", moment_of(minute))
 }
 
+// The time on the real clock. Only `present` makes one, so nobody can pass off a later time as it.
+pub check Present { pub readonly moment: Moment }
+
+pub fn present() -> Present { Present { moment: Clock.now() } }
+
 // How many race minutes pass in a real one. The fastest runs a day each second.
 pub type Speed = Int where 1 <= it <= 86_400
 

@@ -9,7 +9,7 @@ import ./access
 import ./course { Minutes, Money }
 import ./delays { Odds }
 import ./paging { Page, Wanted }
-import ./race_time { moment_of }
+import ./race_time { moment_of, present }
 import ./setup { NewRace }
 import ./state { database, Phase, Race }
 import ./timetable { Cities, Services, invalid }
@@ -77,12 +77,12 @@ data Details is Json {
 }
 
 fn show(_: SignedIn<Text>, request: Request, id: Str) -> Details {
-  now = Clock.now()
+  now = present()
   database.read(request, state => {
     (race, setup) = state.race(id)
     (course, cities) = (setup.course, setup.timetable.cities)
     Details {
-      summary: format.Flat(summary(id, race, now)),
+      summary: format.Flat(summary(id, race, now.moment)),
       closes_at: moment_of(course.closes),
       entries: state.entries.count_under(id),
       purse: course.purse,
@@ -90,7 +90,7 @@ fn show(_: SignedIn<Text>, request: Request, id: Str) -> Details {
       skip_penalty_minutes: course.skip_penalty,
       delays: setup.odds,
       organizer_chose_seed: setup.organizer_chose_seed,
-      seed: setup.seed.open_at(race.clock.minute_at(now)),
+      seed: race.seed(setup, now),
       cities,
       services: setup.timetable.services,
     }

@@ -19,22 +19,23 @@ pub fn add_jobs(edit router: http.Router<Text>) {
   )
 }
 
-fn start_race(edit state: State, edit _tx: Tx, id: Str) {
+fn start_race(edit state: State, edit tx: Tx, id: Str) {
   (race, setup) = state.race(id)
   _ = state.races.update(id, row => { row.has_started = true })
 
   for (key, stored) in state.entries.all().under(id).to_list() {
     entry = access.entry_for_start(stored)
-    (journey, postcard) = set_out(entry.traveler, entry.runs, entry.instructions, setup, race.clock)
+    (journey, postcard) =
+      set_out(entry.traveler, entry.runs, entry.instructions, setup, race.clock, tx.now)
     state.journeys.insert(key, journey)
     send(edit state, key, postcard)
   }
 }
 
-fn wake(edit state: State, edit _tx: Tx, key: EntryKey) {
+fn wake(edit state: State, edit tx: Tx, key: EntryKey) {
   (race, setup) = state.race(key.0)
   var journey = state.journeys.get(key) else panic("a row that's due is there")
-  for postcard in journey.wake(setup, race.clock) { send(edit state, key, postcard) }
+  for postcard in journey.wake(setup, race.clock, tx.now) { send(edit state, key, postcard) }
   state.journeys.put(key, journey)
 }
 

@@ -47,5 +47,5 @@ pub fn plan(traveler: Str, if_missed: Str = "") -> Text {
 // A traveler at the start of the dash with that entry, and their first postcard.
 pub fn sample_journey() -> (Journey, Postcard) {
   race = json.decode<NewRace>(dash)
-  set_out("Fogg", [0, 1, 3], [], race.set_up("fresh"), race.clock())
+  set_out("Fogg", [0, 1, 3], [], race.set_up("fresh"), race.clock(), race.starts_at)
 }

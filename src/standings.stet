@@ -67,7 +67,7 @@ fn standing(setup: Setup, traveler: Progress, agent: Str) -> Standing {
   }
 
   if traveler.status is :aboard(id) {
-    run = setup.schedule.board_at(course.opens).scheduled(id)
+    run = setup.schedule.scheduled(id)
     shown.aboard = setup.timetable.services[run.service].name
   }
 

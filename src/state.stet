@@ -5,9 +5,10 @@ import server/saved_state { Tx }
 import server/store
 import ./backup { Instructions }
 import ./course { Name, RunId }
+import ./delays { Board }
 import ./itinerary { Itinerary }
 import ./journey { Journey, JourneyIndexes, Postcard }
-import ./race_time { Minute, RaceClock }
+import ./race_time { Minute, Present, RaceClock }
 import ./setup { Setup }
 
 // `has_started` keeps a race shut to entries even if the machine's clock is set back.
@@ -24,6 +25,18 @@ pub type Phase = open | running | over
 pub fn Race.phase(self, now: Moment) -> Phase {
   if now < @clock.starts_at and not @has_started { return :open }
   if @clock.minute_at(now) <= @closes { :running } else { :over }
+}
+
+// What's known of the runs right now.
+pub fn Race.board(self, setup: Setup, now: Present) -> Board {
+  claim result.now == @clock.minute_at(now.moment)
+
+  setup.schedule.board_at(@clock.minute_at(now.moment))
+}
+
+// Returns none until the race is over.
+pub fn Race.seed(self, setup: Setup, now: Present) -> Text? {
+  setup.seed.open_at(@clock.minute_at(now.moment))
 }
 
 pub data RaceIndexes { organizer: store.Index<Text>, starts: store.Due }
