@@ -20,6 +20,11 @@ pub fn SealedSeed.open_at(self, now: Minute) -> Text? {
   if now > @until { @seed } else { none }
 }
 
+// The two are the same, or `now` is too soon to open either.
+pub spec fn SealedSeed.looks_like(self, other: SealedSeed, now: Int) -> Bool {
+  @until == other.until and (now <= @until or @seed == other.seed)
+}
+
 pub type Percent = Int where 0 <= it <= 100
 
 // How often runs are late, by how much at most, and how long before a run leaves that can be known.
@@ -94,6 +99,17 @@ pub spec fn Schedule.actual_departure(self, id: Int) -> Int {
 pub spec fn Schedule.actual_arrival(self, id: Int) -> Int {
   Fate { run, delay } = @fates.get(id) else return 1
   run.arrives + (delay?.minutes else 0)
+}
+
+// The two have the same runs, and differ only in delays that neither has announced by `now`.
+pub spec fn Schedule.looks_like(self, other: Schedule, now: Int) -> Bool {
+  @fates.size == other.fates.size and every id, fate in @fates {
+    fate.run == other.fates[id].run and fate.announced_by(now) == other.fates[id].announced_by(now)
+  }
+}
+
+spec fn Fate.announced_by(self, now: Int) -> Delay? {
+  if @delay is some(late) and late.announced_at <= now { late } else { none }
 }
 
 // What anyone can know of the runs at the minute `now`.

@@ -3,11 +3,11 @@ import json { Json }
 import time { Date }
 import server/http { Request, SignedIn }
 import server/verbs { Verbs }
-import ./course { Money, RunId }
+import ./course { CityId, Money, RunId }
 import ./delays { Board }
-import ./race_time { present }
+import ./race_time { Present, present }
 import ./setup { Setup }
-import ./state { database }
+import ./state { database, Race }
 import ./timetable { Vehicle }
 
 pub fn add_routes(edit router: http.Router<Text>) { router.read("GET /races/:id/departures", list) }
@@ -51,18 +51,36 @@ fn list(_: SignedIn<Text>, request: Request, id: Str, wanted: Wanted) -> Departu
   now = present()
   database.read(request, state => {
     (race, setup) = state.race(id)
-    board = race.board(setup, now)
     city = wanted.city.map(name => setup.timetable.city_named(name, "city"))
-    day = wanted.date.day_number()
-
-    var departures = List<Departure>()
-    for run_id in 0..board.run_count() {
-      run = board.scheduled(run_id)
-      if run.day == day and (city is none or city == run.from) {
-        departures.push(describe(setup, board, run_id))
-      }
-    }
-
-    Departures { departures }
+    on_day(race, setup, now, wanted.date.day_number(), city)
   })
+}
+
+fn on_day(race: Race, setup: Setup, now: Present, day: Int, city: CityId?) -> Departures {
+  board = race.board(setup, now)
+  var departures = List<Departure>()
+  for id in 0..board.run_count() {
+    run = board.scheduled(id)
+    if run.day == day and (city is none or city == run.from) {
+      departures.push(describe(setup, board, id))
+    }
+  }
+
+  Departures { departures }
+}
+
+pub proof fn departures_keep_secrets(
+  race: Race,
+  one: Setup,
+  other: Setup,
+  now: Present,
+  day: Int,
+  city: CityId?,
+) {
+  require one.looks_like(other, race.clock.minute_at(now.moment))
+
+  claim if on_day(race, one, now, day, city) returns first
+      and on_day(race, other, now, day, city) returns second {
+    first == second
+  }
 }

@@ -85,3 +85,11 @@ fn phrase(setup: Setup, board: Board, id: RunId) -> Text {
   service = setup.timetable.services[board.scheduled(id).service]
   "the {service.name} to {service.to}"
 }
+
+pub proof fn postcard_keeps_secrets(one: Setup, other: Setup, postcard: Postcard) {
+  require one.looks_like(other, postcard.sent_at)
+
+  claim if write(one, postcard) returns first and write(other, postcard) returns second {
+    first == second
+  }
+}

@@ -9,8 +9,8 @@ import ./access
 import ./course { Minutes, Money }
 import ./delays { Odds }
 import ./paging { Page, Wanted }
-import ./race_time { moment_of, present }
-import ./setup { NewRace }
+import ./race_time { Present, moment_of, present }
+import ./setup { NewRace, Setup }
 import ./state { database, Phase, Race }
 import ./timetable { Cities, Services, invalid }
 
@@ -80,21 +80,41 @@ fn show(_: SignedIn<Text>, request: Request, id: Str) -> Details {
   now = present()
   database.read(request, state => {
     (race, setup) = state.race(id)
-    (course, cities) = (setup.course, setup.timetable.cities)
-    Details {
-      summary: format.Flat(summary(id, race, now.moment)),
-      closes_at: moment_of(course.closes),
-      entries: state.entries.count_under(id),
-      purse: course.purse,
-      route: ([course.origin] + course.stops).map(city => cities[city].name),
-      skip_penalty_minutes: course.skip_penalty,
-      delays: setup.odds,
-      organizer_chose_seed: setup.organizer_chose_seed,
-      seed: race.seed(setup, now),
-      cities,
-      services: setup.timetable.services,
-    }
+    details(id, race, setup, state.entries.count_under(id), now)
   })
+}
+
+fn details(id: Str, race: Race, setup: Setup, entries: Int, now: Present) -> Details {
+  (course, cities) = (setup.course, setup.timetable.cities)
+  Details {
+    summary: format.Flat(summary(id, race, now.moment)),
+    closes_at: moment_of(course.closes),
+    entries,
+    purse: course.purse,
+    route: ([course.origin] + course.stops).map(city => cities[city].name),
+    skip_penalty_minutes: course.skip_penalty,
+    delays: setup.odds,
+    organizer_chose_seed: setup.organizer_chose_seed,
+    seed: race.seed(setup, now),
+    cities,
+    services: setup.timetable.services,
+  }
+}
+
+pub proof fn details_keep_secrets(
+  id: Text,
+  race: Race,
+  one: Setup,
+  other: Setup,
+  entries: Int,
+  now: Present,
+) {
+  require one.looks_like(other, race.clock.minute_at(now.moment))
+
+  claim if details(id, race, one, entries, now) returns first
+      and details(id, race, other, entries, now) returns second {
+    identical(first, second)
+  }
 }
 
 fn delete(caller: SignedIn<Text>, request: Request, id: Str) -> Response {

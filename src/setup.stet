@@ -33,10 +33,20 @@ pub data Setup {
   organizer_chose_seed: Bool,
 }
 
+// The two differ only in what's still secret at `now`: the seed, and delays that aren't announced.
+pub spec fn Setup.looks_like(self, other: Setup, now: Int) -> Bool {
+  identical(other, Setup { ..self, schedule: other.schedule, seed: other.seed })
+    and @schedule.looks_like(other.schedule, now)
+    and @seed.looks_like(other.seed, now)
+}
+
 pub fn NewRace.clock(self) -> RaceClock { RaceClock { starts_at: @starts_at, speed: @speed } }
 
 // `fresh_seed` is used unless the organizer chose one.
 pub fn NewRace.set_up(self, fresh_seed: Seed) -> Setup {
+  // The seed stays sealed up to the closing minute.
+  claim if succeeds { result.seed.open_at(result.course.closes) is none }
+
   timetable = Timetable { cities: @cities, services: @services }
   course = @course(timetable)
   runs = timetable.runs(course.opens, course.closes)

@@ -98,3 +98,19 @@ fn rank(edit travelers: List<Standing>) {
     }
   }
 }
+
+// A standing depends on no delay at all, except through what its traveler has done.
+pub proof fn standing_keeps_secrets(
+  one: Setup,
+  other: Setup,
+  now: Int,
+  traveler: Progress,
+  agent: Text,
+) {
+  require one.looks_like(other, now)
+
+  claim if standing(one, traveler, agent) returns first
+      and standing(other, traveler, agent) returns second {
+    first == second
+  }
+}
