@@ -101,6 +101,10 @@ pub spec fn Schedule.actual_arrival(self, id: Int) -> Int {
   run.arrives + (delay?.minutes else 0)
 }
 
+pub spec fn Schedule.is_quiet_before(self, minute: Int) -> Bool {
+  every fate in @fates { fate.announced_by(minute - 1) is none }
+}
+
 // The two have the same runs, and differ only in delays that neither has announced by `now`.
 pub spec fn Schedule.looks_like(self, other: Schedule, now: Int) -> Bool {
   @fates.size == other.fates.size and every id, fate in @fates {

@@ -3,9 +3,9 @@ import json
 import tasks
 import server/access_test { Customer }
 import server/request_search
-import server/scenarios { anonymous, day, kill, start, wait }
+import server/scenarios { Reply, TestClient, anonymous, day, kill, start, wait }
 import server/two_worlds
-import ./scenes { dash, organize, plan, sign_up, stormy_dash }
+import ./scenes { dash, organize, plan, sign_up, stormy_dash, twin_dashes }
 
 fn with_server(scenario: fn()) { scenarios.run(main, scenario) }
 
@@ -327,6 +327,39 @@ test "during the race, nobody else can tell what Ann means to do next" with scen
     expect outsiders.map(outsider => outsider.delete(race).status()) == [409, 403, 401]
     expect outsiders.map(outsider => outsider.delete("{race}/entry").status()) == [404, 409, 401]
   })
+}
+
+test "nobody can tell two seeds apart until a delay that differs is announced" with scenarios {
+  set_time_limit(5m)
+  two_worlds.run(with_server, worlds => {
+    (olga, ann) = (sign_up("olga"), sign_up("ann"))
+
+    // Not even Olga can read the seed, so her own entry is how she tells the worlds apart.
+    created = worlds.secretly_either(
+      owner: olga,
+      outsiders: [ann],
+      () => organize_and_enter(olga, twin_dashes[0], ""),
+      () => organize_and_enter(olga, twin_dashes[1], `{"action":"wait"}`),
+    )
+
+    race = "/races/{created.text_at("id")}"
+    expect ann.put("{race}/entry", plan("Fogg", `{"action":"pay_more"}`)).status() == 204
+    for _ in 0..9 {
+      wait(30m)
+      for part in ["", "/departures?date=2027-03-01", "/postcards", "/standings"] {
+        expect ann.get(race + part).status() == 200
+      }
+    }
+
+    expect ann.get("{race}/postcards").contains("made new plans. Next is the Arrow")
+    expect ann.delete(race).status() == 403 and ann.delete("{race}/entry").status() == 409
+  })
+}
+
+fn organize_and_enter(organizer: TestClient, race: Str, if_missed: Str) -> Reply {
+  created = organizer.post("/races", race)
+  _ = organizer.put("/races/{created.text_at("id")}/entry", plan("Fix", if_missed))
+  created
 }
 
 // A member with an entry in one race that's running, and in one that's still open.

@@ -32,6 +32,13 @@ pub const dash = """
 // The same race, with every run late by up to two hours.
 pub const stormy_dash = dash.replace(`"percent":0`, `"percent":100`)
 
+// Two stormy races that differ only in their seeds. In both the Packet is 36 minutes late, which
+// is announced at minute 80. Nothing else is announced in either before minute 218.
+pub const twin_dashes = [
+  stormy_dash.replace("fogg", "seed 409"),
+  stormy_dash.replace("fogg", "seed 418"),
+]
+
 // Returns the race's path.
 pub fn organize(organizer: TestClient, race: Str = dash) -> Text {
   "/races/{organizer.post("/races", race).text_at("id")}"

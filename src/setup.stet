@@ -44,6 +44,11 @@ pub fn NewRace.clock(self) -> RaceClock { RaceClock { starts_at: @starts_at, spe
 
 // `fresh_seed` is used unless the organizer chose one.
 pub fn NewRace.set_up(self, fresh_seed: Seed) -> Setup {
+  claim if succeeds {
+    result.course.opens == @clock().first_minute()
+      and result.schedule.is_quiet_before(result.course.opens)
+  }
+
   // The seed stays sealed up to the closing minute.
   claim if succeeds { result.seed.open_at(result.course.closes) is none }
 

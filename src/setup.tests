@@ -1,4 +1,4 @@
-import ./scenes { stormy_dash }
+import ./scenes { stormy_dash, twin_dashes }
 
 // Each run's delay, and the race minute at which the board first shows it.
 fn announcements(race: Str, fresh_seed: Seed) -> List<(Int, Int)> {
@@ -20,4 +20,9 @@ test "a known seed gives a known race, whether the organizer or the server chose
     == [(111, 65), (108, 4), (30, 406), (73, 1152), (27, 1406), (14, 1772), (61, 2527)]
   expect announcements(stormy_dash.replace(`"seed":"fogg",`, ""), "Passepartout à Suez")
     == [(71, 68), (59, 242), (64, 198), (18, 1266), (51, 1424), (72, 1653), (13, 2366)]
+}
+
+test "the twin races begin alike, and then differ" {
+  expect announcements(twin_dashes[0], "unused")[..3] == [(36, 80), (120, 302), (99, 355)]
+  expect announcements(twin_dashes[1], "unused")[..3] == [(36, 80), (80, 274), (67, 218)]
 }

@@ -23,8 +23,16 @@ pub data Race {
 pub type Phase = open | running | over
 
 pub fn Race.phase(self, now: Moment) -> Phase {
-  if now < @clock.starts_at and not @has_started { return :open }
+  // The race's clock counts whole milliseconds, and `starts_at` may have a fraction of one.
+  if now.ms() < @clock.starts_at.ms() and not @has_started { return :open }
   if @clock.minute_at(now) <= @closes { :running } else { :over }
+}
+
+// No delay is announced before a race's first minute, so none is known while a plan can change.
+pub proof fn entries_close_before_the_first_minute(race: Race, now: Moment) {
+  claim if race.phase(now) returns :open and race.clock.minute_at(now) returns minute {
+    minute < race.clock.first_minute()
+  }
 }
 
 // What's known of the runs right now.

@@ -99,3 +99,12 @@ test "a race has at most 200 entries, and a member at most 1,000" {
   saved_state.run_rules(before, after, edit tx)
   expect (tx.broken_rule is not none) == is_over_limit
 }
+
+test "entries are shut once the race's clock has started, even by a fraction of a millisecond" {
+  var state = State {}
+  add_race(edit state, "olga", "race", dash.replace("10:00:00Z", "10:00:00.0005Z"))
+  (race, setup) = state.race("race")
+  now = json.decode<NewRace>(dash).starts_at
+  expect race.clock.minute_at(now) == setup.course.opens
+  expect race.phase(now) is :running and race.phase(now - 1ms) is :open
+}
