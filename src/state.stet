@@ -111,8 +111,19 @@ pub fn State.is_in_use(self, id: Str, now: Moment) -> Bool {
   @entries.count_under(id) > own_entries and now < race.clock.real_time_of(race.closes) + 24h * 7
 }
 
+spec fn State.has_no_new_entry(self, earlier: State) -> Bool {
+  every key: EntryKey {
+    @entries.row(key) is none or identical(@entries.row(key), earlier.entries.row(key))
+  }
+}
+
 pub fn State.remove_race(edit self, id: Str, now: Moment) {
-  for key in @entries.all().under(id).keys() { @remove_entry(key, now) }
+  for key in @entries.all().under(id).keys() {
+    invariant @has_no_new_entry(old self)
+
+    @remove_entry(key, now)
+  }
+
   @races.remove(id)
   @setups.remove(id)
 }
@@ -129,10 +140,14 @@ pub fn State.remove_member(edit self, edit tx: Tx, _member_id: Str) {
   State { races: _, setups: _, entries: _, journeys: _, postcards: _, discarded: _ } = self
 
   for key in @entries.all_with_key(it => it.player, tx.user_id).keys() {
+    invariant @has_no_new_entry(old self)
+
     @remove_entry(key, tx.now)
   }
 
   for id in @races.all_with_key(it => it.organizer, tx.user_id).keys() {
+    invariant @has_no_new_entry(old self)
+
     if not @is_in_use(id, tx.now) { @remove_race(id, tx.now) }
   }
 }
@@ -152,7 +167,8 @@ pub State is saved_state.Stored {
         (none, none) => true
       },
     )
-    tx.guard_rule("only its organizer adds or removes a race", only_organizer)
+    kept_only_organizer = tx.keeps_rule("only its organizer adds or removes a race", only_organizer)
+    proved require kept_only_organizer
 
     race_is_kept = races.all_changes(
       before.races,
@@ -162,23 +178,27 @@ pub State is saved_state.Stored {
 
     setup_is_fixed =
       setups.all_changes(before.setups, (id, _, _) => races.has(id) != before.races.has(id))
-    tx.guard_rule("a race keeps its timetable and its delays", setup_is_fixed)
+    kept_setup_is_fixed = tx.keeps_rule("a race keeps its timetable and its delays", setup_is_fixed)
+    proved require kept_setup_is_fixed
 
     only_own_entry = entries.all_changes(
       before.entries,
       ((id, player), _, _) => player == tx.user_id or not races.has(id),
     ) and entries.all_new_values(before.entries, entry => entry.owner, id => id == tx.user_id)
-    tx.guard_rule("a player changes only their own entry", only_own_entry)
+    kept_only_own_entry = tx.keeps_rule("a player changes only their own entry", only_own_entry)
+    proved require kept_only_own_entry
 
     in_time = entries.all_changes(before.entries, ((id, _), _, entry) => {
       entry is none or races.get(id)?.phase(tx.now) == :open
     })
 
-    tx.guard_rule("no plan is saved once its race has started", in_time)
+    kept_in_time = tx.keeps_rule("no plan is saved once its race has started", in_time)
+    proved require kept_in_time
 
     hands_off =
       journeys.all_changes(before.journeys, (_, _, journey) => journey is none or tx.user_id == "")
-    tx.guard_rule("no member moves a traveler", hands_off)
+    kept_hands_off = tx.keeps_rule("no member moves a traveler", hands_off)
+    proved require kept_hands_off
 
     cards_are_kept = postcards.all_changes(before.postcards, ((id, player, _), old_card, _) => {
       old_card is none or not entries.has((id, player))
