@@ -51,7 +51,6 @@ pub fn book(setup: Setup, legs: Itinerary) -> List<RunId> {
     invariant booked.size == index and is_in_time(setup, booked)
     invariant position.ready == ready_for(setup, booked) and position.ready >= course.opens
     invariant position.spent == fares(setup.schedule, booked) and position.spent <= course.purse
-    invariant if index > 0 { course.opens <= course.closes }
     invariant place_after(course, setup.schedule, origin, booked)
       == Place { city: position.city, next_stop: position.next_stop }
 

@@ -125,7 +125,6 @@ pub fn Journey.wake(edit self, setup: Setup, clock: RaceClock, now: Moment) -> L
   woke_at = @wakes_at
   var cards = List<Postcard>()
   while @wakes_at == woke_at and @traveler.due is some(minute) {
-    invariant if (old self).is_sound(setup, clock) { @is_sound(setup, clock) }
     invariant if (old self).is_on_time(clock) {
       @is_on_time(clock) and every card in cards { clock.real_ms_of(card.sent_at) <= now.ms() }
     }

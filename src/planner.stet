@@ -62,8 +62,6 @@ pub fn earliest_arrival(course: Course, board: Board, start: Position, budget: I
   departures = departures_from(board, start.ready)
   for at, (departs, id) in departures {
     invariant scan.is_filed(if at == 0 { start.ready } else { departures[at - 1].0 })
-    invariant scan.is_real(course, board, start, budget)
-    invariant is_heap(scan.under_way.items(), is_sooner)
     invariant every legs: List<RunId> {
       scan.covers_trip(course, board, start, budget, departures[..at], legs)
     }
@@ -94,10 +92,6 @@ fn departures_from(board: Board, ready: Minute) -> List<(Minute, RunId)> {
 
   var departures = List<(Minute, RunId)>()
   for id in 0..board.run_count() {
-    invariant every other in 0..id {
-      if board.shown_departure(other) >= ready { has_run(departures, other) }
-    }
-
     departs = board.expected(id).departs
     if departs >= ready { departures.push((departs, id)) }
   }
@@ -146,7 +140,6 @@ fn Scan.admit_arrivals(edit self, now: Minute) {
 
     arrival = @under_way.pop(is_sooner) else panic("it was just seen")
     for at, (next_stop, trail) in arrival.trails {
-      invariant @is_filed(now)
       invariant every way: Reached {
         if (old self).keeps(way) { @keeps(way) or brings(@trails, arrival, at, way) }
       }
@@ -187,14 +180,6 @@ fn Scan.ride(
 
   var arrival = Arrival { ready: course.ready_after(run), city: run.to, trails: [] }
   for stop in 0..course.stops.size {
-    invariant @is_filed(run.departs)
-    invariant @is_real(course, board, start, budget)
-    invariant holds_trails(@paths, arrival)
-    invariant (old @trails).is_prefix_of(@trails)
-    invariant every way: Reached {
-      if (old self).beats(way) { @beats(way) }
-    }
-
     invariant every way: Reached {
       if way.next_stop < stop
           and (old self).has_ready(way)
@@ -211,8 +196,6 @@ fn Scan.ride(
     trail = Trail { fare: u32(fare), leg_count: so_far.leg_count + 1, run: u32(id), previous }
     next_stop = course.stop_after(stop, run.to)
     spec path = extended(course, board, @paths[previous], id)
-    prove can_take(course, board, @paths[previous].end, id)
-    prove follow(course, board, start, path.legs) == path.end
     if next_stop == course.stops.size {
       @offer(Finish { arrives: run.arrives, trail })
     } else if @improves(run.to, next_stop, trail) {
@@ -247,7 +230,6 @@ fn Scan.best_route(self) -> Route? {
   best = try @best
   var legs = List<RunId>(), trail = best.trail
   while trail.leg_count > 0 {
-    invariant trail.previous < @trails.size
     invariant legs_of(@paths, trail) + legs.reversed() == legs_of(@paths, best.trail)
 
     legs.push(trail.run)

@@ -133,7 +133,6 @@ pub proof fn one_more_leg(
   }
 
   if legs.size > 0 {
-    prove (legs + [id])[1..] == legs[1..] + [id]
     one_more_leg(
       course,
       schedule,
@@ -166,6 +165,5 @@ pub proof fn trip_joins_up(course: Course, board: Board, start: Position, legs: 
       earlier,
       id,
     )
-    prove earlier + [id] == legs
   }
 }
