@@ -67,6 +67,29 @@ test "the race closes on a traveler who's still aboard, or still transferring" {
   expect news_with(late(30), closes: 50) == [(50, :arrived), (50, :out_of_time)]
 }
 
+test "skipping a last side trip finishes the race as the transfer ends, and no sooner" {
+  course = Course {
+    transfer_minutes: [0, 5, 0],
+    origin: 0,
+    stops: [2, 1],
+    purse: 3,
+    opens: 0,
+    closes: 999,
+    skip_penalty: 0,
+  }
+
+  outward = Run { service: 0, day: 0, from: 0, to: 1, departs: 0, arrives: 20, fare: 1 }
+  runs: List<Run> = [
+    outward,
+    Run { ..outward, service: 1, from: 1, to: 2, departs: 25, arrives: 30 },
+    Run { ..outward, service: 2, from: 2, to: 1, departs: 30, arrives: 40 },
+  ]
+
+  world = World { course, runs, delays: [late(1), none, none] }
+  ending = journey(world, [0, 1, 2], [Instruction { action: :skip_stop }]).last()?.after
+  expect ending?.status == :finished(26) and ending?.skipped == [2]
+}
+
 data Attempt { world: World, legs: List<RunId>, instructions: Instructions }
 
 // The plan is the tightest that the timetable allows, so that delays often break it.
