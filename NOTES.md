@@ -8,6 +8,8 @@ SPEC.md leaves these open. Each has the answer that the program gives today.
 - **What if no instruction works?** The traveler waits if that can finish, and otherwise pays what the purse allows, even past a `max_extra`. They never skip a stop unbidden. With no route at all they give up for good, even if a later delay would have opened one.
 - **What does skipping a stop cost?** A time penalty, which the organizer sets.
 - **When is a connection missed?** When the traveler has finished the transfer and it has already left. Nobody replans ahead of that, since the connection may turn out to be late too.
+- **When does a traveler finish who skips a last side trip?** They're already in the finish city, and finish at the minute that they decide to skip, which is when their transfer ends. Their earlier arrival there was out of turn.
+- **How much of a plan do the standings give away?** Only what has happened: where the traveler is, what they're aboard, what they've spent, and any stop that they've decided to skip.
 - **May an organizer play?** Yes. One who chose the seed could work out the delays, so a race says whether its organizer did.
 
 ## Rules that must always hold
@@ -23,6 +25,7 @@ SPEC.md leaves these open. Each has the answer that the program gives today.
 - A service goes from one city to one other. Every change takes the city's transfer time, but the first boarding needs none.
 - Fares are paid on boarding, so a missed run costs nothing. Runs are never full or canceled.
 - A stop counts on arrival, and only in its turn. The finish can't be skipped, each missed connection allows one skip, and a skip is final.
+- A seed gives the same delays for the same race in every release. Once it's published, it also gives away those of runs that were still under way at the close.
 - A run has at most one delay. One that's announced after it has left makes only its arrival late. None is announced before the race starts.
 - Of routes that arrive together, replanning takes the cheapest, and then the one with the fewest legs.
 - A departure at a time that the clocks skip doesn't run that day, and one that they repeat runs the first time. A skipped arrival time moves forward with the clocks, and a repeated one is the first after the departure.

@@ -62,19 +62,45 @@ An instruction doesn't work if it finds no route, or finishes over `max_late_min
 NOTES.md lists the rules that must always hold.
 
 **Proved**
-- A traveler is ready exactly one transfer time after their run really arrived, and never boards a run that really left before that. If their next run leaves once they're ready, and before the race closes, they board it.
-- A traveler pays a run's fare on boarding it, and nothing at any other time.
-- The board for any minute shows the delays announced by then, and no others. That travelers and routes ask for the right minute is only tested.
-- An instruction's budget is within its limit and what's left. That the new route keeps to the budget is only tested.
-- At speed 1 the race's clock is the real one, and at any speed the real time given for a race minute is when the clock reaches it.
-- A saved entry or postcard is read only for its player, or to send the traveler off.
+
+*Itineraries and replanning* (src/trips.stet says what a trip is)
+- An accepted itinerary joins up, leaves each transfer time, fits the purse, and visits the stops in order before the race closes, if nothing is late.
+- So does a replanned route, going by the delays announced so far, and within its instruction's budget.
+- No route within that budget arrives sooner. The search breaks ties by fare and then by legs, and finds a route whenever there is one.
+- A stranded traveler follows the first instruction that works, and skips a stop only if told to and it's sooner. They give up only if no instruction works and the money that's left can't finish the race.
+
+*Travelers,* for one who set out with an accepted itinerary
+- They board only the next run of their plan, where they are, at the minute that it really leaves, and with the full transfer time since they really arrived. They never let it go if they were ready before the race closed.
+- They pay a run's fare on boarding it, nothing at any other time, and never more than the purse.
+- They replan just when they've missed a run, at the very minute that their transfer ends, and by that minute's board.
+- They finish only at the finish, with every stop visited or skipped. That's at the minute that they really arrived, or at which they skipped a last side trip.
+- Each step is set for the real time at which the race's clock reaches its minute. At speed 1 that clock is the real one.
+
+*Secrets*
+- The board for a minute shows the delays announced by then, and no others. None is announced while entries are open.
+- A board can be had only for now, for a step that has come due, or for when a postcard was sent. The seed can be had only after the race has closed.
+- A race's details and departures are the same whatever the sealed seed and the unannounced delays are. So is the wording of a postcard, and of a traveler's line in the standings.
+- A saved entry or postcard is read only for its player, or to send the traveler off. What the standings get of a traveler doesn't depend on their remaining legs, their instructions or the time of their next step.
+
+*Saved data,* for every route and job
+- Only its organizer adds or removes a race, and its timetable and delays never change.
+- Nobody changes another's entry, except by deleting its race. No plan is saved after the start, and no member moves a traveler.
+
+**Where the proofs stop**
+- They're about calls that return. They don't rule out a panic, apart from the one at boarding below, or say how long a call takes.
+- They start from runs that are already in race minutes, and take the store's word for its rows.
+- The proofs on itineraries, setting out and each step fit together, but it's only tested that the routes and jobs pass each one's result to the next, with the same race.
+- The proofs on replies cover the functions that build them, and not the handlers, refusals or timing. That a traveler's own choices don't depend on an unannounced delay rests on their seeing only the board, and is tested.
 
 **Checked at run time**
-- At every boarding: the run leaves from where the traveler is, and its fare fits the purse.
-- At every save: nobody changes another's entry, no plan is saved after the start, and a race's timetable, delays and postcards are never rewritten.
+- At every step: it isn't being taken before its time.
+- At every boarding, in case of damaged data: the run leaves from where the traveler is, and its fare fits the purse. It's proved that a traveler with an accepted itinerary passes this.
+- At every save: the rules on saved data above, the quotas, that a race isn't deleted while its players need it, and that no postcard is rewritten.
 
 **Only tested**
-- Replanning finds the earliest affordable arrival. It's compared with a list of every possible trip, on random timetables.
 - Time zones neither add nor remove a minute, including across the date line and when clocks change.
+- Known seeds give known delays, and runs are late as often as the odds say.
 - A race goes the same way at any speed, and through outages, crashes and disk faults.
-- The checks on itineraries, the order of instructions, the drawing of delays and the standings.
+- On the whole server, other members can't tell two plans apart, before or during the race, until the travelers act differently. Nor can a player tell two seeds apart until a delay that differs is announced.
+- A good itinerary is accepted, and gets the runs that it names.
+- What postcards say, and the times and ranks in the standings.
