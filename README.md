@@ -70,7 +70,7 @@ NOTES.md lists the rules that must always hold.
 - A stranded traveler follows the first instruction that works, and skips a stop only if told to and it's sooner. They give up only if no instruction works and the money that's left can't finish the race.
 
 *Travelers,* for one who set out with an accepted itinerary
-- They board only the next run of their plan, where they are, at the minute that it really leaves, and with the full transfer time since they really arrived. They never let it go if they were ready before the race closed.
+- They board only the next run of their plan, where they are, at the minute that it really leaves, and with the full transfer time since they really arrived. If it leaves once they're ready, and before the race closes, they board it.
 - They pay a run's fare on boarding it, nothing at any other time, and never more than the purse.
 - They replan just when they've missed a run, at the very minute that their transfer ends, and by that minute's board.
 - They finish only at the finish, with every stop visited or skipped. That's at the minute that they really arrived, or at which they skipped a last side trip.
@@ -89,7 +89,7 @@ NOTES.md lists the rules that must always hold.
 **Where the proofs stop**
 - They're about calls that return. They don't rule out a panic, apart from the one at boarding below, or say how long a call takes.
 - They start from runs that are already in race minutes, and take the store's word for its rows.
-- The proofs on itineraries, setting out and each step fit together, but it's only tested that the routes and jobs pass each one's result to the next, with the same race.
+- The proofs on itineraries, setting out and each step fit together, but it's only tested that the routes and jobs pass each one's result to the next, with the same race and its own clock.
 - The proofs on replies cover the functions that build them, and not the handlers, refusals or timing. That a traveler's own choices don't depend on an unannounced delay rests on their seeing only the board, and is tested.
 
 **Checked at run time**
