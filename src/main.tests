@@ -3,7 +3,9 @@ import json
 import tasks
 import server/access_test { Customer }
 import server/request_search
-import server/scenarios { Reply, TestClient, anonymous, day, kill, start, wait }
+import server/scenarios {
+  Reply, TestClient, anonymous, becomes_true, day, kill, set_disk_fault, start, wait,
+}
 import server/two_worlds
 import ./scenes { dash, organize, plan, sign_up, stormy_dash, twin_dashes }
 
@@ -160,6 +162,24 @@ test "a race goes the same way at any speed, and through an outage" with scenari
     wait(day * 5)
     start([])
     wait(1m)
+  })
+}
+
+test "a race that closed during an outage isn't called over until its results are in"
+    with scenarios {
+  with_server(() => {
+    (race, ann) = (organize(sign_up("olga")), sign_up("ann"))
+    _ = ann.put("{race}/entry", plan("Fogg"))
+    wait(each(1m, 2h))  // The server goes down before the start, or during the race.
+    kill()
+    wait(day * 5)
+    set_disk_fault(:slow(100ms))  // so that it takes a while to catch up
+    start([])
+
+    (page, field) =
+      each(("/races", "items.0.phase"), (race, "phase"), ("{race}/standings", "phase"))
+    expect becomes_true(1m, () => ann.get(page).text_at(field) == "over")
+    expect ann.get("{race}/standings").contains(`"rank":1`)
   })
 }
 
