@@ -23,7 +23,7 @@ pub fn add_routes(edit router: http.Router<Text>) {
 data Plan is Json { traveler: Name, itinerary: Itinerary, if_missed: Instructions = [] }
 
 fn check_open(state: State, id: Str, now: Moment) {
-  if error.found(state.races.get(id)).phase(now) is not :open {
+  if not error.found(state.races.get(id)).takes_entries(now) {
     fail error.conflict("the race has started", code: "race_started")
   }
 }

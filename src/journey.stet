@@ -21,6 +21,8 @@ pub JourneyIndexes is store.Indexes<(Text, Text), Journey> {
   fn add_keys(edit self, _key: (Text, Text), journey: Journey) { @wakes.add(journey.wakes_at) }
 }
 
+pub fn Journey.is_racing(self) -> Bool { @traveler.status is :waiting | :aboard(_) }
+
 // What any member may know of a traveler, all of which has already happened.
 pub data Progress {
   name: Name,

@@ -23,14 +23,8 @@ pub fn add_routes(edit router: http.Router<Text>) {
 
 data Summary is Json { id: Text, name: Text, phase: Phase, starts_at: Moment, speed: Int }
 
-fn summary(id: Str, race: Race, now: Moment) -> Summary {
-  Summary {
-    id,
-    name: race.name,
-    phase: race.phase(now),
-    starts_at: race.clock.starts_at,
-    speed: race.clock.speed,
-  }
+fn summary(id: Str, race: Race, phase: Phase) -> Summary {
+  Summary { id, name: race.name, phase, starts_at: race.clock.starts_at, speed: race.clock.speed }
 }
 
 fn create(caller: SignedIn<Text>, request: Request, new: NewRace) -> Response {
@@ -49,7 +43,7 @@ fn create(caller: SignedIn<Text>, request: Request, new: NewRace) -> Response {
 
     state.races.insert(id, race)
     state.setups.insert(id, setup)
-    Created(summary(id, race, tx.now)).respond()
+    Created(summary(id, race, state.phase(id, race, tx.now))).respond()
   })
 }
 
@@ -57,7 +51,10 @@ fn list(_: SignedIn<Text>, request: Request, wanted: Wanted) -> Page<Summary> {
   now = Clock.now()
   database.read(request, state => {
     newest_first = state.races.all().reversed()
-    page = newest_first.page(wanted.cursor, wanted.limit, (id, race) => summary(id, race, now))
+    page = newest_first.page(wanted.cursor, wanted.limit, (id, race) => {
+      summary(id, race, state.phase(id, race, now))
+    })
+
     Page { items: page.items, next: page.next }
   })
 }
@@ -80,14 +77,15 @@ fn show(_: SignedIn<Text>, request: Request, id: Str) -> Details {
   now = present()
   database.read(request, state => {
     (race, setup) = state.race(id)
-    details(id, race, setup, state.entries.count_under(id), now)
+    phase = state.phase(id, race, now.moment)
+    details(id, race, phase, setup, state.entries.count_under(id), now)
   })
 }
 
-fn details(id: Str, race: Race, setup: Setup, entries: Int, now: Present) -> Details {
+fn details(id: Str, race: Race, phase: Phase, setup: Setup, entries: Int, now: Present) -> Details {
   (course, cities) = (setup.course, setup.timetable.cities)
   Details {
-    summary: format.Flat(summary(id, race, now.moment)),
+    summary: format.Flat(summary(id, race, phase)),
     closes_at: moment_of(course.closes),
     entries,
     purse: course.purse,
@@ -104,6 +102,7 @@ fn details(id: Str, race: Race, setup: Setup, entries: Int, now: Present) -> Det
 pub proof fn details_keep_secrets(
   id: Text,
   race: Race,
+  phase: Phase,
   one: Setup,
   other: Setup,
   entries: Int,
@@ -111,8 +110,8 @@ pub proof fn details_keep_secrets(
 ) {
   require one.looks_like(other, race.clock.minute_at(now.moment))
 
-  claim if details(id, race, one, entries, now) returns first
-      and details(id, race, other, entries, now) returns second {
+  claim if details(id, race, phase, one, entries, now) returns first
+      and details(id, race, phase, other, entries, now) returns second {
     identical(first, second)
   }
 }

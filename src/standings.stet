@@ -40,7 +40,7 @@ fn show(_: SignedIn<Text>, request: Request, id: Str) -> Standings {
     }
 
     rank(edit travelers)
-    phase = race.phase(now)
+    phase = state.phase(id, race, now)
     race_clock = if phase is :running { moment_of(race.clock.minute_at(now)) } else { none }
     Standings { phase, race_clock, travelers }
   })

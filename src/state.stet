@@ -20,17 +20,14 @@ pub data Race {
   has_started: Bool = false,
 }
 
-pub type Phase = open | running | over
-
-pub fn Race.phase(self, now: Moment) -> Phase {
+pub fn Race.takes_entries(self, now: Moment) -> Bool {
   // The race's clock counts whole milliseconds, and `starts_at` may have a fraction of one.
-  if now.ms() < @clock.starts_at.ms() and not @has_started { return :open }
-  if @clock.minute_at(now) <= @closes { :running } else { :over }
+  now.ms() < @clock.starts_at.ms() and not @has_started
 }
 
 // No delay is announced before a race's first minute, so none is known while a plan can change.
 pub proof fn entries_close_before_the_first_minute(race: Race, now: Moment) {
-  claim if race.phase(now) returns :open and race.clock.minute_at(now) returns minute {
+  claim if race.takes_entries(now) and race.clock.minute_at(now) returns minute {
     minute < race.clock.first_minute()
   }
 }
@@ -101,6 +98,21 @@ pub const database = saved_state.Database<State>.new()
 // Fails with 404 if there's no such race.
 pub fn State.race(self, id: Str) -> (Race, Frozen<Setup>) {
   (error.found(@races.get(id)), @setups.get(id) else panic("every race has a setup"))
+}
+
+pub type Phase = open | running | over
+
+pub fn State.phase(self, id: Str, race: Race, now: Moment) -> Phase {
+  // The results of a race that's over are final: its travelers have set out, and none is still on
+  // the road.
+  claim if result is :over {
+    race.has_started and every player: Text {
+      if @journeys.row((id, player)) is some(journey) { not journey.is_racing() }
+    }
+  }
+
+  if race.takes_entries(now) { return :open }
+  if race.clock.minute_at(now) <= race.closes { :running } else { :over }
 }
 
 // A race that anyone but its organizer has entered is kept until its players have had a week to see
@@ -189,7 +201,7 @@ pub State is saved_state.Stored {
     proved require kept_only_own_entry
 
     in_time = entries.all_changes(before.entries, ((id, _), _, entry) => {
-      entry is none or races.get(id)?.phase(tx.now) == :open
+      entry is none or races.get(id)?.takes_entries(tx.now) == true
     })
 
     kept_in_time = tx.keeps_rule("no plan is saved once its race has started", in_time)

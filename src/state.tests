@@ -106,5 +106,5 @@ test "entries are shut once the race's clock has started, even by a fraction of 
   (race, setup) = state.race("race")
   now = json.decode<NewRace>(dash).starts_at
   expect race.clock.minute_at(now) == setup.course.opens
-  expect race.phase(now) is :running and race.phase(now - 1ms) is :open
+  expect not race.takes_entries(now) and race.takes_entries(now - 1ms)
 }
