@@ -20,6 +20,7 @@ SPEC.md leaves these open. Each has the answer that the program gives today.
 5. Everyone meets the same delays, and the result is the same even if the server was down for a while.
 6. Crossing a time zone never adds or removes a minute of race time.
 7. Nobody else can read or change my plan, and nobody can change one once the race has started.
+8. A race isn't called over until its results are in.
 
 ## Other rules
 - A service goes from one city to one other. Every change takes the city's transfer time, but the first boarding needs none.
@@ -31,6 +32,7 @@ SPEC.md leaves these open. Each has the answer that the program gives today.
 - A departure at a time that the clocks skip doesn't run that day, and one that they repeat runs the first time. A skipped arrival time moves forward with the clocks, and a repeated one is the first after the departure.
 - A timetable is refused if any run of the race wouldn't arrive after it leaves. Names are matched exactly.
 - Entries close at `starts_at`, which is in the future and before the year 3000. Race time counts from the first whole minute. Arriving in the closing minute counts as finishing.
+- Travelers can lag behind the race's clock while the server is busy, or catching up after an outage. A race that has closed is `running`, with its clock stopped, until they've all caught up. Only then is it `over`.
 - Finishers rank by time with penalties, and then by least spent. A dead heat shares its rank, and other travelers have none.
 - A traveler who's aboard is listed at the city that they left. A postcard has no next departure if the traveler expects to miss it, or their race is over.
 - A race can't be edited. One that others have entered can't be deleted until a week after it closes, and outlasts its organizer's account. A player who leaves takes their travelers out of every race.

@@ -76,6 +76,9 @@ NOTES.md lists the rules that must always hold.
 - They finish only at the finish, with every stop visited or skipped. That's at the minute that they really arrived, or at which they skipped a last side trip.
 - Each step is set for the real time at which the race's clock reaches its minute. At speed 1 that clock is the real one.
 
+*Results*
+- A race is `over` only once its travelers have set out, and none is still waiting or aboard.
+
 *Secrets*
 - The board for a minute shows the delays announced by then, and no others. None is announced while entries are open.
 - A board can be had only for now, for a step that has come due, or for when a postcard was sent. The seed can be had only after the race has closed.

@@ -9,7 +9,7 @@ import ./race_time { Minute }
 
 pub type Seed = Text where 1 <= it.size <= 200
 
-// Whoever has the seed can work out every delay, so it's published only once the race is over.
+// Whoever has the seed can work out every delay, so it's published only once the race has closed.
 pub type SealedSeed { seed: Seed, until: Minute }
 pub SealedSeed is store.Row
 pub SealedSeed is Equal

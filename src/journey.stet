@@ -15,13 +15,14 @@ pub type Journey { name: Name, traveler: Traveler, wakes_at: Moment? }
 pub Journey is store.Row
 pub Journey is Equal
 
-pub data JourneyIndexes { wakes: store.Due }
+pub data JourneyIndexes { wakes: store.Due, racing_in: store.Index<Text> }
 
 pub JourneyIndexes is store.Indexes<(Text, Text), Journey> {
-  fn add_keys(edit self, _key: (Text, Text), journey: Journey) { @wakes.add(journey.wakes_at) }
+  fn add_keys(edit self, key: (Text, Text), journey: Journey) {
+    @wakes.add(journey.wakes_at)
+    if journey.traveler.status is :waiting | :aboard(_) { @racing_in.add(key.0) }
+  }
 }
-
-pub fn Journey.is_racing(self) -> Bool { @traveler.status is :waiting | :aboard(_) }
 
 // What any member may know of a traveler, all of which has already happened.
 pub data Progress {

@@ -183,6 +183,41 @@ test "a race that closed during an outage isn't called over until its results ar
   })
 }
 
+test "the race's clock stops at the close while the results come in" with scenarios {
+  with_server(() => {
+    (race, ann) = (organize(sign_up("olga")), sign_up("ann"))
+    _ = ann.put("{race}/entry", plan("Fogg"))
+    kill()
+    wait(day * 5)
+    set_disk_fault(:slow(100ms))
+    start([])
+    shown = ann.get("{race}/standings")
+    expect shown.text_at("phase") == "running"
+    expect shown.text_at("race_clock") == ann.get(race).text_at("closes_at")
+  })
+}
+
+test "a race ends even if nobody finishes it, and whatever other races are doing" with scenarios {
+  with_server(() => {
+    (olga, ann) = (sign_up("olga"), sign_up("ann"))
+
+    // A day leaves no time for a missed connection, or for runs that are weeks late.
+    (doomed, ending) = each(
+      (stormy_dash, "gave_up"),
+      (dash.replace(`"percent":0`, `"percent":100,"max_minutes":1000000`), "out_of_time"),
+    )
+    race =
+      organize(olga, doomed.replace(`"days":3`, `"days":1`).replace(`"purse":200`, `"purse":95`))
+    other = organize(olga, dash.replace(`"days":3`, `"days":14`))
+    expect ann.put("{race}/entry", plan("Fogg")).status() == 204
+    expect ann.put("{other}/entry", plan("Fogg").replace("03-01", "03-08")).status() == 204
+
+    wait(day + 2h)
+    results = ann.get("{race}/standings")
+    expect results.text_at("phase") == "over" and results.text_at("travelers.0.status") == ending
+  })
+}
+
 test "three travelers miss the same connection, and each follows their own instructions"
     with scenarios {
   with_server(() => {

@@ -25,7 +25,7 @@ data Standing is Json {
   total_minutes: Int? = none,
 }
 
-// `race_clock` is there while the race is running.
+// `race_clock` is there while the race is running. It stops at the closing minute.
 data Standings is Json { phase: Phase, race_clock: Moment?, travelers: List<Standing> }
 
 fn show(_: SignedIn<Text>, request: Request, id: Str) -> Standings {
@@ -41,7 +41,12 @@ fn show(_: SignedIn<Text>, request: Request, id: Str) -> Standings {
 
     rank(edit travelers)
     phase = state.phase(id, race, now)
-    race_clock = if phase is :running { moment_of(race.clock.minute_at(now)) } else { none }
+    race_clock = if phase is :running {
+      moment_of(min(race.clock.minute_at(now), race.closes))
+    } else {
+      none
+    }
+
     Standings { phase, race_clock, travelers }
   })
 }

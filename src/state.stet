@@ -39,7 +39,7 @@ pub fn Race.board(self, setup: Setup, now: Present) -> Board {
   setup.schedule.board_at(@clock.minute_at(now.moment))
 }
 
-// Returns none until the race is over.
+// Returns none until the race has closed.
 pub fn Race.seed(self, setup: Setup, now: Present) -> Text? {
   setup.seed.open_at(@clock.minute_at(now.moment))
 }
@@ -107,12 +107,18 @@ pub fn State.phase(self, id: Str, race: Race, now: Moment) -> Phase {
   // the road.
   claim if result is :over {
     race.has_started and every player: Text {
-      if @journeys.row((id, player)) is some(journey) { not journey.is_racing() }
+      if @journeys.row((id, player)) is some(journey) {
+        journey.progress().status is :finished(_) | :gave_up | :out_of_time
+      }
     }
   }
 
   if race.takes_entries(now) { return :open }
-  if race.clock.minute_at(now) <= race.closes { :running } else { :over }
+  if race.clock.minute_at(now) <= race.closes { return :running }
+
+  // The jobs can be behind the clock, as they are after an outage.
+  is_caught_up = race.has_started and @journeys.count_by(it => it.racing_in, id) == 0
+  if is_caught_up { :over } else { :running }
 }
 
 // A race that anyone but its organizer has entered is kept until its players have had a week to see
