@@ -1,4 +1,6 @@
 import json
+import sim
+import tasks
 import ./scenes { dash, sample_journey }
 import ./setup { NewRace }
 
@@ -13,4 +15,15 @@ test "a traveler is woken at the real time of each step" {
   }
 
   expect minutes == [0, 90, 120, 360, 600, 1320]
+}
+
+test "nobody sets out or takes a step before its time" {
+  sim.allow_panics(2)
+  race = json.decode<NewRace>(dash)
+  (setup, too_soon) = (race.set_up("fresh"), race.starts_at - 1ms)
+  expect tasks.isolated(() => set_out("Fogg", [0, 1, 3], [], setup, race.clock(), too_soon)) fails _
+  expect tasks.isolated(() => {
+    var journey = sample_journey().0
+    journey.wake(setup, race.clock(), too_soon)
+  }) fails _
 }

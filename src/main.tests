@@ -4,7 +4,7 @@ import tasks
 import server/access_test { Customer }
 import server/request_search
 import server/scenarios {
-  Reply, TestClient, anonymous, becomes_true, day, kill, set_disk_fault, start, wait,
+  Reply, TestClient, anonymous, becomes_true, day, kill, move_clock, set_disk_fault, start, wait,
 }
 import server/two_worlds
 import ./scenes { dash, organize, plan, sign_up, stormy_dash, twin_dashes }
@@ -162,6 +162,26 @@ test "a race goes the same way at any speed, and through an outage" with scenari
     wait(day * 5)
     start([])
     wait(1m)
+  })
+}
+
+test "a race goes the same way if the machine's clock is set back" with scenarios {
+  expect stormy_postcards(1, () => wait(day * 2)) == stormy_postcards(1, () => {
+    wait(3h)
+    move_clock(-2h)
+    wait(day * 2)
+  })
+}
+
+test "a race that has started stays shut if the machine's clock is set back" with scenarios {
+  with_server(() => {
+    (race, ann) = (organize(sign_up("olga")), sign_up("ann"))
+    _ = ann.put("{race}/entry", plan("Fogg"))
+    wait(3h)
+    move_clock(-150m)
+    expect ann.get("{race}/standings").text_at("phase") == "running"
+    expect ann.put("{race}/entry", plan("Fix")).status() == 409
+    expect ann.delete("{race}/entry").status() == 409
   })
 }
 
