@@ -437,13 +437,15 @@ fn organize_and_enter(organizer: TestClient, race: Str, if_missed: Str) -> Reply
   created
 }
 
-// A member with an entry in one race that's running, and in one that's still open.
+// A member with an entry in one race that's running, and in one that's still open. The races use
+// every optional field, so that the generated requests do too.
 fn set_up_customer(name: Str) -> Customer {
   member = sign_up(name)
   for lead in [2s, day] {
     race = stormy_dash
       .replace("2027-03-01T10:00:00Z", "{Clock.now() + lead}")
-      .replace(`"days":3`, `"days":14`)
+      .replace(`"days":3`, `"days":14,"speed":1`)
+      .replace(`"percent":100`, `"percent":100,"max_minutes":120,"max_notice_minutes":120`)
     next_week = plan("{name}'s traveler").replace("03-01", "03-08")
     path = organize(member, race)
     expect member.put("{path}/entry", next_week).status() == 204
