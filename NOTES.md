@@ -6,11 +6,14 @@ SPEC.md leaves these open. Each has the answer that the program gives today.
 - **The earliest arrival where?** At the finish, by way of the stops that are left. Aiming only at the next stop could spend the money that the rest of the trip needs.
 - **Does "waiting" mean the same train, later?** It means spending nothing extra. The traveler takes the earliest arrival that the unused fares pay for, which may be on other services.
 - **What if no instruction works?** The traveler waits if that can finish, and otherwise pays what the purse allows, even past a `max_extra`. They never skip a stop unbidden. With no route at all they give up for good, even if a later delay would have opened one.
-- **What does skipping a stop cost?** A time penalty, which the organizer sets.
-- **When is a connection missed?** When the traveler has finished the transfer and it has already left. Nobody replans ahead of that, since the connection may turn out to be late too.
+- **What does skipping a stop cost?** A time penalty, which the organizer sets. A traveler who's told to skip doesn't weigh it, and will take a day's penalty to arrive a minute sooner.
+- **When is a connection missed?** When the traveler has finished the transfer and it has already left. Nobody replans ahead of that, since the connection may turn out to be late too. A run that's only late is never missed, so a traveler waits for one that's put off until after the close, even if another would finish.
+- **Later than what, for `max_late_minutes`?** Than the timetable's arrival for the broken plan. If that plan was itself made around a known delay to its last run, the delay counts as lateness, so `wait` can fail though it would finish just when the traveler expected.
 - **When does a traveler finish who skips a last side trip?** They're already in the finish city, and finish at the minute that they decide to skip, which is when their transfer ends. Their earlier arrival there was out of turn.
 - **How much of a plan do the standings give away?** Only what has happened: where the traveler is, what they're aboard, what they've spent, and any stop that they've decided to skip.
 - **May an organizer play?** Yes. One who chose the seed could work out the delays, so a race says whether its organizer did.
+- **Who clears away old races?** Only their organizers. A race that outlasts its organizer's account stays for good, and its entries go on counting toward their players' 1,000. Anyone's entry also keeps a race among its organizer's 20 until a week after it closes, however far off that is.
+- **Is the server open to strangers?** Anyone may join, and the quotas count races and entries, and not their size. The largest race takes about 10 MB of memory, so two members can fill a 512 MB server, which then refuses what adds data.
 
 ## Rules that must always hold
 1. My traveler boards only where they are, and only after arriving with the full transfer time to spare.
@@ -25,7 +28,7 @@ SPEC.md leaves these open. Each has the answer that the program gives today.
 ## Other rules
 - A service goes from one city to one other. Every change takes the city's transfer time, but the first boarding needs none.
 - Fares are paid on boarding, so a missed run costs nothing. Runs are never full or canceled.
-- A stop counts on arrival, and only in its turn. The finish can't be skipped, each missed connection allows one skip, and a skip is final.
+- A stop counts on arrival, and only in its turn. The finish can't be skipped, each missed connection allows one skip, and a skip is final. If the stop after a skipped one is the city that the traveler is in, it counts at once.
 - A seed gives the same delays for the same race in every release. Once it's published, it also gives away those of runs that were still under way at the close.
 - A run has at most one delay. One that's announced after it has left makes only its arrival late. None is announced before the race starts.
 - Of routes that arrive together, replanning takes the cheapest, and then the one with the fewest legs.

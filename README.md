@@ -23,7 +23,7 @@ Bodies are JSON. Sign up, and then send the token that comes back with each requ
 | `GET /races/:id/departures?date=2027-03-01&city=Paris` | A local date's departures, with the delays announced so far. `city` is optional |
 | `PUT`, `GET`, `DELETE /races/:id/entry` | Your entry, which you can change until the start |
 | `GET /races/:id/postcards` | Your traveler's postcards, each with their location, spending and next departure |
-| `GET /races/:id/standings` | Where everyone is, and how the finishers rank |
+| `GET /races/:id/standings` | Where everyone is, and how the finishers rank. Ranks can change until its `phase` is `over` |
 
 Races and postcards come in pages: pass a reply's `next` as `cursor`, with a `limit` of up to 200. A refusal has an `error`, a `message` and any `field` that's at fault.
 
@@ -54,9 +54,9 @@ Each of up to 500 legs gives its local date of departure. The itinerary has to f
 After a missed connection, the traveler follows the first of up to five instructions that works. Each looks for the earliest arrival at the finish:
 - `wait` spends no more than the broken plan's unused fares.
 - `pay_more` may spend `max_extra` more than those, or without it, all that's left.
-- `skip_stop` is like `pay_more`, and also leaves out the next stop if that gets there sooner.
+- `skip_stop` is like `pay_more`, and also leaves out the next stop if that gets there sooner, not counting the penalty.
 
-An instruction doesn't work if it finds no route, or finishes over `max_late_minutes` after the broken plan was meant to. If none works, the traveler tries `wait`, then `pay_more` with all that's left, and then gives up.
+An instruction doesn't work if it finds no route, or finishes over `max_late_minutes` after the timetable's arrival time for the broken plan's last run. If none works, the traveler tries `wait`, then `pay_more` with all that's left, and then gives up.
 
 ## How sure it is
 NOTES.md lists the rules that must always hold.
@@ -91,7 +91,8 @@ NOTES.md lists the rules that must always hold.
 
 **Where the proofs stop**
 - They're about calls that return. They don't rule out a panic, apart from the one at boarding below, or say how long a call takes.
-- They start from runs that are already in race minutes, and take the store's word for its rows.
+- They start from a race that's already laid out in race minutes, and take the store's word for its rows. That its runs, stops, transfer times and purse are those that the organizer sent is only tested.
+- They say what a step does and when it's due. That every step is then taken and sends its postcard, so that a race does end, is only tested. A busy server takes steps late, with the same result.
 - The proofs on itineraries, setting out and each step fit together, but it's only tested that the routes and jobs pass each one's result to the next, with the same race and its own clock.
 - The proofs on replies cover the functions that build them, and not the handlers, refusals or timing. That a traveler's own choices don't depend on an unannounced delay rests on their seeing only the board, and is tested.
 
@@ -103,7 +104,8 @@ NOTES.md lists the rules that must always hold.
 **Only tested**
 - Time zones neither add nor remove a minute, including across the date line and when clocks change.
 - Known seeds give known delays, and runs are late as often as the odds say.
-- A race goes the same way at any speed, and through outages, crashes and disk faults.
+- A race goes the same way at any speed, and through outages, crashes, disk faults and a clock that's set back.
+- Once a race has started, an entry or a traveler goes only with its player's account or with the race.
 - On the whole server, other members can't tell two plans apart, before or during the race, until the travelers act differently. Nor can a player tell two seeds apart until a delay that differs is announced.
 - A good itinerary is accepted, and gets the runs that it names.
 - What postcards say, and the times and ranks in the standings.
