@@ -3,17 +3,9 @@
 ## Open questions
 SPEC.md leaves these open. Each has the answer that the program gives today.
 
-- **The earliest arrival where?** At the finish, by way of the stops that are left. Aiming only at the next stop could spend the money that the rest of the trip needs.
-- **Does "waiting" mean the same train, later?** It means spending nothing extra. The traveler takes the earliest arrival that the unused fares pay for, which may be on other services.
-- **What if no instruction works?** The traveler waits if that can finish, and otherwise pays what the purse allows, even past a `max_extra`. They never skip a stop unbidden. With no route at all they give up for good, even if a later delay would have opened one.
 - **What does skipping a stop cost?** A time penalty, which the organizer sets. A traveler who's told to skip doesn't weigh it, and will take a day's penalty to arrive a minute sooner.
 - **When is a connection missed?** When the traveler has finished the transfer and it has already left. Nobody replans ahead of that, since the connection may turn out to be late too. A run that's only late is never missed, so a traveler waits for one that's put off until after the close, even if another would finish.
-- **Later than what, for `max_late_minutes`?** Than the timetable's arrival for the broken plan. If that plan was itself made around a known delay to its last run, the delay counts as lateness, so `wait` can fail though it would finish just when the traveler expected.
-- **When does a traveler finish who skips a last side trip?** They're already in the finish city, and finish at the minute that they decide to skip, which is when their transfer ends. Their earlier arrival there was out of turn.
-- **How much of a plan do the standings give away?** Only what has happened: where the traveler is, what they're aboard, what they've spent, and any stop that they've decided to skip.
-- **May an organizer play?** Yes. One who chose the seed could work out the delays, so a race says whether its organizer did.
 - **Who clears away old races?** Only their organizers. A race that outlasts its organizer's account stays for good, and its entries go on counting toward their players' 1,000. Anyone's entry also keeps a race among its organizer's 20 until a week after it closes, however far off that is.
-- **Is the server open to strangers?** Anyone may join, and the quotas count races and entries, and not their size. The largest race takes about 10 MB of memory, so two members can fill a 512 MB server, which then refuses what adds data.
 
 ## Rules that must always hold
 1. My traveler boards only where they are, and only after arriving with the full transfer time to spare.
@@ -29,14 +21,22 @@ SPEC.md leaves these open. Each has the answer that the program gives today.
 - A service goes from one city to one other. Every change takes the city's transfer time, but the first boarding needs none.
 - Fares are paid on boarding, so a missed run costs nothing. Runs are never full or canceled.
 - A stop counts on arrival, and only in its turn. The finish can't be skipped, each missed connection allows one skip, and a skip is final. If the stop after a skipped one is the city that the traveler is in, it counts at once.
+- A traveler who skips a last side trip is already in the finish city, and finishes at the minute that they decide to skip.
 - A seed gives the same delays for the same race in every release. Once it's published, it also gives away those of runs that were still under way at the close.
 - A run has at most one delay. One that's announced after it has left makes only its arrival late. None is announced before the race starts.
+- Replanning aims for the earliest arrival at the finish, by way of the stops that are left.
+- Waiting means spending nothing extra. The traveler takes the earliest arrival that the unused fares pay for, which may be on other services.
+- `max_late_minutes` counts from the timetable, which a player can read beforehand. That holds even for a plan that was made around a known delay to its last run.
+- If no instruction works, the traveler waits if that can finish. Otherwise they pay what the purse allows, even past a `max_extra`, since giving up earns no rank. They never skip a stop unbidden.
+- Giving up is final, even if a later delay opens a route.
 - Of routes that arrive together, replanning takes the cheapest, and then the one with the fewest legs.
 - A departure at a time that the clocks skip doesn't run that day, and one that they repeat runs the first time. A skipped arrival time moves forward with the clocks, and a repeated one is the first after the departure.
 - A timetable is refused if any run of the race wouldn't arrive after it leaves. Names are matched exactly.
 - Entries close at `starts_at`, which is in the future and before the year 3000. Race time counts from the first whole minute. Arriving in the closing minute counts as finishing.
 - Travelers can lag behind the race's clock while the server is busy, or catching up after an outage. A race that has closed is `running`, with its clock stopped, until they've all caught up. Only then is it `over`.
 - Finishers rank by time with penalties, and then by least spent. A dead heat shares its rank, and other travelers have none.
+- The standings show only what has happened: where a traveler is, what they're aboard, what they've spent, and any stop that they've decided to skip.
 - A traveler who's aboard is listed at the city that they left. A postcard has no next departure if the traveler expects to miss it, or their race is over.
 - A race can't be edited. One that others have entered can't be deleted until a week after it closes, and outlasts its organizer's account. A player who leaves takes their travelers out of every race.
-- A member may have 20 races and 1,000 entries, with one in each race. A race takes 200 entries.
+- An organizer may play. One who chose the seed could work out the delays, so a race says whether its organizer did.
+- Anyone may join. A member may have 20 races and 1,000 entries, whatever their size, with one entry in each race. A race takes 200 entries.
