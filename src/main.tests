@@ -7,6 +7,7 @@ import server/scenarios {
   Reply, TestClient, anonymous, becomes_true, day, kill, move_clock, set_disk_fault, start, wait,
 }
 import server/two_worlds
+import ./day_trips { Late, day_plan, day_trip, with_late, without_later }
 import ./scenes { dash, organize, plan, sign_up, stormy_dash, twin_dashes }
 
 fn with_server(scenario: fn()) { scenarios.run(main, scenario) }
@@ -268,6 +269,48 @@ test "three travelers miss the same connection, and each follows their own instr
     expect results.json_at("travelers.1.skipped") == `["Paris"]`
     expect players[2].get("{race}/postcards").contains("Paris will have to wait")
   })
+}
+
+// Runs a day trip with one traveler to its end, and returns the standings and the postcards.
+fn run_day_trip(trip: Str, late: Late, if_missed: Str = "") -> (Reply, Reply) {
+  var replies: (Reply, Reply)? = none
+  with_server(() => {
+    (race, ann) = (organize(sign_up("olga"), with_late(trip, late)), sign_up("ann"))
+    expect ann.put("{race}/entry", day_plan(if_missed)).status() == 204
+    wait(day * 8)
+    replies = (ann.get("{race}/standings"), ann.get("{race}/postcards"))
+  })
+
+  replies else panic("the scene ran to its end")
+}
+
+test "a stop is skipped only if that beats keeping it, penalty and all" with scenarios {
+  (penalty, skipped, spent, total) = each((1440, 0, 30, 840), (60, 0, 30, 840), (59, 1, 20, 839))
+  race = day_trip.replace(":1440", ":{penalty}")
+  (results, cards) = run_day_trip(race, :first_20_at_0830, `{"action":"skip_stop"}`)
+  expect results.int_at("travelers.0.total_minutes") == total
+  expect results.int_at("travelers.0.skipped.size") == skipped
+  expect results.int_at("travelers.0.spent") == spent
+  expect cards.text_at("items.2.sent_at") == "2027-03-08T09:30:00+00:00"
+  expect cards.text_at("items.2.instruction") == "skip_stop"
+  expect cards.text_at("items.2.next_departure.service") == ["Later", "Shortcut"][skipped]
+}
+
+const skip_unless_late = `{"action":"skip_stop","max_late_minutes":0}`
+
+test "a skip's penalty doesn't count as lateness" with scenarios {
+  (results, _) = run_day_trip(without_later, :first_20_at_0830, skip_unless_late)
+  expect results.json_at("travelers.0.skipped") == `["C"]`
+  expect results.int_at("travelers.0.total_minutes") == 2220
+}
+
+test "if keeping the stop is better but too late, the instruction fails" with scenarios {
+  race = day_trip.replace(`"arrives":"11:00"`, `"arrives":"12:00"`)
+  (results, cards) = run_day_trip(race, :first_20_at_0830, skip_unless_late)
+  expect results.int_at("travelers.0.total_minutes") == 1200
+  expect cards.text_at("items.2.instruction") == "wait"
+  expect cards.text_at("items.2.next_departure.service") == "Later"
+  expect cards.text_at("items.3.next_departure.service") == "Evening"
 }
 
 test "an organizer can delete a race that's empty, or a week past its close" with scenarios {

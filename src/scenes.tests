@@ -44,10 +44,15 @@ pub fn organize(organizer: TestClient, race: Str = dash) -> Text {
   "/races/{organizer.post("/races", race).text_at("id")}"
 }
 
-// An entry that takes Monday's Packet, Local and Sleeper, for 95 coins.
-pub fn plan(traveler: Str, if_missed: Str = "") -> Text {
-  legs = "Packet Local Sleeper".words()
-    .map(service => json.object().put("service", service).put("date", "2027-03-01").finish())
+// An entry, which by default takes Monday's Packet, Local and Sleeper, for 95 coins.
+pub fn plan(
+  traveler: Str,
+  if_missed: Str = "",
+  services: Str = "Packet Local Sleeper",
+  date: Str = "2027-03-01",
+) -> Text {
+  legs = services.words()
+    .map(service => json.object().put("service", service).put("date", date).finish())
   "\{\"traveler\":{json.quote(traveler)},\"itinerary\":[{legs.join(",")}],\"if_missed\":[{if_missed}]}"
 }
 

@@ -1,0 +1,41 @@
+// A one-day race that's small enough to follow by hand. It opens on Monday 2027-03-08 at 00:00, and
+// goes from A by way of C to D.
+import ./scenes { plan }
+
+pub const day_trip = """
+  \{"name":"Monday","starts_at":"2027-03-08T00:00:00Z","days":1,"purse":500,"route":["A","C","D"],
+  "skip_penalty_minutes":1440,"seed":"SEED","delays":\{"max_minutes":601},
+  "cities":[
+    \{"name":"A","zone":"UTC","transfer_minutes":10},
+    \{"name":"B","zone":"UTC","transfer_minutes":10},
+    \{"name":"C","zone":"UTC","transfer_minutes":10},
+    \{"name":"D","zone":"UTC","transfer_minutes":10}],
+  "services":[
+    {train("First", "A", "B", "08:00", "09:00")},
+    {train("Second", "B", "C", "09:10", "10:00")},
+    {train("Later", "B", "C", "10:00", "11:00")},
+    {train("Shortcut", "B", "D", "10:00", "13:00")},
+    {train("Last", "C", "D", "12:00", "14:00")},
+    {train("Evening", "C", "D", "18:00", "20:00")}]}
+  """
+
+pub const without_later = day_trip.replace("{train("Later", "B", "C", "10:00", "11:00")},", "")
+
+fn train(name: Str, from: Str, to: Str, departs: Str, arrives: Str) -> Text {
+  """
+    \{"name":"{name}","kind":"train","from":"{from}","to":"{to}",
+    "departs":"{departs}","arrives":"{arrives}","days":["mon"],"fare":10}
+    """
+}
+
+// Each seed makes just one run late: by how many minutes, and when that's announced.
+pub table Late     | seed: Str {
+  first_20_at_0830 | "555111"
+}
+
+pub fn with_late(race: Str, late: Late) -> Text { race.replace("SEED", late.seed) }
+
+// An entry that takes First, Second and Last.
+pub fn day_plan(if_missed: Str = "") -> Text {
+  plan("Fogg", if_missed, services: "First Second Last", date: "2027-03-08")
+}
