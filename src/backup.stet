@@ -83,17 +83,12 @@ pub spec fn Stranded.is_soon_enough(self, instruction: Instruction, arrives: Int
   arrives <= @board.schedule().planned_arrival(@broken.last() else 0) + limit
 }
 
-pub spec fn Stranded.cannot_follow(self, instruction: Instruction) -> Bool {
-  every next_stop: Size {
-    every legs: List<RunId> {
-      if @way(instruction, next_stop, legs) is some(end) {
-        not @is_soon_enough(instruction, end.arrives)
-      }
-    }
-  }
+// When a way to the finish counts as arriving, with the penalty for any stop that it leaves out.
+pub spec fn Stranded.total(self, next_stop: Int, arrives: Int) -> Int {
+  if next_stop == @position.next_stop { arrives } else { arrives + @course.skip_penalty }
 }
 
-// The plan is the earliest that the instruction allows, and skips a stop only if that's sooner.
+// No way that the instruction allows has a better total, and a tie goes to keeping the stop.
 pub spec fn Stranded.is_best(self, instruction: Instruction, plan: NewPlan) -> Bool {
   plan.action == instruction.action
     and @way(instruction, plan.next_stop, plan.route.legs) is some(end)
@@ -101,13 +96,20 @@ pub spec fn Stranded.is_best(self, instruction: Instruction, plan: NewPlan) -> B
     and every next_stop: Size {
       every legs: List<RunId> {
         if @way(instruction, next_stop, legs) is some(other) {
-          if next_stop < plan.next_stop {
-            end.arrives < other.arrives
-          } else {
-            end.arrives <= other.arrives
-          }
+          (@total(plan.next_stop, end.arrives), plan.next_stop)
+            <= (@total(next_stop, other.arrives), next_stop)
         }
       }
+    }
+}
+
+// The instruction allows no way to the finish, or its best one is too late.
+pub spec fn Stranded.cannot_follow(self, instruction: Instruction) -> Bool {
+  every next_stop: Size {
+    every legs: List<RunId> { @way(instruction, next_stop, legs) is none }
+  }
+    or any plan: NewPlan {
+      @is_best(instruction, plan) and not @is_soon_enough(instruction, plan.route.arrives)
     }
 }
 
@@ -151,12 +153,12 @@ pub fn replan(
     budget = instruction.budget(unused, course.purse - position.spent)
     prove budget == stranded.allowance(instruction)
     plan = plan_for(instruction.action, course, board, position, budget) else continue
+    prove stranded.is_best(instruction, plan)
     if instruction.max_late_minutes is some(limit)
         and plan.route.arrives - meant_to_finish > limit {
       continue
     }
 
-    prove stranded.is_best(instruction, plan)
     return plan
   }
 
@@ -170,6 +172,15 @@ fn plan_for(
   position: Position,
   budget: Int,
 ) -> NewPlan? {
+  // A skip never leaves a traveler worse off, or only as well off, as keeping the stop would.
+  claim if result is some(plan) and plan.next_stop != position.next_stop {
+    every legs: List<RunId> {
+      if finish(course, board, position, budget, legs) is some(kept) {
+        plan.route.arrives + course.skip_penalty < kept.arrives
+      }
+    }
+  }
+
   whole = earliest_arrival(course, board, position, budget)
 
   // A skip costs a penalty, so it has to gain something.
