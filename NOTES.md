@@ -3,19 +3,19 @@
 ## Open questions
 SPEC.md leaves these open. Each has the answer that the program gives today.
 
-- **What does skipping a stop cost?** A time penalty, which the organizer sets. A traveler who's told to skip doesn't weigh it, and will take a day's penalty to arrive a minute sooner.
 - **When is a connection missed?** When the traveler has finished the transfer and it has already left. Nobody replans ahead of that, since the connection may turn out to be late too. A run that's only late is never missed, so a traveler waits for one that's put off until after the close, even if another would finish.
 - **Who clears away old races?** Only their organizers. A race that outlasts its organizer's account stays for good, and its entries go on counting toward their players' 1,000. Anyone's entry also keeps a race among its organizer's 20 until a week after it closes, however far off that is.
 
 ## Rules that must always hold
 1. My traveler boards only where they are, and only after arriving with the full transfer time to spare.
 2. My traveler never spends more than the purse, and pays only for what they ride.
-3. After a missed connection, my traveler takes the earliest arrival that my instructions can afford.
+3. After a missed connection, my traveler takes the earliest arrival that my instructions can afford, counting the penalty for a skip.
 4. Nobody, traveler or player, learns of a delay before it's announced.
 5. Everyone meets the same delays, and the result is the same even if the server was down for a while.
 6. Crossing a time zone never adds or removes a minute of race time.
 7. Nobody else can read or change my plan, and nobody can change one once the race has started.
 8. A race isn't called over until its results are in.
+9. My traveler never skips a stop when, by the delays announced, keeping it on the same budget gives as good a total time.
 
 ## Other rules
 - A service goes from one city to one other. Every change takes the city's transfer time, but the first boarding needs none.
@@ -32,7 +32,7 @@ SPEC.md leaves these open. Each has the answer that the program gives today.
 - Of routes that arrive together, replanning takes the cheapest, and then the one with the fewest legs.
 - A departure at a time that the clocks skip doesn't run that day, and one that they repeat runs the first time. A skipped arrival time moves forward with the clocks, and a repeated one is the first after the departure.
 - A timetable is refused if any run of the race wouldn't arrive after it leaves. Names are matched exactly.
-- Entries close at `starts_at`, which is in the future and before the year 3000. Race time counts from the first whole minute. Arriving in the closing minute counts as finishing.
+- Entries close at `starts_at`, which is in the future and before the year 3000. Race time counts from the first whole minute. Arriving in the closing minute counts as finishing, whatever the penalties.
 - Travelers can lag behind the race's clock while the server is busy, or catching up after an outage. A race that has closed is `running`, with its clock stopped, until they've all caught up. Only then is it `over`.
 - Finishers rank by time with penalties, and then by least spent. A dead heat shares its rank, and other travelers have none.
 - The standings show only what has happened: where a traveler is, what they're aboard, what they've spent, and any stop that they've decided to skip.

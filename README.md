@@ -54,9 +54,9 @@ Each of up to 500 legs gives its local date of departure. The itinerary has to f
 After a missed connection, the traveler follows the first of up to five instructions that works. Each looks for the earliest arrival at the finish:
 - `wait` spends no more than the broken plan's unused fares.
 - `pay_more` may spend `max_extra` more than those, or without it, all that's left.
-- `skip_stop` is like `pay_more`, and also leaves out the next stop if that gets there sooner, not counting the penalty.
+- `skip_stop` is like `pay_more`, and also leaves out the next stop if that's sooner even with the penalty added, or if no route on that budget keeps it.
 
-An instruction doesn't work if it finds no route, or finishes over `max_late_minutes` after the timetable's arrival time for the broken plan's last run. If none works, the traveler tries `wait`, then `pay_more` with all that's left, and then gives up.
+An instruction doesn't work if it finds no route, or if the one that it chose arrives over `max_late_minutes` after the timetable's time for the broken plan's last run. A penalty doesn't count as lateness. If none works, the traveler tries `wait`, then `pay_more` with all that's left, and then gives up.
 
 ## How sure it is
 NOTES.md lists the rules that must always hold.
@@ -67,7 +67,7 @@ NOTES.md lists the rules that must always hold.
 - An accepted itinerary joins up, leaves each transfer time, fits the purse, and visits the stops in order before the race closes, if nothing is late.
 - So does a replanned route, going by the delays announced so far, and within its instruction's budget.
 - No route within that budget arrives sooner. The search breaks ties by fare and then by legs, and finds a route whenever there is one.
-- A stranded traveler follows the first instruction that works, and skips a stop only if told to and it's sooner. They give up only if no instruction works and the money that's left can't finish the race.
+- A stranded traveler follows the first instruction that works, and skips a stop only if told to, and if that beats every way of keeping it on the same budget, penalty and all. They give up only if no instruction works and the money that's left can't finish the race.
 
 *Travelers,* for one who set out with an accepted itinerary
 - They board only the next run of their plan, where they are, at the minute that it really leaves, and with the full transfer time since they really arrived. If it leaves once they're ready, and before the race closes, they board it.

@@ -183,11 +183,11 @@ fn plan_for(
 
   whole = earliest_arrival(course, board, position, budget)
 
-  // A skip costs a penalty, so it has to gain something.
+  // A skip has to gain more time than its penalty costs.
   if action is :skip_stop
       and without_next_stop(course, position) is some(further)
       and earliest_arrival(course, board, further, budget) is some(shortcut)
-      and not (whole is some(route) and route.arrives <= shortcut.arrives) {
+      and not (whole is some(route) and route.arrives <= shortcut.arrives + course.skip_penalty) {
     return NewPlan { action, route: shortcut, next_stop: further.next_stop }
   }
 

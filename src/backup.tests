@@ -21,6 +21,7 @@ fn plan_with(
   purse: Int = 100,
   stops: [Size] = [1, 2],
   closes: Int = 999,
+  skip_penalty: Int = 0,
 ) -> NewPlan? {
   course = Course {
     transfer_minutes: [5, 5, 5],
@@ -29,7 +30,7 @@ fn plan_with(
     purse,
     opens: 0,
     closes,
-    skip_penalty: 0,
+    skip_penalty,
   }
 
   schedule = Schedule(runs, _ => none)
@@ -78,6 +79,16 @@ test "a stop is skipped only if that finishes sooner" {
 
   // Without the money for the direct run, the way to the finish leads through the stop anyway.
   expect plan_with([Instruction { ..skip_stop, max_extra: 0 }])?.next_stop == 0
+}
+
+test "a stop that can't be kept is skipped, even if the penalty runs past the close" {
+  expect plan_with([skip_stop], closes: 130, skip_penalty: 1440)?.route.legs == [4, 5]
+  expect plan_with([skip_stop], closes: 129, skip_penalty: 1440)?.route.legs == [6]
+}
+
+test "a skip is weighed against keeping the stop on the same budget" {
+  expect plan_with([Instruction { ..skip_stop, max_extra: 30 }], skip_penalty: 70)?.next_stop == 0
+  expect plan_with([Instruction { ..skip_stop, max_extra: 29 }], skip_penalty: 70)?.next_stop == 1
 }
 
 test "the finish is never skipped" { expect plan_with([skip_stop], stops: [1])?.route.legs == [4] }

@@ -243,7 +243,10 @@ test "three travelers miss the same connection, and each follows their own instr
     with scenarios {
   with_server(() => {
     mail = `{"name":"Mail","kind":"train","from":"Calais","to":"Rome","departs":"17:00","arrives":"05:00","arrival_day":1,"days":["mon"],"fare":150}`
-    race = organize(sign_up("olga"), stormy_dash.replace(`"fare":60}`, `"fare":60},` + mail))
+    with_shortcut = stormy_dash
+      .replace(`"fare":60}`, `"fare":60},` + mail)
+      .replace(`"skip_penalty_minutes":600`, `"skip_penalty_minutes":60`)
+    race = organize(sign_up("olga"), with_shortcut)
     players = [("ann", "wait"), ("bo", "pay_more"), ("cy", "skip_stop")].map(((name, action)) => {
       player = sign_up(name)
       _ = player.put("{race}/entry", plan(action, json.object().put("action", action).finish()))
@@ -259,14 +262,14 @@ test "three travelers miss the same connection, and each follows their own instr
 
     wait(day * 3)
     results = players[0].get("{race}/standings")
-    for i, (agent, spent, penalty) in [("bo", 150, 0), ("cy", 170, 600), ("ann", 95, 0)] {
+    for i, (agent, spent, penalty) in [("cy", 170, 60), ("bo", 150, 0), ("ann", 95, 0)] {
       row = "travelers.{i}"
       expect results.int_at("{row}.rank") == i + 1 and results.text_at("{row}.agent") == agent
       expect results.int_at("{row}.spent") == spent
       expect results.int_at("{row}.total_minutes") == results.int_at("{row}.race_minutes") + penalty
     }
 
-    expect results.json_at("travelers.1.skipped") == `["Paris"]`
+    expect results.json_at("travelers.0.skipped") == `["Paris"]`
     expect players[2].get("{race}/postcards").contains("Paris will have to wait")
   })
 }
