@@ -21,6 +21,9 @@ pub const day_trip = """
 
 pub const without_later = day_trip.replace("{train("Later", "B", "C", "10:00", "11:00")},", "")
 
+pub const without_evening =
+  day_trip.replace(",\n  {train("Evening", "C", "D", "18:00", "20:00")}", "")
+
 fn train(name: Str, from: Str, to: Str, departs: Str, arrives: Str) -> Text {
   """
     \{"name":"{name}","kind":"train","from":"{from}","to":"{to}",
@@ -31,6 +34,10 @@ fn train(name: Str, from: Str, to: Str, departs: Str, arrives: Str) -> Text {
 // Each seed makes just one run late: by how many minutes, and when that's announced.
 pub table Late     | seed: Str {
   first_20_at_0830 | "555111"
+  last_600_at_1010 | "5750089"
+  last_601_at_1010 | "5661277"
+  last_601_at_1011 | "1027493"
+  last_601_at_1201 | "2678596"
 }
 
 pub fn with_late(race: Str, late: Late) -> Text { race.replace("SEED", late.seed) }

@@ -7,7 +7,7 @@ import server/scenarios {
   Reply, TestClient, anonymous, becomes_true, day, kill, move_clock, set_disk_fault, start, wait,
 }
 import server/two_worlds
-import ./day_trips { Late, day_plan, day_trip, with_late, without_later }
+import ./day_trips { Late, day_plan, day_trip, with_late, without_evening, without_later }
 import ./scenes { dash, organize, plan, sign_up, stormy_dash, twin_dashes }
 
 fn with_server(scenario: fn()) { scenarios.run(main, scenario) }
@@ -314,6 +314,39 @@ test "if keeping the stop is better but too late, the instruction fails" with sc
   expect cards.text_at("items.2.instruction") == "wait"
   expect cards.text_at("items.2.next_departure.service") == "Later"
   expect cards.text_at("items.3.next_departure.service") == "Evening"
+}
+
+test "a run that's put off past the close is dropped as the transfer ends, or when it was to leave"
+    with scenarios {
+  (late, dropped_at) = each((Late.last_601_at_1010, "10:10"), (Late.last_601_at_1011, "12:00"))
+  (results, cards) = run_day_trip(day_trip, late)
+  expect results.text_at("travelers.0.status") == "finished"
+  expect results.int_at("travelers.0.total_minutes") == 1200
+  expect results.int_at("travelers.0.spent") == 30
+  expect cards.text_at("items.3.sent_at") == "2027-03-08T{dropped_at}:00+00:00"
+  expect cards.text_at("items.3.instruction") == "wait"
+  expect cards.text_at("items.3.message")
+    == "The Last to D was put off too late, so I've made new plans. Next is the Evening to D, on Monday 8 March at 18:00."
+}
+
+test "a traveler who drops a run gives up if nothing else can finish" with scenarios {
+  (results, cards) = run_day_trip(without_evening, :last_601_at_1010)
+  expect results.text_at("travelers.0.status") == "gave_up"
+  expect results.int_at("travelers.0.spent") == 20
+  expect cards.text_at("items.3.sent_at") == "2027-03-08T10:10:00+00:00"
+  expect cards.text_at("items.3.message")
+    == "The Last to D was put off too late, and I can't see a way to finish. I'm staying in C."
+}
+
+test "a late run is waited for if it arrives in the closing minute" with scenarios {
+  (results, _) = run_day_trip(day_trip, :last_600_at_1010)
+  expect results.int_at("travelers.0.total_minutes") == 1440
+}
+
+test "a run isn't dropped by a traveler who's already aboard" with scenarios {
+  (results, _) = run_day_trip(day_trip, :last_601_at_1201)
+  expect results.text_at("travelers.0.status") == "out_of_time"
+  expect results.int_at("travelers.0.spent") == 30
 }
 
 test "an organizer can delete a race that's empty, or a week past its close" with scenarios {
