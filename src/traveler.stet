@@ -103,6 +103,26 @@ pub fn Traveler.step(edit self, course: Course, board: Board) -> News? {
     @status == :aboard(id)
   }
 
+  // Once they're ready, they neither board nor wait for a run that's known to arrive after the
+  // close.
+  claim if old @status is :waiting and old @position.ready <= board.now {
+    match @status {
+      :waiting => @legs.first() is some(id) and board.shown_arrival(id) <= course.closes
+      :aboard(id) => board.shown_arrival(id) <= course.closes
+      :finished(_) | :gave_up | :out_of_time => true
+    }
+  }
+
+  // Nor are they slow to find out: they wait past a run's timetabled departure only if it will
+  // really arrive in time.
+  claim if (old self).is_on_course(course, schedule)
+      and @status is :waiting
+      and @legs.first() is some(id)
+      and @due is some(next)
+      and next > max(@position.ready, schedule.planned_departure(id)) {
+    schedule.actual_arrival(id) <= course.closes
+  }
+
   // They move only when their run has really arrived, and are ready a full transfer time later.
   claim if old @status is :aboard(id) and @status != old @status and @status is not :out_of_time {
     @status is not :aboard(_)
