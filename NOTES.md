@@ -3,27 +3,28 @@
 ## Open questions
 SPEC.md leaves these open. Each has the answer that the program gives today.
 
-- **When is a connection missed?** When the traveler has finished the transfer and it has already left. Nobody replans ahead of that, since the connection may turn out to be late too. A run that's only late is never missed, so a traveler waits for one that's put off until after the close, even if another would finish.
 - **Who clears away old races?** Only their organizers. A race that outlasts its organizer's account stays for good, and its entries go on counting toward their players' 1,000. Anyone's entry also keeps a race among its organizer's 20 until a week after it closes, however far off that is.
 
 ## Rules that must always hold
 1. My traveler boards only where they are, and only after arriving with the full transfer time to spare.
 2. My traveler never spends more than the purse, and pays only for what they ride.
-3. After a missed connection, my traveler takes the earliest arrival that my instructions can afford, counting the penalty for a skip.
+3. After a missed connection or a dropped run, my traveler takes the earliest arrival that my instructions can afford, counting the penalty for a skip.
 4. Nobody, traveler or player, learns of a delay before it's announced.
 5. Everyone meets the same delays, and the result is the same even if the server was down for a while.
 6. Crossing a time zone never adds or removes a minute of race time.
 7. Nobody else can read or change my plan, and nobody can change one once the race has started.
 8. A race isn't called over until its results are in.
 9. My traveler never skips a stop when, by the delays announced, keeping it on the same budget gives as good a total time.
+10. A traveler who drops a run acts only on delays already announced, and never boards a run that left before that minute.
 
 ## Other rules
 - A service goes from one city to one other. Every change takes the city's transfer time, but the first boarding needs none.
 - Fares are paid on boarding, so a missed run costs nothing. Runs are never full or canceled.
-- A stop counts on arrival, and only in its turn. The finish can't be skipped, each missed connection allows one skip, and a skip is final. If the stop after a skipped one is the city that the traveler is in, it counts at once.
+- A stop counts on arrival, and only in its turn. The finish can't be skipped, each missed or dropped run allows one skip, and a skip is final. If the stop after a skipped one is the city that the traveler is in, it counts at once.
 - A traveler who skips a last side trip is already in the finish city, and finishes at the minute that they decide to skip.
 - A seed gives the same delays for the same race in every release. Once it's published, it also gives away those of runs that were still under way at the close.
 - A run has at most one delay. One that's announced after it has left makes only its arrival late. None is announced before the race starts.
+- A connection is missed when the traveler has finished the transfer and it has already left, even if it's also to arrive after the close. Nobody replans before their transfer ends, or in the closing minute.
 - Replanning aims for the earliest arrival at the finish, by way of the stops that are left.
 - Waiting means spending nothing extra. The traveler takes the earliest arrival that the unused fares pay for, which may be on other services.
 - `max_late_minutes` counts from the timetable, which a player can read beforehand. That holds even for a plan that was made around a known delay to its last run.
@@ -36,7 +37,7 @@ SPEC.md leaves these open. Each has the answer that the program gives today.
 - Travelers can lag behind the race's clock while the server is busy, or catching up after an outage. A race that has closed is `running`, with its clock stopped, until they've all caught up. Only then is it `over`.
 - Finishers rank by time with penalties, and then by least spent. A dead heat shares its rank, and other travelers have none.
 - The standings show only what has happened: where a traveler is, what they're aboard, what they've spent, and any stop that they've decided to skip.
-- A traveler who's aboard is listed at the city that they left. A postcard has no next departure if the traveler expects to miss it, or their race is over.
+- A traveler who's aboard is listed at the city that they left. A postcard has no next departure if the traveler expects to miss it, or their race is over. It still lists a run that they've yet to drop.
 - A race can't be edited. One that others have entered can't be deleted until a week after it closes, and outlasts its organizer's account. A player who leaves takes their travelers out of every race.
 - An organizer may play. One who chose the seed could work out the delays, so a race says whether its organizer did.
 - Anyone may join. A member may have 20 races and 1,000 entries, whatever their size, with one entry in each race. A race takes 200 entries.

@@ -58,6 +58,8 @@ After a missed connection, the traveler follows the first of up to five instruct
 
 An instruction doesn't work if it finds no route, or if the one that it chose arrives over `max_late_minutes` after the timetable's time for the broken plan's last run. A penalty doesn't count as lateness. If none works, the traveler tries `wait`, then `pay_more` with all that's left, and then gives up.
 
+A waiting traveler looks at their next run when their transfer ends, or as the race starts, and again at its timetabled departure. If it's announced to arrive after the close, they drop it unpaid, and replan from that minute as after a missed connection. They wait for any other late run.
+
 ## How sure it is
 NOTES.md lists the rules that must always hold.
 
@@ -70,9 +72,10 @@ NOTES.md lists the rules that must always hold.
 - A stranded traveler follows the first instruction that works, and skips a stop only if told to, and if that beats every way of keeping it on the same budget, penalty and all. They give up only if no instruction works and the money that's left can't finish the race.
 
 *Travelers,* for one who set out with an accepted itinerary
-- They board only the next run of their plan, where they are, at the minute that it really leaves, and with the full transfer time since they really arrived. If it leaves once they're ready, and before the race closes, they board it.
+- They board only the next run of their plan, where they are, at the minute that it really leaves, and with the full transfer time since they really arrived. If it leaves once they're ready, and is expected to arrive by the close, they board it.
 - They pay a run's fare on boarding it, nothing at any other time, and never more than the purse.
-- They replan just when they've missed a run, at the very minute that their transfer ends, and by that minute's board.
+- They never board a run that's announced to arrive after the close. They drop it at the first of their two looks that shows this, and drop no other.
+- They replan just when they drop a run, or when their transfer ends and they've missed one. They go by that minute's board, and never board a run that left before it.
 - They finish only at the finish, with every stop visited or skipped. That's at the minute that they really arrived, or at which they skipped a last side trip.
 - Each step is set for the real time at which the race's clock reaches its minute. At speed 1 that clock is the real one.
 

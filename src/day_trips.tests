@@ -42,7 +42,6 @@ pub table Late     | seed: Str {
 
 pub fn with_late(race: Str, late: Late) -> Text { race.replace("SEED", late.seed) }
 
-// An entry that takes First, Second and Last.
-pub fn day_plan(if_missed: Str = "") -> Text {
-  plan("Fogg", if_missed, services: "First Second Last", date: "2027-03-08")
+pub fn day_plan(if_missed: Str = "", services: Str = "First Second Last") -> Text {
+  plan("Fogg", if_missed, services, date: "2027-03-08")
 }

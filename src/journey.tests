@@ -14,7 +14,7 @@ test "a traveler is woken at the real time of each step" {
     minutes.push(race.clock().minute_at(now) - setup.course.opens)
   }
 
-  expect minutes == [0, 90, 120, 360, 600, 1320]
+  expect minutes == [0, 90, 120, 360, 405, 600, 1320]
 }
 
 test "nobody sets out or takes a step before its time" {

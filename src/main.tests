@@ -275,11 +275,11 @@ test "three travelers miss the same connection, and each follows their own instr
 }
 
 // Runs a day trip with one traveler to its end, and returns the standings and the postcards.
-fn run_day_trip(trip: Str, late: Late, if_missed: Str = "") -> (Reply, Reply) {
+fn run_day_trip(trip: Str, late: Late, entry: Str) -> (Reply, Reply) {
   var replies: (Reply, Reply)? = none
   with_server(() => {
     (race, ann) = (organize(sign_up("olga"), with_late(trip, late)), sign_up("ann"))
-    expect ann.put("{race}/entry", day_plan(if_missed)).status() == 204
+    expect ann.put("{race}/entry", entry).status() == 204
     wait(day * 8)
     replies = (ann.get("{race}/standings"), ann.get("{race}/postcards"))
   })
@@ -290,7 +290,7 @@ fn run_day_trip(trip: Str, late: Late, if_missed: Str = "") -> (Reply, Reply) {
 test "a stop is skipped only if that beats keeping it, penalty and all" with scenarios {
   (penalty, skipped, spent, total) = each((1440, 0, 30, 840), (60, 0, 30, 840), (59, 1, 20, 839))
   race = day_trip.replace(":1440", ":{penalty}")
-  (results, cards) = run_day_trip(race, :first_20_at_0830, `{"action":"skip_stop"}`)
+  (results, cards) = run_day_trip(race, :first_20_at_0830, day_plan(`{"action":"skip_stop"}`))
   expect results.int_at("travelers.0.total_minutes") == total
   expect results.int_at("travelers.0.skipped.size") == skipped
   expect results.int_at("travelers.0.spent") == spent
@@ -302,14 +302,14 @@ test "a stop is skipped only if that beats keeping it, penalty and all" with sce
 const skip_unless_late = `{"action":"skip_stop","max_late_minutes":0}`
 
 test "a skip's penalty doesn't count as lateness" with scenarios {
-  (results, _) = run_day_trip(without_later, :first_20_at_0830, skip_unless_late)
+  (results, _) = run_day_trip(without_later, :first_20_at_0830, day_plan(skip_unless_late))
   expect results.json_at("travelers.0.skipped") == `["C"]`
   expect results.int_at("travelers.0.total_minutes") == 2220
 }
 
 test "if keeping the stop is better but too late, the instruction fails" with scenarios {
   race = day_trip.replace(`"arrives":"11:00"`, `"arrives":"12:00"`)
-  (results, cards) = run_day_trip(race, :first_20_at_0830, skip_unless_late)
+  (results, cards) = run_day_trip(race, :first_20_at_0830, day_plan(skip_unless_late))
   expect results.int_at("travelers.0.total_minutes") == 1200
   expect cards.text_at("items.2.instruction") == "wait"
   expect cards.text_at("items.2.next_departure.service") == "Later"
@@ -319,7 +319,7 @@ test "if keeping the stop is better but too late, the instruction fails" with sc
 test "a run that's put off past the close is dropped as the transfer ends, or when it was to leave"
     with scenarios {
   (late, dropped_at) = each((Late.last_601_at_1010, "10:10"), (Late.last_601_at_1011, "12:00"))
-  (results, cards) = run_day_trip(day_trip, late)
+  (results, cards) = run_day_trip(day_trip, late, day_plan())
   expect results.text_at("travelers.0.status") == "finished"
   expect results.int_at("travelers.0.total_minutes") == 1200
   expect results.int_at("travelers.0.spent") == 30
@@ -330,7 +330,7 @@ test "a run that's put off past the close is dropped as the transfer ends, or wh
 }
 
 test "a traveler who drops a run gives up if nothing else can finish" with scenarios {
-  (results, cards) = run_day_trip(without_evening, :last_601_at_1010)
+  (results, cards) = run_day_trip(without_evening, :last_601_at_1010, day_plan())
   expect results.text_at("travelers.0.status") == "gave_up"
   expect results.int_at("travelers.0.spent") == 20
   expect cards.text_at("items.3.sent_at") == "2027-03-08T10:10:00+00:00"
@@ -338,13 +338,27 @@ test "a traveler who drops a run gives up if nothing else can finish" with scena
     == "The Last to D was put off too late, and I can't see a way to finish. I'm staying in C."
 }
 
+test "a traveler who drops a last side trip says why as they finish" with scenarios {
+  race = day_trip
+    .replace(`["A","C","D"]`, `["A","D","C"]`)
+    .replace(
+      `"Evening","kind":"train","from":"C","to":"D"`,
+      `"Back","kind":"train","from":"D","to":"C"`,
+    )
+  entry = day_plan(`{"action":"skip_stop"}`, "First Second Last Back")
+  (_, cards) = run_day_trip(race, :last_601_at_1011, entry)
+  expect cards.text_at("items.3.sent_at") == "2027-03-08T12:00:00+00:00"
+  expect cards.text_at("items.3.message")
+    == "The Last to D was put off too late, but I've made it to C, and the finish! D will have to wait for another trip."
+}
+
 test "a late run is waited for if it arrives in the closing minute" with scenarios {
-  (results, _) = run_day_trip(day_trip, :last_600_at_1010)
+  (results, _) = run_day_trip(day_trip, :last_600_at_1010, day_plan())
   expect results.int_at("travelers.0.total_minutes") == 1440
 }
 
 test "a run isn't dropped by a traveler who's already aboard" with scenarios {
-  (results, _) = run_day_trip(day_trip, :last_601_at_1201)
+  (results, _) = run_day_trip(day_trip, :last_601_at_1201, day_plan())
   expect results.text_at("travelers.0.status") == "out_of_time"
   expect results.int_at("travelers.0.spent") == 30
 }

@@ -13,6 +13,7 @@ import ./paging { Page, Wanted }
 import ./race_time { moment_of }
 import ./setup { Setup }
 import ./state { database }
+import ./traveler { Recovery }
 
 pub fn add_routes(edit router: http.Router<Text>) { router.read("GET /races/:id/postcards", list) }
 
@@ -48,7 +49,11 @@ fn write(setup: Setup, postcard: Postcard) -> Card {
     race_minute: postcard.sent_at - setup.course.opens,
     location: city.name,
     message: message(setup, board, postcard),
-    instruction: if postcard.news is :replanned(_, action) { action } else { none },
+    instruction: if postcard.news is :replanned(_, action) | :dropped(_, :replanned(action)) {
+      action
+    } else {
+      none
+    },
     spent: postcard.spent,
     left: setup.course.purse - postcard.spent,
     next_departure: postcard.next_departure.map(id => describe(setup, board, id)),
@@ -62,9 +67,12 @@ fn message(setup: Setup, board: Board, postcard: Postcard) -> Text {
     :set_out => "Bags packed in {here}!"
     :arrived if postcard.next_departure is none => "Late into {here}, and I fear for my connection."
     :arrived => "Greetings from {here}!"
-    :replanned(missed, _) => "Missed {phrase(setup, board, missed)}, so I've made new plans."
+    :replanned(missed, action) =>
+      "Missed the {phrase(setup, board, missed)}, {sequel(:replanned(action), here)}"
     :finished => "Made it to {here}, and the finish!"
-    :gave_up(missed) => "Missed {phrase(setup, board, missed)}, and I can't see a way to finish. I'm staying in {here}."
+    :gave_up(missed) => "Missed the {phrase(setup, board, missed)}, {sequel(:gave_up, here)}"
+    :dropped(run, recovery) =>
+      "The {phrase(setup, board, run)} was put off too late, {sequel(recovery, here)}"
     :out_of_time => "The race has closed, and I only got as far as {here}."
   }
 
@@ -74,16 +82,24 @@ fn message(setup: Setup, board: Board, postcard: Postcard) -> Text {
 
   if postcard.next_departure is some(id) {
     leaves = moment_of(board.expected(id).departs)
-    text.add(" Next is {phrase(setup, board, id)}, ")
+    text.add(" Next is the {phrase(setup, board, id)}, ")
     text.add(cities[postcard.city].time_zone().format("on %A %-d %B at %R.", leaves))
   }
 
   text
 }
 
+fn sequel(recovery: Recovery, here: Str) -> Text {
+  match recovery {
+    :replanned(_) => "so I've made new plans."
+    :finished => "but I've made it to {here}, and the finish!"
+    :gave_up => "and I can't see a way to finish. I'm staying in {here}."
+  }
+}
+
 fn phrase(setup: Setup, board: Board, id: RunId) -> Text {
   service = setup.timetable.services[board.scheduled(id).service]
-  "the {service.name} to {service.to}"
+  "{service.name} to {service.to}"
 }
 
 pub proof fn postcard_keeps_secrets(one: Setup, other: Setup, postcard: Postcard) {

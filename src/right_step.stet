@@ -1,7 +1,8 @@
 // What a step has to do, for the claim on `Traveler.step`. None of this runs.
 part of traveler
 
-// This goes by when the runs really leave and arrive, where the code goes by the board.
+// This goes by when the runs really leave and arrive, where the code goes by the board. Only
+// dropping a run goes by what's announced.
 pub spec fn is_right_step(
   before: Traveler,
   after: Traveler,
@@ -35,7 +36,13 @@ pub spec fn is_right_step(
   if now >= course.closes { return is_timed_out }
   id = before.legs.first() else return false
   if schedule.actual_departure(id) < ready {
-    now == ready and has_recovered(before, after, news, course, board)
+    now == ready
+      and recovery_from_missing(id, news) is some(recovery)
+      and has_recovered(before, after, recovery, course, board)
+  } else if board.shown_arrival(id) > course.closes {
+    news is some(:dropped(run, recovery))
+      and run == id
+      and has_recovered(before, after, recovery, course, board)
   } else if schedule.actual_departure(id) <= now {
     now == schedule.actual_departure(id)
       and after.status == :aboard(id)
@@ -67,19 +74,30 @@ pub spec fn has_got_off(
     }
 }
 
-// They've taken the plan that their instructions call for, or there was no way to finish.
+// Returns none unless the news is what follows missing this run.
+pub spec fn recovery_from_missing(id: RunId, news: News?) -> Recovery? {
+  match news {
+    some(:replanned(missed, action)) if missed == id => :replanned(action)
+    some(:gave_up(missed)) if missed == id => :gave_up
+    some(:finished) => :finished
+    else => none
+  }
+}
+
+// They've taken the plan that their instructions call for from this minute, or there was no way to
+// finish.
 pub spec fn has_recovered(
   before: Traveler,
   after: Traveler,
-  news: News?,
+  recovery: Recovery,
   course: Course,
   board: Board,
 ) -> Bool {
-  stranded = Stranded { course, board, position: before.position, broken: before.legs }
-  missed = before.legs.first() else return false
+  position = Position { ..before.position, ready: board.now }
+  stranded = Stranded { course, board, position, broken: before.legs }
   if after.status is :gave_up {
-    return news == :gave_up(missed)
-      and after.position == before.position
+    return recovery is :gave_up
+      and after.position == position
       and after.skipped == before.skipped
       and stranded.has_no_way(before.instructions)
   }
@@ -96,9 +114,9 @@ pub spec fn has_recovered(
           before.skipped + [passed]
         }
       and if plan.next_stop < course.stops.size {
-        after.status is :waiting and news == :replanned(missed, plan.action)
+        after.status is :waiting and recovery == :replanned(plan.action)
       } else {
-        after.status == :finished(board.now) and news is some(:finished)
+        after.status == :finished(board.now) and recovery is :finished
       }
   }
 }

@@ -25,7 +25,10 @@ pub type Traveler {
 pub Traveler is store.Row
 pub Traveler is Equal
 
-// What's worth a postcard.
+// What comes of replanning.
+pub type Recovery = replanned(Action) | finished | gave_up
+
+// What's worth a postcard. A run is dropped if it's put off until it would arrive after the close.
 pub type News =
   | set_out
   | arrived
@@ -33,6 +36,7 @@ pub type News =
   | finished
   | gave_up(missed: RunId)
   | out_of_time
+  | dropped(run: RunId, recovery: Recovery)
 
 // True of a traveler from the start, and after every step: the legs that are left lead from where
 // they are through the stops that are left, the purse covers them, and the next step isn't late.
@@ -95,11 +99,13 @@ pub fn Traveler.step(edit self, course: Course, board: Board) -> News? {
     @position.spent == old @position.spent
   }
 
-  // They don't let a run of their plan leave without them, if they were ready for it.
+  // They don't let a run of their plan leave without them, if they were ready for it and it's
+  // expected to arrive by the close.
   claim if old @status is :waiting
       and (old @legs).first() is some(id)
       and board.now < course.closes
-      and old @position.ready <= schedule.actual_departure(id) <= board.now {
+      and old @position.ready <= schedule.actual_departure(id) <= board.now
+      and board.shown_arrival(id) <= course.closes {
     @status == :aboard(id)
   }
 
@@ -124,19 +130,27 @@ pub fn Traveler.step(edit self, course: Course, board: Board) -> News? {
   }
 
   // They move only when their run has really arrived, and are ready a full transfer time later.
+  // After dropping a run, they're ready only from that minute.
   claim if old @status is :aboard(id) and @status != old @status and @status is not :out_of_time {
     @status is not :aboard(_)
       and schedule.actual_arrival(id) <= board.now
       and @position.city == board.scheduled(id).to
       and @position.ready == schedule.actual_arrival(id) + course.transfer_minutes[@position.city]
   } else {
-    @position.city == old @position.city and @position.ready == old @position.ready
+    @position.city == old @position.city
+      and @position.ready
+        == if result is some(:dropped(_, _)) { board.now } else { old @position.ready }
   }
 
   // The next step is at the first minute at which anything can happen, going by the board.
   claim match @status {
+    :waiting if old @status is :aboard(_) => @due == min(@position.ready, course.closes)
     :waiting => @legs.first() is some(id)
-      and @due == min(max(@position.ready, board.shown_departure(id)), course.closes)
+      and if board.now < schedule.planned_departure(id) {
+        @due == schedule.planned_departure(id)
+      } else {
+        @due == board.shown_departure(id)
+      }
     :aboard(id) => @due == min(board.shown_arrival(id), course.closes)
     :finished(_) | :gave_up | :out_of_time => @due is none
   }
@@ -158,7 +172,7 @@ pub fn Traveler.step(edit self, course: Course, board: Board) -> News? {
   }
 
   news = @act(course, board)
-  @due = @next_due(course, board)
+  @due = @next_due(course, board, has_just_arrived: news is some(:arrived))
   news
 }
 
@@ -190,11 +204,18 @@ fn Traveler.get_off(edit self, course: Course, board: Board, id: RunId) -> News 
 fn Traveler.try_to_board(edit self, course: Course, board: Board) -> News? {
   id = @legs[0]
   run = board.expected(id)
-  if run.departs > board.now { return none }
-
   match course.obstacle(@position, run) {
-    some(:too_soon) => @recover(course, board, missed: id)
+    some(:too_soon) => match @recover(course, board) {
+      :replanned(action) => :replanned(id, action)
+      :finished => :finished
+      :gave_up => :gave_up(id)
+    }
     some(:elsewhere | :too_dear) => plan_is_damaged()
+    none if run.arrives > course.closes => {
+      @position.ready = board.now  // Whatever left while they waited is gone.
+      :dropped(id, @recover(course, board))
+    }
+    none if run.departs > board.now => none
     none => {
       _ = @legs.remove(0)
       @position.spent += run.fare
@@ -207,10 +228,10 @@ fn Traveler.try_to_board(edit self, course: Course, board: Board) -> News? {
 // This is only a backstop, since `step` claims that a traveler who's on course never gets here.
 fn plan_is_damaged() -> never { panic("a plan's legs join up, and its fares fit the purse") }
 
-fn Traveler.recover(edit self, course: Course, board: Board, missed: RunId) -> News {
+fn Traveler.recover(edit self, course: Course, board: Board) -> Recovery {
   plan = replan(course, board, @position, @legs, @instructions) else {
     @status = :gave_up
-    return :gave_up(missed)
+    return :gave_up
   }
 
   proof trip_joins_up(
@@ -229,13 +250,18 @@ fn Traveler.recover(edit self, course: Course, board: Board, missed: RunId) -> N
     return :finished
   }
 
-  :replanned(missed, plan.action)
+  :replanned(plan.action)
 }
 
-// A delay may be announced before this minute comes. That step then does nothing but wait longer.
-fn Traveler.next_due(self, course: Course, board: Board) -> Minute? {
+// They look at their next run when their transfer ends, and again when the timetable says that it
+// leaves. A step that finds nothing to do just waits longer.
+fn Traveler.next_due(self, course: Course, board: Board, has_just_arrived: Bool) -> Minute? {
   wanted = match @status {
-    :waiting => max(@position.ready, board.expected(@legs[0]).departs)
+    :waiting if has_just_arrived => @position.ready
+    :waiting => {
+      timetabled = board.scheduled(@legs[0]).departs
+      if board.now < timetabled { timetabled } else { board.expected(@legs[0]).departs }
+    }
     :aboard(id) => board.expected(id).arrives
     :finished(_) | :gave_up | :out_of_time => return none
   }

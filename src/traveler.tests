@@ -67,7 +67,28 @@ test "the race closes on a traveler who's still aboard, or still transferring" {
   expect news_with(late(30), closes: 50) == [(50, :arrived), (50, :out_of_time)]
 }
 
-test "skipping a last side trip finishes the race as the transfer ends, and no sooner" {
+test "a run that's put off past the close is dropped at the first look that shows it" {
+  (announced_at, dropped_at) = each((10, 25), (25, 25), (26, 30), (30, 30))
+  expect news_with(none, late(960, announced_at))
+    == [(20, :arrived), (dropped_at, :dropped(1, :replanned(:wait))), (100, :finished)]
+  expect news_with(none, late(959, announced_at)) == [(20, :arrived), (999, :finished)]
+}
+
+test "the first run is looked at as the race starts" {
+  expect news_with(late(980, announced_at: 0)) == [(0, :dropped(0, :gave_up))]
+}
+
+test "nobody looks beyond their next run" {
+  expect news_with(late(900, announced_at: 0)) == [(920, :arrived), (925, :gave_up(1))]
+}
+
+test "a run that has already left is missed, however late it's to arrive" {
+  expect news_with(late(6), late(960, announced_at: 31))[1] == (31, :replanned(1, :wait))
+}
+
+// The plan reaches the finish at minute 20, and then makes a side trip that leaves at minute 25.
+// Returns the last step of a traveler who's told to skip.
+fn side_trip_ending(first: Delay?, second: Delay? = none) -> Step? {
   course = Course {
     transfer_minutes: [0, 5, 0],
     origin: 0,
@@ -85,9 +106,61 @@ test "skipping a last side trip finishes the race as the transfer ends, and no s
     Run { ..outward, service: 2, from: 2, to: 1, departs: 30, arrives: 40 },
   ]
 
-  world = World { course, runs, delays: [late(1), none, none] }
-  ending = journey(world, [0, 1, 2], [Instruction { action: :skip_stop }]).last()?.after
+  world = World { course, runs, delays: [first, second, none] }
+  journey(world, [0, 1, 2], [Instruction { action: :skip_stop }]).last()
+}
+
+test "skipping a last side trip finishes the race as the transfer ends, and no sooner" {
+  ending = side_trip_ending(late(1))?.after
   expect ending?.status == :finished(26) and ending?.skipped == [2]
+}
+
+test "a last side trip that's put off too late can be skipped" {
+  ending = side_trip_ending(none, late(999))
+  expect ending?.news == :dropped(1, :finished) and ending?.after.status == :finished(25)
+}
+
+// The plan is runs 0 and 1, with no transfer time, but run 1 is put off from minute 30 to 95, and
+// past the close. Others leave at minutes 20, 29, 30 and 95.
+fn put_off_world(announced_at: Minute) -> World {
+  course = Course {
+    transfer_minutes: [0, 0, 0],
+    origin: 0,
+    stops: [2],
+    purse: 2,
+    opens: 0,
+    closes: 99,
+    skip_penalty: 0,
+  }
+
+  var runs: List<Run> = [
+    Run { service: 0, day: 0, from: 0, to: 1, departs: 0, arrives: 20, fare: 1 },
+  ]
+  for (departs, arrives) in [(30, 40), (20, 21), (29, 30), (30, 31), (95, 96)] {
+    runs.push(Run { service: runs.size, day: 0, from: 1, to: 2, departs, arrives, fare: 1 })
+  }
+
+  World { course, runs, delays: [none, late(65, announced_at), none, none, none, none] }
+}
+
+test "after dropping a run, a traveler can board one that leaves that minute, and none before" {
+  (announced_at, finished_at) = each((20, 21), (21, 31))
+  expect journey(put_off_world(announced_at), [0, 1]).last()?.after.status == :finished(finished_at)
+}
+
+// An earlier release saved travelers who weren't due until their late run left.
+test "a traveler who has slept through both looks drops the run at their next step" {
+  world = put_off_world(10)
+  schedule = world.schedule()
+  var traveler = Traveler {
+    position: Position { city: 1, ready: 20, next_stop: 0, spent: 1 },
+    due: 95,
+    legs: [1],
+    instructions: [],
+  }
+
+  expect traveler.step(world.course, schedule.board_at(95)) == :dropped(1, :replanned(:wait))
+  expect traveler.legs == [5]
 }
 
 data Attempt { world: World, legs: List<RunId>, instructions: Instructions }
@@ -128,7 +201,11 @@ test "every journey could really have been made, and cost what its rides did" (s
   ending = steps[steps.size - 1].after
   expect ending.position.spent == rides.sum(ride => Int(ride.fare))
     and ending.position.spent <= course.purse
-  if not steps.any(step => step.news is some(:replanned(_, :pay_more | :skip_stop))) {
+  if not steps.any(
+    step => step.news is some(
+      :replanned(_, :pay_more | :skip_stop) | :dropped(_, :replanned(:pay_more | :skip_stop))
+    )
+  ) {
     expect ending.position.spent <= legs.sum(id => Int(actual[id].fare))
   }
 
@@ -170,4 +247,6 @@ test "random journeys meet every kind of trouble" {
   expect steps.any(step => not step.after.skipped.is_empty())
   expect steps.any(step => step.news is some(:gave_up(_)))
   expect steps.any(step => step.news is some(:out_of_time))
+  expect steps.any(step => step.news is some(:dropped(_, :replanned(_))))
+  expect steps.any(step => step.news is some(:dropped(_, :gave_up)))
 }

@@ -152,7 +152,10 @@ pub proof fn trip_joins_up(course: Course, board: Board, start: Position, legs: 
       legs,
     ) == Place { city: end.city, next_stop: end.next_stop }
       and fares(board.schedule(), legs) == end.fare
-      and if legs.size > 0 { board.shown_departure(legs[0]) >= start.ready }
+      and if legs.size > 0 {
+        board.shown_departure(legs[0]) >= start.ready
+          and board.shown_arrival(legs[0]) <= course.closes
+      }
   }
 
   if legs.size > 0 {
