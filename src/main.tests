@@ -1,10 +1,12 @@
 // These tests run the real server on a simulated network, disk and clock.
 import json
 import tasks
+import time
 import server/access_test { Customer }
 import server/request_search
 import server/scenarios {
-  Reply, TestClient, anonymous, becomes_true, day, kill, move_clock, set_disk_fault, start, wait,
+  Reply, TestClient, anonymous, becomes_true, day, kill, move_clock, set_disk_fault, start,
+  stored_rows, wait,
 }
 import server/two_worlds
 import ./day_trips { Late, day_plan, day_trip, with_late, without_evening, without_later }
@@ -396,6 +398,35 @@ test "a race outlasts its organizer's account, and a player who leaves takes onl
     expect ann.get("{race}/postcards").int_at("items.size") == 4
   })
 }
+
+test "a race whose organizer has left goes a week after it closes" with scenarios {
+  with_server(() => {
+    (olga, ann) = (sign_up("olga"), sign_up("ann"))
+    (orphan, kept) = (organize(olga, day_trip), organize(sign_up("bo"), day_trip))
+    for race in [orphan, kept] { expect ann.put("{race}/entry", day_plan()).status() == 204 }
+    expect olga.delete("/me").status() == 204
+
+    parts = ["", "/entry", "/postcards", "/standings"]
+    wait_until(moment("2027-03-15T23:59:00Z"))
+    for part in parts { expect ann.get(orphan + part).status() == 200 }
+
+    is_down = each(false, true)
+    if is_down { kill() }
+    wait(110s)
+    if is_down { start([]) }
+    wait(10s)
+    for part in parts {
+      expect ann.get(orphan + part).status() == 404 and ann.get(kept + part).status() == 200
+    }
+
+    expect ann.get("/races").int_at("items.size") == 1
+    expect stored_rows("entries").size == 1  // which is what her quota counts
+  })
+}
+
+fn moment(text: Str) -> Moment { time.parse(text) else panic("that's a time") }
+
+fn wait_until(then: Moment) { wait(then - Clock.now()) }
 
 test "an organizer who was a race's only player takes it with them" with scenarios {
   with_server(() => {
