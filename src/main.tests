@@ -428,6 +428,62 @@ fn moment(text: Str) -> Moment { time.parse(text) else panic("that's a time") }
 
 fn wait_until(then: Moment) { wait(then - Clock.now()) }
 
+// Days after the dash starts. It closes on day 3, so its week ends on day 10.
+type Day = Int where 0 <= it <= 20
+
+type Event = olga_leaves | ann_leaves | clock_set_to(Day) | outage_until(Day)
+type Events = List<Event> where it.size <= 6
+
+// Ann has entered Olga's race. Checks that it stays for as long as either needs it, and no longer.
+fn check_lifetime(events: Events) {
+  with_server(() => {
+    (olga, ann, bo) = (sign_up("olga"), sign_up("ann"), sign_up("bo"))
+    race = organize(olga)
+    expect ann.put("{race}/entry", plan("Fogg")).status() == 204
+
+    var has_olga = true, has_ann = true, today = 0, latest = 0
+    for event in events + [:clock_set_to(10)] {
+      match event {
+        :olga_leaves => if has_olga {
+          expect olga.call("DELETE", "/me", `{"password":"olga password"}`).status() == 204
+          _ = sign_up("olga")  // Someone else takes her name.
+          has_olga = false
+        }
+        :ann_leaves => if has_ann {
+          expect ann.call("DELETE", "/me", `{"password":"ann password"}`).status() == 204
+          has_ann = false
+        }
+        :clock_set_to(number) | :outage_until(number) => {
+          if event is :outage_until(_) { kill() }
+          move_clock(moment("2027-03-01T10:00:00Z") + day * number - Clock.now())
+          if event is :outage_until(_) { start([]) }
+          today = number
+          latest = max(latest, number)
+        }
+      }
+
+      wait(10s)
+      if has_olga or (has_ann and latest < 10) {
+        expect bo.get(race).status() == 200
+      } else if today >= 10 {
+        expect bo.get(race).status() == 404
+        for name in "races setups entries journeys postcards discarded".words() {
+          expect stored_rows(name).is_empty()
+        }
+      }
+    }
+  })
+}
+
+test "nothing is left of a race once its organizer and its week are gone" (events: Events)
+    with scenarios {
+  check_lifetime(events)
+}
+
+test "a race still goes if its organizer leaves while the clock is set back" with scenarios {
+  check_lifetime([:clock_set_to(11), :clock_set_to(9), :olga_leaves])
+}
+
 test "an organizer who was a race's only player takes it with them" with scenarios {
   with_server(() => {
     olga = sign_up("olga")
