@@ -1,9 +1,7 @@
 # Notes
 
 ## Open questions
-SPEC.md leaves these open. Each has the answer that the program gives today.
-
-- **Who clears away old races?** Only their organizers. A race that outlasts its organizer's account stays for good, and its entries go on counting toward their players' 1,000. Anyone's entry also keeps a race among its organizer's 20 until a week after it closes, however far off that is.
+None.
 
 ## Rules that must always hold
 1. My traveler boards only where they are, and only after arriving with the full transfer time to spare.
@@ -16,6 +14,7 @@ SPEC.md leaves these open. Each has the answer that the program gives today.
 8. A race isn't called over until its results are in.
 9. My traveler never skips a stop when, by the delays announced, keeping it on the same budget gives as good a total time.
 10. A traveler who drops a run acts only on delays already announced, and never boards a run that left before that minute.
+11. A race that outlasts its organizer's account goes by itself, with its entries and postcards, a week of real time after it closes. One whose organizer is still a member never does.
 
 ## Other rules
 - A service goes from one city to one other. Every change takes the city's transfer time, but the first boarding needs none.
@@ -38,6 +37,6 @@ SPEC.md leaves these open. Each has the answer that the program gives today.
 - Finishers rank by time with penalties, and then by least spent. A dead heat shares its rank, and other travelers have none.
 - The standings show only what has happened: where a traveler is, what they're aboard, what they've spent, and any stop that they've decided to skip.
 - A traveler who's aboard is listed at the city that they left. A postcard has no next departure if the traveler expects to miss it, or their race is over. It still lists a run that they've yet to drop.
-- A race can't be edited. One that others have entered can't be deleted until a week after it closes, and outlasts its organizer's account. A player who leaves takes their travelers out of every race.
+- A race can't be edited. One that others have entered can't be deleted until a week after it closes, and until then it outlasts its organizer's account. Any other goes with the account. A player who leaves takes their travelers out of every race.
 - An organizer may play. One who chose the seed could work out the delays, so a race says whether its organizer did.
 - Anyone may join. A member may have 20 races and 1,000 entries, whatever their size, with one entry in each race. A race takes 200 entries.

@@ -19,7 +19,7 @@ Bodies are JSON. Sign up, and then send the token that comes back with each requ
 | `POST /join`, `/login`, `/logout`, `DELETE /me` | Accounts |
 | `POST /races` | Sets up a race. Any member may |
 | `GET /races`, `/races/:id` | Lists races, or shows one with its timetable |
-| `DELETE /races/:id` | Deletes a race of your own |
+| `DELETE /races/:id` | Deletes a race of your own. One that outlasts its organizer's account goes by itself, a week after it closes |
 | `GET /races/:id/departures?date=2027-03-01&city=Paris` | A local date's departures, with the delays announced so far. `city` is optional |
 | `PUT`, `GET`, `DELETE /races/:id/entry` | Your entry, which you can change until the start |
 | `GET /races/:id/postcards` | Your traveler's postcards, each with their location, spending and next departure |
@@ -89,7 +89,7 @@ NOTES.md lists the rules that must always hold.
 - A saved entry or postcard is read only for its player, or to send the traveler off. What the standings get of a traveler doesn't depend on their remaining legs, their instructions or the time of their next step.
 
 *Saved data,* for every route and job
-- Only its organizer adds or removes a race, and its timetable and delays never change.
+- No member but its organizer adds or removes a race, and its timetable and delays never change. It goes by itself only if its organizer is no longer a member.
 - Nobody changes another's entry, except by deleting its race. No plan is saved after the start, and no member moves a traveler.
 
 **Where the proofs stop**
@@ -108,6 +108,7 @@ NOTES.md lists the rules that must always hold.
 - Time zones neither add nor remove a minute, including across the date line and when clocks change.
 - Known seeds give known delays, and runs are late as often as the odds say.
 - A race goes the same way at any speed, and through outages, crashes, disk faults and a clock that's set back.
+- A race that outlasts its organizer's account does go a week after it closes, and leaves nothing behind.
 - Once a race has started, an entry or a traveler goes only with its player's account or with the race.
 - On the whole server, other members can't tell two plans apart, before or during the race, until the travelers act differently. Nor can a player tell two seeds apart until a delay that differs is announced.
 - A good itinerary is accepted, and gets the runs that it names.

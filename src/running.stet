@@ -1,4 +1,5 @@
-// The background work that starts each race, and moves its travelers as its clock runs.
+// The background work that starts each race, moves its travelers as its clock runs, and removes it
+// if its organizer has left.
 import server/http
 import server/jobs
 import server/private_rows { Private }
@@ -13,6 +14,9 @@ pub fn add_jobs(edit router: http.Router<Text>) {
   )
   router.background(
     () => jobs.when_due(database, state => state.journeys.times(it => it.wakes), wake)
+  )
+  router.background(
+    () => jobs.when_due(database, state => state.races.times(it => it.week_ends), end_week)
   )
   router.background(
     () => jobs.when_due(database, state => state.discarded.times(it => it.since), sweep)
@@ -45,6 +49,17 @@ fn send(edit state: State, key: EntryKey, postcard: Postcard) {
     (race, player, state.postcards.count_under(key)),
     Private(player, postcard),
   )
+}
+
+fn end_week(edit state: State, edit tx: Tx, id: Str) {
+  (race, _) = state.race(id)
+  if tx.now < race.week_ends() { panic("a race's week isn't ended early") }
+
+  if tx.members.get(race.organizer) is none {
+    state.remove_race(id, tx.now)
+  } else {
+    _ = state.races.update(id, row => { row.is_kept = true })
+  }
 }
 
 fn sweep(edit state: State, edit _tx: Tx, key: EntryKey) {

@@ -11,14 +11,20 @@ import ./journey { Journey, JourneyIndexes, Postcard }
 import ./race_time { Minute, Present, RaceClock }
 import ./setup { Setup }
 
-// `has_started` keeps a race shut to entries even if the machine's clock is set back.
+// `has_started` keeps a race shut to entries even if the machine's clock is set back. `is_kept`
+// means that its organizer was still a member when its week ended, so it stays until they delete it
+// or leave.
 pub data Race {
   organizer: Text,
   name: Name,
   clock: RaceClock,
   closes: Minute,
   has_started: Bool = false,
+  is_kept: Bool = false,
 }
+
+// Players have a week of real time after the close to see the results.
+pub fn Race.week_ends(self) -> Moment { @clock.real_time_of(@closes) + 24h * 7 }
 
 pub fn Race.takes_entries(self, now: Moment) -> Bool {
   // The race's clock counts whole milliseconds, and `starts_at` may have a fraction of one.
@@ -44,7 +50,14 @@ pub fn Race.seed(self, setup: Setup, now: Present) -> Text? {
   setup.seed.open_at(@clock.minute_at(now.moment))
 }
 
-pub data RaceIndexes { organizer: store.Index<Text>, starts: store.Due }
+// With a type of its own for this index, the compiler checks that a job runs it.
+pub data EndOfWeek {}
+
+pub data RaceIndexes {
+  organizer: store.Index<Text>,
+  starts: store.Due,
+  week_ends: store.Due<EndOfWeek>,
+}
 
 pub RaceIndexes is store.Indexes<Text, Race> {
   fn add_keys(edit self, _id: Text, race: Race) {
@@ -52,6 +65,8 @@ pub RaceIndexes is store.Indexes<Text, Race> {
     if not race.has_started {
       @starts.add(race.clock.real_time_of(race.clock.first_minute()))
     }
+
+    if not race.is_kept { @week_ends.add(race.week_ends()) }
   }
 }
 
@@ -126,7 +141,7 @@ pub fn State.phase(self, id: Str, race: Race, now: Moment) -> Phase {
 pub fn State.is_in_use(self, id: Str, now: Moment) -> Bool {
   race = @races.get(id) else return false
   own_entries = if @entries.has((id, race.organizer)) { 1 } else { 0 }
-  @entries.count_under(id) > own_entries and now < race.clock.real_time_of(race.closes) + 24h * 7
+  @entries.count_under(id) > own_entries and now < race.week_ends()
 }
 
 spec fn State.has_no_new_entry(self, earlier: State) -> Bool {
@@ -152,7 +167,8 @@ pub fn State.remove_entry(edit self, key: EntryKey, now: Moment) {
   if @postcards.count_under(key) > 0 { @discarded.put(key, now) }
 }
 
-// The library calls this as the member who has left. A race that's in use goes on without them.
+// The library calls this as the member who has left. A race that's in use goes on without them
+// until its week ends.
 pub fn State.remove_member(edit self, edit tx: Tx, _member_id: Str) {
   // A new table won't compile until it's listed here.
   State { races: _, setups: _, entries: _, journeys: _, postcards: _, discarded: _ } = self
@@ -166,7 +182,12 @@ pub fn State.remove_member(edit self, edit tx: Tx, _member_id: Str) {
   for id in @races.all_with_key(it => it.organizer, tx.user_id).keys() {
     invariant @has_no_new_entry(old self)
 
-    if not @is_in_use(id, tx.now) { @remove_race(id, tx.now) }
+    if @is_in_use(id, tx.now) {
+      // Its week may have ended once already, if the clock has since been set back.
+      _ = @races.update(id, race => { race.is_kept = false })
+    } else {
+      @remove_race(id, tx.now)
+    }
   }
 }
 
@@ -180,12 +201,23 @@ pub State is saved_state.Stored {
     only_organizer = races.all_changes(
       before.races,
       (_, old_race, new_race) => match (old_race, new_race) {
-        (some(earlier), some(later)) => later == Race { ..earlier, has_started: true }
-        (some(race), none) | (none, some(race)) => race.organizer == tx.user_id
+        (some(earlier), some(later)) => later == Race {
+          ..earlier,
+          has_started: earlier.has_started or later.has_started,
+          is_kept: later.is_kept,
+        }
+        (none, some(race)) => race.organizer == tx.user_id
+        (some(race), none) => race.organizer == tx.user_id
+          or (tx.user_id == ""
+            and tx.members.get(race.organizer) is none
+            and tx.now >= race.week_ends())
         (none, none) => true
       },
     )
-    kept_only_organizer = tx.keeps_rule("only its organizer adds or removes a race", only_organizer)
+    kept_only_organizer = tx.keeps_rule(
+      "only its organizer adds or removes a race, until they and its week are gone",
+      only_organizer,
+    )
     proved require kept_only_organizer
 
     race_is_kept = races.all_changes(

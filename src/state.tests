@@ -1,6 +1,7 @@
 // These tests break each rule in `State.rules` on purpose. The routes never do, so nothing else
 // would notice if a rule were weakened or removed.
 import json
+import server/members
 import ./itinerary { Leg }
 import ./scenes { dash, sample_journey, stormy_dash }
 import ./setup { NewRace }
@@ -46,6 +47,33 @@ test "only its organizer adds or removes a race" {
   expect is_allowed("olga", state => state.remove_race("race", later), now: later)
   expect not is_allowed("bo", state => state.remove_race("race", later), now: later)
   expect not is_allowed("bo", state => add_race(edit state, "olga", "other"))
+}
+
+test "a job removes a race only once its organizer and its week are gone" {
+  (is_member, is_early) = (each(true, false), each(true, false))
+  week_ends = json.decode<NewRace>(dash).starts_at + 24h * 10
+  var before = State {}
+  var tx = saved_state.fake_tx("", if is_early { week_ends - 1ms } else { week_ends })
+  member = members.add_account(edit tx, "olga", members.no_password(), database)
+  add_race(edit before, if is_member { member.id } else { "gone" }, "race")
+  var after = copy before
+  after.remove_race("race", tx.now)
+  saved_state.run_rules(before, after, edit tx)
+  expect (tx.broken_rule is not none) == (is_member or is_early)
+}
+
+test "a race isn't edited, or reopened once it has started" {
+  var before = State {}, tx = saved_state.fake_tx("olga", Moment.epoch())
+  add_race(edit before, "olga", "race")
+  started = Race { ..before.race("race").0, has_started: true }
+  before.races.put("race", started)
+  var after = copy before
+  after.races.put(
+    "race",
+    each(Race { ..started, has_started: false }, Race { ..started, closes: 0 }),
+  )
+  saved_state.run_rules(before, after, edit tx)
+  expect tx.broken_rule is not none
 }
 
 test "a member has at most 20 races" {
