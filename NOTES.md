@@ -15,6 +15,7 @@ None.
 9. My traveler never skips a stop when, by the delays announced, keeping it on the same budget gives as good a total time.
 10. A traveler who drops a run acts only on delays already announced, and never boards a run that left before that minute.
 11. A race that outlasts its organizer's account goes by itself, with its entries and postcards, a week of real time after it closes. One whose organizer is still a member never does.
+12. A race's transfer times, purse, stops and length are exactly those that its organizer sent.
 
 ## Other rules
 - A service goes from one city to one other. Every change takes the city's transfer time, but the first boarding needs none.

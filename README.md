@@ -65,6 +65,10 @@ NOTES.md lists the rules that must always hold.
 
 **Proved**
 
+*A race's setup,* if it's accepted
+- Its transfer times, purse, stops, start, length and skip penalty are exactly those that its organizer sent.
+- Each run has its service's cities and fare.
+
 *Itineraries and replanning* (src/trips.stet says what a trip is)
 - An accepted itinerary joins up, leaves each transfer time, fits the purse, and visits the stops in order before the race closes, if nothing is late.
 - So does a replanned route, going by the delays announced so far, and within its instruction's budget.
@@ -94,7 +98,7 @@ NOTES.md lists the rules that must always hold.
 
 **Where the proofs stop**
 - They're about calls that return. They don't rule out a panic, apart from the one at boarding below, or say how long a call takes.
-- They start from a race that's already laid out in race minutes, and take the store's word for its rows. That its runs, stops, transfer times and purse are those that the organizer sent is only tested.
+- They take the store's word for its rows. It's only tested that a race is saved with the setup that was made for it, and that its speed, its delays and its runs' days and times go by what the organizer sent.
 - They say what a step does and when it's due. That every step is then taken and sends its postcard, so that a race does end, is only tested. A busy server takes steps late, with the same result.
 - The proofs on itineraries, setting out and each step fit together, but it's only tested that the routes and jobs pass each one's result to the next, with the same race and its own clock.
 - The proofs on replies cover the functions that build them, and not the handlers, refusals or timing. That a traveler's own choices don't depend on an unannounced delay rests on their seeing only the board, and is tested.

@@ -42,11 +42,36 @@ pub spec fn Setup.looks_like(self, other: Setup, now: Int) -> Bool {
 
 pub fn NewRace.clock(self) -> RaceClock { RaceClock { starts_at: @starts_at, speed: @speed } }
 
+// A course names each city by its position in the organizer's list.
+pub spec fn NewRace.is_laid_out_as(self, course: Course) -> Bool {
+  route = [course.origin] + course.stops
+  course.purse == @purse
+    and course.skip_penalty == @skip_penalty_minutes
+    and 0 <= course.opens * 60_000 - @starts_at.ms() < 60_000
+    and course.closes - course.opens == @days * 24 * 60
+    and course.transfer_minutes.size == @cities.size
+    and every id, city in @cities { course.transfer_minutes[id] == city.transfer_minutes }
+    and route.size == @route.size
+    and every at, name in @route { @cities.get(route[at])?.name == name }
+}
+
 // `fresh_seed` is used unless the organizer chose one.
 pub fn NewRace.set_up(self, fresh_seed: Seed) -> Setup {
   claim if succeeds {
     result.course.opens == @clock().first_minute()
       and result.schedule.is_quiet_before(result.course.opens)
+  }
+
+  // The race runs by the numbers that its organizer sent.
+  claim if succeeds {
+    @is_laid_out_as(result.course)
+      and identical(result.timetable.cities, @cities)
+      and identical(result.timetable.services, @services)
+      and result.odds == @delays
+  }
+
+  claim if succeeds {
+    every id in 0..result.schedule.size() { result.timetable.lists(result.schedule.scheduled(id)) }
   }
 
   // The seed stays sealed up to the closing minute.

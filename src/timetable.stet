@@ -49,9 +49,21 @@ pub fn City.local_time(self, minute: Minute) -> Text { local_text(minute, @time_
 
 pub fn City.time_zone(self) -> Zone { tzdata.load(@zone) else panic("a ZoneName names a zone") }
 
+// The run goes between its service's two cities, for its service's fare.
+pub spec fn Timetable.lists(self, run: Run) -> Bool {
+  @services.get(run.service) is some(service)
+    and @cities.get(run.from)?.name == service.from
+    and @cities.get(run.to)?.name == service.to
+    and run.fare == service.fare
+}
+
 // Returns every run that's meant to leave from `opens` until just before `closes`, in order of
 // departure. It fails if the timetable contradicts itself.
 pub fn Timetable.runs(self, opens: Minute, closes: Minute) -> List<Run> {
+  claim if succeeds {
+    every run in result { @lists(run) }
+  }
+
   check_unique(@cities.map(city => city.name), "cities")
   check_unique(@services.map(service => service.name), "services")
   zones = @cities.map(city => city.time_zone())
