@@ -1,3 +1,4 @@
+import ./day_trips { day_trip }
 import ./scenes { dash }
 import ./setup { NewRace }
 
@@ -40,5 +41,27 @@ test "an itinerary has to go from the start to the finish" {
 
 test "an itinerary has to end before the race closes" {
   expect complaint_about(direct, dash.replace(`"arrival_day":1`, `"arrival_day":4`))
+    == "itinerary[2]: arrives after the race has closed"
+}
+
+const by_day = "First/8 Second/8 Last/8"
+
+test "a long transfer takes its full time" {
+  at_c = `"C","zone":"UTC","transfer_minutes":`
+  expect complaint_about(by_day, day_trip.replace("{at_c}10", "{at_c}120")) == ""
+  expect complaint_about(by_day, day_trip.replace("{at_c}10", "{at_c}121"))
+    == "itinerary[2]: doesn't leave the full transfer time"
+}
+
+test "all of a large purse can be spent" {
+  dear = day_trip.replace(`"fare":10`, `"fare":600`)
+  expect complaint_about(by_day, dear.replace(`"purse":500`, `"purse":1800`)) == ""
+  expect complaint_about(by_day, dear.replace(`"purse":500`, `"purse":1799`))
+    == "itinerary[2]: costs more than would be left in the purse"
+}
+
+test "a race lasts to the last minute of its days" {
+  expect complaint_about(by_day, day_trip.replace(`"14:00"`, `"00:00","arrival_day":1`)) == ""
+  expect complaint_about(by_day, day_trip.replace(`"14:00"`, `"00:01","arrival_day":1`))
     == "itinerary[2]: arrives after the race has closed"
 }

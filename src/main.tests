@@ -9,10 +9,15 @@ import server/scenarios {
   stored_rows, wait,
 }
 import server/two_worlds
+import ./course { Minutes, Money }
 import ./day_trips { Late, day_plan, day_trip, with_late, without_evening, without_later }
+import ./race_time { Speed }
 import ./scenes { dash, organize, plan, sign_up, stormy_dash, twin_dashes }
+import ./setup { Days }
 
 fn with_server(scenario: fn()) { scenarios.run(main, scenario) }
+
+fn moment(text: Str) -> Moment { time.parse(text) else panic("that's a time") }
 
 test "a member can set up a race, which others can see after a restart" with scenarios {
   with_server(() => {
@@ -25,6 +30,33 @@ test "a member can set up a race, which others can see after a restart" with sce
     expect shown.text_at("phase") == "open" and shown.int_at("services.size") == 4
     expect shown.json_at("route") == `["Dover","Paris","Rome"]`
     expect ann.get("/races/unknown").status() == 404
+  })
+}
+
+test "a race is saved with the numbers that were sent, and closes by them" (
+  days: Days,
+  speed: Speed,
+  purse: Money,
+  penalty: Minutes,
+) with scenarios {
+  with_server(() => {
+    olga = sign_up("olga")
+    sent = dash
+      .replace(`"skip_penalty_minutes":600`, "\"skip_penalty_minutes\":{penalty}")
+      .replace(`"days":3,"purse":200`, "\"days\":{days},\"speed\":{speed},\"purse\":{purse}")
+    race = organize(olga, sent)
+    (shown, starts_at) = (olga.get(race), moment("2027-03-01T10:00:00Z"))
+    expect shown.int_at("purse") == purse and shown.int_at("skip_penalty_minutes") == penalty
+    expect shown.int_at("speed") == speed
+    expect moment(shown.text_at("closes_at")) == starts_at + day * days
+
+    // The closing minute is part of the race. A session doesn't last as long as a race can.
+    move_clock(starts_at + (day * days + 1m) / speed - 10s - Clock.now())
+    ann = sign_up("ann")
+    wait(5s)
+    expect ann.get(race).text_at("phase") != "over"
+    wait(10s)
+    expect ann.get(race).text_at("phase") == "over"
   })
 }
 
@@ -407,7 +439,7 @@ test "a race whose organizer has left goes a week after it closes" with scenario
     expect olga.delete("/me").status() == 204
 
     parts = ["", "/entry", "/postcards", "/standings"]
-    wait_until(moment("2027-03-15T23:59:00Z"))
+    wait(moment("2027-03-15T23:59:00Z") - Clock.now())
     for part in parts { expect ann.get(orphan + part).status() == 200 }
 
     is_down = each(false, true)
@@ -423,10 +455,6 @@ test "a race whose organizer has left goes a week after it closes" with scenario
     expect stored_rows("entries").size == 1  // which is what her quota counts
   })
 }
-
-fn moment(text: Str) -> Moment { time.parse(text) else panic("that's a time") }
-
-fn wait_until(then: Moment) { wait(then - Clock.now()) }
 
 // Days after the dash starts. It closes on day 3, so its week ends on day 10.
 type Day = Int where 0 <= it <= 20

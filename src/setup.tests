@@ -1,4 +1,6 @@
+import ./day_trips { day_trip }
 import ./scenes { stormy_dash, twin_dashes }
+import ./timetable { Weekday }
 
 // Each run's delay, and the race minute at which the board first shows it.
 fn announcements(race: Str, fresh_seed: Seed) -> List<(Int, Int)> {
@@ -25,4 +27,23 @@ test "a known seed gives a known race, whether the organizer or the server chose
 test "the twin races begin alike, and then differ" {
   expect announcements(twin_dashes[0], "unused")[..3] == [(36, 80), (120, 302), (99, 355)]
   expect announcements(twin_dashes[1], "unused")[..3] == [(36, 80), (80, 274), (67, 218)]
+}
+
+test "a daily service runs from the race's first minute to its last" (days: Days) {
+  edges = day_trip
+    .replace(`"08:00"`, `"00:00"`)
+    .replace(`"18:00","arrives":"20:00"`, `"23:59","arrives":"00:00","arrival_day":1`)
+  var race = NewRace { ..json.decode<NewRace>(edges), days }
+  for edit service in race.services { service.days = copy Weekday.all[..] }
+  expect race.set_up("unused").schedule.run_count() == days * race.services.size
+}
+
+test "a race's delays are drawn with the odds and the seed that were sent" (
+  odds: Odds,
+  seed: Seed,
+) {
+  race = NewRace { ..json.decode<NewRace>(stormy_dash), delays: odds, seed }
+  Setup { course, schedule, .. } = race.set_up("unused")
+  runs = List.filled_by(schedule.run_count(), id => schedule.scheduled(id))
+  expect schedule == Schedule(runs, run => odds.draw(seed, run, course.opens))
 }
