@@ -145,12 +145,7 @@ pub fn Traveler.step(edit self, course: Course, board: Board) -> News? {
   // The next step is at the first minute at which anything can happen, going by the board.
   claim match @status {
     :waiting if old @status is :aboard(_) => @due == min(@position.ready, course.closes)
-    :waiting => @legs.first() is some(id)
-      and if board.now < schedule.planned_departure(id) {
-        @due == schedule.planned_departure(id)
-      } else {
-        @due == board.shown_departure(id)
-      }
+    :waiting => @legs.first() is some(id) and @due == board.shown_departure(id)
     :aboard(id) => @due == min(board.shown_arrival(id), course.closes)
     :finished(_) | :gave_up | :out_of_time => @due is none
   }
@@ -253,15 +248,13 @@ fn Traveler.recover(edit self, course: Course, board: Board) -> Recovery {
   :replanned(plan.action)
 }
 
-// They look at their next run when their transfer ends, and again when the timetable says that it
-// leaves. A step that finds nothing to do just waits longer.
+// They look at their next run when their transfer ends, and again when it's expected to leave.
+// That's its timetabled departure, unless they've already seen its one delay and have no more to
+// learn. A step that finds nothing to do just waits longer.
 fn Traveler.next_due(self, course: Course, board: Board, has_just_arrived: Bool) -> Minute? {
   wanted = match @status {
     :waiting if has_just_arrived => @position.ready
-    :waiting => {
-      timetabled = board.scheduled(@legs[0]).departs
-      if board.now < timetabled { timetabled } else { board.expected(@legs[0]).departs }
-    }
+    :waiting => board.expected(@legs[0]).departs
     :aboard(id) => board.expected(id).arrives
     :finished(_) | :gave_up | :out_of_time => return none
   }
