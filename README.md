@@ -8,6 +8,8 @@ An HTTP service for a real-time travel race over invented trains and ferries. An
 
 The settings `HOST`, `PORT` and `DATA` change those places.
 
+The service is for a club whose members trust each other. Anyone who can reach it may join, and the quotas count races and entries, whatever their size. The largest race takes about 10 MB of memory, or about 65 MB with 200 of the longest entries and their postcards. A server that ran one peaked at about 100 MB. So two members could fill a 512 MB server, which then refuses whatever adds data.
+
 ## The API
 Bodies are JSON. Sign up, and then send the token that comes back with each request:
 
@@ -104,7 +106,7 @@ NOTES.md lists the rules that must always hold.
 - The proofs on replies cover the functions that build them, and not the handlers, refusals or timing. That a traveler's own choices don't depend on an unannounced delay rests on their seeing only the board, and is tested.
 
 **Checked at run time**
-- At every step: it isn't being taken before its time.
+- At every step, and at the end of a race's week: that its time has come.
 - At every boarding, in case of damaged data: the run leaves from where the traveler is, and its fare fits the purse. It's proved that a traveler with an accepted itinerary passes this.
 - At every save: the rules on saved data above, the quotas, that a race isn't deleted while its players need it, and that no postcard is rewritten.
 
