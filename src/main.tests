@@ -372,6 +372,16 @@ test "a traveler who drops a run gives up if nothing else can finish" with scena
     == "The Last to D was put off too late, and I can't see a way to finish. I'm staying in C."
 }
 
+// Postcards are worded when they're read, so a change here would rewrite those already sent.
+test "a postcard says that a missed run was missed" with scenarios {
+  (race, sequel) = each(
+    (day_trip, "so I've made new plans. Next is the Later to C, on Monday 8 March at 10:00."),
+    (without_later, "and I can't see a way to finish. I'm staying in B."),
+  )
+  (_, cards) = run_day_trip(race, :first_20_at_0830, day_plan())
+  expect cards.text_at("items.2.message") == "Missed the Second to C, {sequel}"
+}
+
 test "a traveler who drops a last side trip says why as they finish" with scenarios {
   race = day_trip
     .replace(`["A","C","D"]`, `["A","D","C"]`)
@@ -510,6 +520,23 @@ test "nothing is left of a race once its organizer and its week are gone" (event
 
 test "a race still goes if its organizer leaves while the clock is set back" with scenarios {
   check_lifetime([:clock_set_to(11), :clock_set_to(9), :olga_leaves])
+}
+
+test "a race goes if its organizer leaves just as its week ends" with scenarios {
+  with_server(() => {
+    (olga, ann) = (sign_up("olga"), sign_up("ann"))
+    race = organize(olga)
+    expect ann.put("{race}/entry", plan("Fogg")).status() == 204
+    kill()
+    wait(day * 11)
+    simulate(only: [], () => {
+      start([])  // The race's start and the end of its week are both due now.
+      expect olga.call("DELETE", "/me", `{"password":"olga password"}`).status() == 204
+    })
+
+    wait(1m)
+    expect ann.get(race).status() == 404 and stored_rows("postcards").is_empty()
+  })
 }
 
 test "an organizer who was a race's only player takes it with them" with scenarios {
