@@ -25,6 +25,7 @@ None.
 - A seed gives the same delays for the same race in every release. Once it's published, it also gives away those of runs that were still under way at the close.
 - A run has at most one delay. One that's announced after it has left makes only its arrival late. None is announced before the race starts.
 - A connection is missed when the traveler has finished the transfer and it has already left, even if it's also to arrive after the close. Nobody replans before their transfer ends, or in the closing minute.
+- A traveler who was already past both looks at a hopeless run when the server was upgraded drops it at their next step, if that's before the close.
 - Replanning aims for the earliest arrival at the finish, by way of the stops that are left.
 - Waiting means spending nothing extra. The traveler takes the earliest arrival that the unused fares pay for, which may be on other services.
 - `max_late_minutes` counts from the timetable, which a player can read beforehand. That holds even for a plan that was made around a known delay to its last run.

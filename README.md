@@ -74,13 +74,13 @@ NOTES.md lists the rules that must always hold.
 *Itineraries and replanning* (src/trips.stet says what a trip is)
 - An accepted itinerary joins up, leaves each transfer time, fits the purse, and visits the stops in order before the race closes, if nothing is late.
 - So does a replanned route, going by the delays announced so far, and within its instruction's budget.
-- No route within that budget arrives sooner. The search breaks ties by fare and then by legs, and finds a route whenever there is one.
+- No route through the same stops and within that budget arrives sooner. The search breaks ties by fare and then by legs, and finds a route whenever there is one.
 - A stranded traveler follows the first instruction that works, and skips a stop only if told to, and if that beats every way of keeping it on the same budget, penalty and all. They give up only if no instruction works and the money that's left can't finish the race.
 
 *Travelers,* for one who set out with an accepted itinerary
 - They board only the next run of their plan, where they are, at the minute that it really leaves, and with the full transfer time since they really arrived. If it leaves once they're ready, and is expected to arrive by the close, they board it.
 - They pay a run's fare on boarding it, nothing at any other time, and never more than the purse.
-- They never board a run that's announced to arrive after the close. They drop it at the first of their two looks that shows this, and drop no other.
+- They never board a run that's announced to arrive after the close. They drop it at the first of their two looks that shows this, unless it has left or the race has closed. They drop no other.
 - They replan just when they drop a run, or when their transfer ends and they've missed one. They go by that minute's board, and never board a run that left before it.
 - They finish only at the finish, with every stop visited or skipped. That's at the minute that they really arrived, or at which they skipped a last side trip.
 - Each step is set for the real time at which the race's clock reaches its minute. At speed 1 that clock is the real one.
