@@ -1,7 +1,7 @@
 # Notes
 
 ## Open questions
-None.
+- Should a suggestion that's left out for having over 500 legs count toward `limit`? For now it does, since the ticket makes the list and "then" leaves those out. So a reply can be shorter than `limit`, or empty, though a higher `limit` would show more.
 
 ## Rules that must always hold
 1. My traveler boards only where they are, and only after arriving with the full transfer time to spare.
@@ -16,6 +16,9 @@ None.
 10. A traveler who drops a run acts only on delays already announced, and never boards a run that left before that minute.
 11. A race that outlasts its organizer's account goes by itself, with its entries and postcards, a week of real time after it closes. One whose organizer is still a member never does.
 12. A race's transfer times, purse, stops and length are exactly those that its organizer sent.
+13. Every suggestion meets my request, and is accepted as an itinerary while entries are open. If nothing is late, my traveler finishes in just its `race_minutes`, having spent just its `fare`.
+14. No itinerary that meets my request is sooner than a suggestion and no dearer, or cheaper and no later.
+15. The planning desk tells me nothing of the delays, the seed or anyone else's plan.
 
 ## Other rules
 - A service goes from one city to one other. Every change takes the city's transfer time, but the first boarding needs none.
@@ -39,6 +42,8 @@ None.
 - Finishers rank by time with penalties, and then by least spent. A dead heat shares its rank, and other travelers have none.
 - The standings show only what has happened: where a traveler is, what they're aboard, what they've spent, and any stop that they've decided to skip.
 - A traveler who's aboard is listed at the city that they left. A postcard has no next departure if the traveler expects to miss it, or their race is over. It still lists a run that they've yet to drop.
+- Legs in `begin_with` that cost more than the purse are refused, as an entry's are. If they only cost more than the `budget`, there are no suggestions.
+- A leg's `left` counts down from the race's purse, whatever the `budget`.
 - A race can't be edited. One that others have entered can't be deleted until a week after it closes, and until then it outlasts its organizer's account. Any other goes with the account. A player who leaves takes their travelers out of every race.
 - An organizer may play. One who chose the seed could work out the delays, so a race says whether its organizer did.
 - Anyone may join. A member may have 20 races and 1,000 entries, whatever their size, with one entry in each race. A race takes 200 entries.
