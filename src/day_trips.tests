@@ -24,10 +24,23 @@ pub const without_later = day_trip.replace("{train("Later", "B", "C", "10:00", "
 pub const without_evening =
   day_trip.replace(",\n  {train("Evening", "C", "D", "18:00", "20:00")}", "")
 
-fn train(name: Str, from: Str, to: Str, departs: Str, arrives: Str) -> Text {
+// The same route with a purse of 100, and a choice between saving time and saving money.
+pub const desk_trip = """
+  {day_trip.cut_text(`"services"`).0.replace(`"purse":500`, `"purse":100`)}"services":[
+    {train("First", "A", "B", "08:00", "09:00")},
+    {train("Second", "B", "C", "09:10", "10:00", fare: 30)},
+    {train("Later", "B", "C", "10:00", "11:00")},
+    {train("Direct", "A", "C", "00:00", "10:00", fare: 40)},
+    {train("Shortcut", "B", "D", "09:30", "10:00", fare: 5)},
+    {train("Flyer", "C", "D", "10:30", "12:00", fare: 50)},
+    {train("Last", "C", "D", "12:00", "14:00", fare: 20)},
+    {train("Evening", "C", "D", "18:00", "00:00", fare: 5).replace("}", `,"arrival_day":1}`)}]}
+  """
+
+fn train(name: Str, from: Str, to: Str, departs: Str, arrives: Str, fare: Int = 10) -> Text {
   """
     \{"name":"{name}","kind":"train","from":"{from}","to":"{to}",
-    "departs":"{departs}","arrives":"{arrives}","days":["mon"],"fare":10}
+    "departs":"{departs}","arrives":"{arrives}","days":["mon"],"fare":{fare}}
     """
 }
 

@@ -122,6 +122,16 @@ pub type Board { source: read Schedule, pub readonly now: Minute }
 // src/main.stet lists the few functions that may choose the minute.
 pub fn Schedule.board_at(self, now: Minute) -> Board { Board { source: self, now } }
 
+// The runs as the timetable has them. It holds no delays, so whatever goes by it gives none away.
+pub type OnTime { schedule: Schedule }
+
+pub fn Schedule.on_time(self) -> OnTime {
+  OnTime { schedule: Schedule { fates: @fates.map(fate => Fate { run: fate.run, delay: none }) } }
+}
+
+// With nothing to announce, the board is the same at every minute.
+pub fn OnTime.board(self) -> Board { Board { source: @schedule, now: 0 } }
+
 pub fn Board.run_count(self) -> Size { @source.run_count() }
 
 pub fn Board.scheduled(self, id: RunId) -> Run { @source.scheduled(id) }

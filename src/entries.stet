@@ -8,6 +8,7 @@ import ./access
 import ./backup { Instructions }
 import ./course { Name }
 import ./itinerary { Itinerary, book }
+import ./quotes { Quote, quote }
 import ./state { database, Entry, State }
 
 pub fn add_routes(edit router: http.Router<Text>) {
@@ -17,6 +18,7 @@ pub fn add_routes(edit router: http.Router<Text>) {
     group => group.write("PUT /races/:id/entry", submit),
   )
   router.read("GET /races/:id/entry", show)
+  router.read("GET /races/:id/entry/preview", preview)
   router.write("DELETE /races/:id/entry", withdraw)
 }
 
@@ -45,12 +47,20 @@ fn submit(caller: SignedIn<Text>, request: Request, id: Str, plan: Plan) -> Resp
   })
 }
 
+fn own_entry(state: State, caller: SignedIn<Text>, id: Str) -> Entry {
+  stored = error.found(state.entries.get((id, caller.id)))
+  error.found(access.viewer_for(caller).read(stored))
+}
+
 fn show(caller: SignedIn<Text>, request: Request, id: Str) -> Plan {
   database.read(request, state => {
-    stored = error.found(state.entries.get((id, caller.id)))
-    entry = error.found(access.viewer_for(caller).read(stored))
+    entry = own_entry(state, caller, id)
     Plan { traveler: entry.traveler, itinerary: entry.itinerary, if_missed: entry.instructions }
   })
+}
+
+fn preview(caller: SignedIn<Text>, request: Request, id: Str) -> Quote {
+  database.read(request, state => quote(state.race(id).1, own_entry(state, caller, id).runs))
 }
 
 fn withdraw(caller: SignedIn<Text>, request: Request, id: Str) -> Response {

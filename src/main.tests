@@ -10,7 +10,9 @@ import server/scenarios {
 }
 import server/two_worlds
 import ./course { Minutes, Money }
-import ./day_trips { Late, day_plan, day_trip, with_late, without_evening, without_later }
+import ./day_trips {
+  Late, day_plan, day_trip, desk_trip, with_late, without_evening, without_later,
+}
 import ./race_time { Speed }
 import ./scenes { dash, organize, plan, sign_up, stormy_dash, twin_dashes }
 import ./setup { Days }
@@ -405,6 +407,30 @@ test "a run isn't dropped by a traveler who's already aboard" with scenarios {
   (results, _) = run_day_trip(day_trip, :last_601_at_1201, day_plan())
   expect results.text_at("travelers.0.status") == "out_of_time"
   expect results.int_at("travelers.0.spent") == 30
+}
+
+test "a player can see what their own plan comes to" with scenarios {
+  with_server(() => {
+    (olga, ann) = (sign_up("olga"), sign_up("ann"))
+    race = organize(olga, desk_trip)
+    expect ann.put("{race}/entry", day_plan()).status() == 204
+    preview = ann.get("{race}/entry/preview")
+    expect preview.json_at("itinerary") == ann.get("{race}/entry").json_at("itinerary")
+    expect preview.int_at("race_minutes") == 840 and preview.int_at("fare") == 60
+
+    // Each leg is its line on the board, and then some.
+    board = ann.get("{race}/departures?date=2027-03-08")
+    legs = [
+      (1, `"left":90`),
+      (2, `"left":60,"spare_minutes":0`),
+      (6, `"left":40,"spare_minutes":110`),
+    ].map(((line, more)) => board.json_at("departures.{line}").replace("}", ",{more}}"))
+    expect preview.json_at("legs") == "[{legs.join(",")}]"
+
+    expect olga.get("{race}/entry/preview").status() == 404
+    expect ann.get("/races/unknown/entry/preview").status() == 404
+    expect anonymous().get("{race}/entry/preview").status() == 401
+  })
 }
 
 test "an organizer can delete a race that's empty, or a week past its close" with scenarios {
