@@ -82,6 +82,7 @@ pub fn Schedule.scheduled(self, id: RunId) -> Run { @fates[id].run }
 
 // For claims, what the timetable says of a run. An id that's no run's gets 0.
 pub spec fn Schedule.size(self) -> Int { @fates.size }
+pub spec fn Schedule.service(self, id: Int) -> Int { @fates.get(id)?.run.service else 0 }
 pub spec fn Schedule.from(self, id: Int) -> Int { @fates.get(id)?.run.from else 0 }
 pub spec fn Schedule.to(self, id: Int) -> Int { @fates.get(id)?.run.to else 0 }
 pub spec fn Schedule.fare(self, id: Int) -> Int { @fates.get(id)?.run.fare else 0 }

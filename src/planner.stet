@@ -1,22 +1,35 @@
-// Finds the earliest affordable arrival at the finish, going only by what's on the board.
+// Finds the earliest affordable arrival at the finish, or the cheapest, going only by the board.
 //
 // It's a connection scan: one pass over the runs in order of departure, which keeps the cheapest
 // way to be ready in each city by now, for each number of stops visited. Anyone who's ready can
 // wait, so a dearer way that got there sooner is no better for any later departure.
 part proofs/planner
 
-import ./course { Course, Position, RunId }
+import ./course { Course, Minutes, Position, RunId }
 import ./delays { Board }
 import ./race_time { Minute }
-import ./trips { Reached, after_taking, can_take, finish, follow, standing_at }
+import ./trips {
+  Reached, after_taking, can_take, finish, finish_on, follow, is_as_good, keeps_to, standing_at,
+}
 
 pub data Route { legs: List<RunId>, arrives: Minute, fare: Int }
 
+pub type Goal = soonest | cheapest
+
+// Each change between two of a route's runs leaves `spare_minutes` beyond the transfer time.
+// `avoided` has the positions of the services that it mayn't use.
+pub data Terms {
+  budget: Int,
+  goal: Goal = :soonest,
+  spare_minutes: Minutes = 0,
+  avoided: Set<Int> = Set(),
+}
+
 // A way to get somewhere. `previous` is the position of the Trail that led to its last run. A scan
 // can make millions of these, so the fields are narrow.
-data Trail { fare: u32, leg_count: u32, run: u32, previous: u32 }
+data Trail { fare: Int, leg_count: u32, run: u32, previous: u32 }
 
-fn Trail.cost(self) -> (u32, u32) { (@fare, @leg_count) }
+fn Trail.cost(self) -> (Int, u32) { (@fare, @leg_count) }
 
 // The Trails that end with one run, each with the stop that it makes for next. They can't be used
 // until their passengers have had time to transfer.
@@ -25,6 +38,14 @@ data Arrival { ready: Minute, city: Size, trails: List<(u32, u32)> }
 fn is_sooner(one: Arrival, other: Arrival) -> Bool { one.ready < other.ready }
 
 data Finish { arrives: Minute, trail: Trail }
+
+// The lower, the better.
+fn Finish.rank(self, goal: Goal) -> (Minute, (Int, u32)) {
+  match goal {
+    :soonest => (@arrives, @trail.cost())
+    :cheapest => (0, @trail.cost())
+  }
+}
 
 type Scan {
   trails: List<Trail>,
@@ -56,6 +77,33 @@ pub fn earliest_arrival(course: Course, board: Board, start: Position, budget: I
     }
   }
 
+  terms = Terms { budget }
+  prove every legs: List<RunId> {
+    finish_on(course, board, start, terms, legs) == finish(course, board, start, budget, legs)
+  } by {
+    asks_nothing_more(course, board, start, terms, legs)
+  }
+
+  search(course, board, start, terms)
+}
+
+// Returns none if no route on these terms finishes before the race closes.
+pub fn search(course: Course, board: Board, start: Position, terms: Terms) -> Route? {
+  require terms.budget >= 0
+
+  claim if result is some(route) {
+    finish_on(course, board, start, terms, route.legs) is some(end)
+      and end.arrives == route.arrives
+      and end.fare == route.fare
+  }
+
+  claim every legs: List<RunId> {
+    if finish_on(course, board, start, terms, legs) is some(other) {
+      result is some(route)
+        and is_as_good(terms.goal, route.arrives, route.fare, route.legs.size, other)
+    }
+  }
+
   if course.is_finished(start) { return Route { legs: [], arrives: start.ready, fare: 0 } }
 
   var scan = Scan(course, start)
@@ -63,27 +111,30 @@ pub fn earliest_arrival(course: Course, board: Board, start: Position, budget: I
   for at, (departs, id) in departures {
     invariant scan.is_filed(if at == 0 { start.ready } else { departures[at - 1].0 })
     invariant every legs: List<RunId> {
-      scan.covers_trip(course, board, start, budget, departures[..at], legs)
+      scan.covers_trip(course, board, start, terms, departures[..at], legs)
     }
 
-    if scan.best is some(best) and best.arrives <= departs { break }
+    if terms.goal is :soonest and scan.best is some(best) and best.arrives <= departs { break }
     scan.admit_arrivals(departs)
     spec before = scan
-    scan.ride(course, board, id, budget, proof_only(start))
+    scan.ride(course, board, id, terms, proof_only(start))
     prove every legs: List<RunId> {
-      scan.covers_trip(course, board, start, budget, departures[..at + 1], legs)
+      scan.covers_trip(course, board, start, terms, departures[..at + 1], legs)
     } by {
-      one_more_run(course, board, start, budget, departures, at, before, scan, legs)
+      one_more_run(course, board, start, terms, departures, at, before, scan, legs)
     }
   }
 
   prove every legs: List<RunId> {
-    if finish(course, board, start, budget, legs) is some(other) { scan.beats(other) }
+    if finish_on(course, board, start, terms, legs) is some(other) { scan.beats(terms, other) }
   } by {
-    ends_in_order(course, board, start, legs)
+    ends_in_order(course, board, start, terms, legs)
+    same_trip(course, board, start, terms, legs)
   }
 
-  scan.best_route()
+  route = try scan.best_route()
+  proof same_trip(course, board, start, terms, route.legs)
+  route
 }
 
 // Delays change the order of departures, so they're sorted again for each scan.
@@ -157,47 +208,48 @@ fn Scan.ride(
   course: Course,
   board: Board,
   id: RunId,
-  budget: Int,
+  terms: Terms,
   start: ProofOnly<Position>,
 ) {
-  proved require @is_filed(board.shown_departure(id)), @is_real(course, board, start, budget)
+  proved require @is_filed(board.shown_departure(id)), @is_real(course, board, start, terms)
   proved require is_heap(@under_way.items(), is_sooner)
 
   claim @is_filed(board.shown_departure(id)) and is_heap(@under_way.items(), is_sooner)
-  claim @is_real(course, board, start, budget)
+  claim @is_real(course, board, start, terms)
   claim every way: Reached {
-    if (old self).covers(course, way) { @covers(course, way) }
+    if (old self).covers(course, terms, way) { @covers(course, terms, way) }
   }
 
   claim every way: Reached {
-    if (old self).has_ready(way) and can_afford(course, board, budget, way, id) {
-      @covers(course, after_taking(course, board, way, id))
+    if (old self).has_ready(way) and can_afford(course, board, terms, way, id) {
+      @covers(course, terms, after_riding(course, board, terms, way, id))
     }
   }
 
   run = board.expected(id)
-  if run.arrives > course.closes { return }
+  if run.arrives > course.closes or terms.avoided.has(run.service) { return }
 
-  var arrival = Arrival { ready: course.ready_after(run), city: run.to, trails: [] }
+  ready = course.ready_after(run) + terms.spare_minutes
+  var arrival = Arrival { ready, city: run.to, trails: [] }
   for stop in 0..course.stops.size {
     invariant every way: Reached {
       if way.next_stop < stop
           and (old self).has_ready(way)
-          and can_afford(course, board, budget, way, id) {
-        @covers_with(course, arrival, after_taking(course, board, way, id))
+          and can_afford(course, board, terms, way, id) {
+        @covers_with(course, terms, arrival, after_riding(course, board, terms, way, id))
       }
     }
 
     previous = @cheapest[run.from][stop] else continue
     so_far = @trails[previous]
     fare = Int(so_far.fare) + run.fare
-    if fare > budget { continue }
+    if fare > terms.budget { continue }
 
-    trail = Trail { fare: u32(fare), leg_count: so_far.leg_count + 1, run: u32(id), previous }
+    trail = Trail { fare, leg_count: so_far.leg_count + 1, run: u32(id), previous }
     next_stop = course.stop_after(stop, run.to)
-    spec path = extended(course, board, @paths[previous], id)
+    spec path = extended(course, board, terms, @paths[previous], id)
     if next_stop == course.stops.size {
-      @offer(Finish { arrives: run.arrives, trail })
+      @offer(terms.goal, Finish { arrives: run.arrives, trail })
     } else if @improves(run.to, next_stop, trail) {
       arrival.trails.push((u32(next_stop), u32(@trails.size)))
       @trails.push(trail)
@@ -208,12 +260,8 @@ fn Scan.ride(
   if not arrival.trails.is_empty() { @under_way.push(arrival, is_sooner) }
 }
 
-fn Scan.offer(edit self, candidate: Finish) {
-  if @best is some(best)
-      and (best.arrives, best.trail.cost()) <= (candidate.arrives, candidate.trail.cost()) {
-    return
-  }
-
+fn Scan.offer(edit self, goal: Goal, candidate: Finish) {
+  if @best is some(best) and best.rank(goal) <= candidate.rank(goal) { return }
   @best = candidate
 }
 

@@ -73,3 +73,24 @@ test "it finds the best of every possible trip" (seed: Int) { _ = compare_with_m
 test "the model is compared both where there's a route and where there's none" {
   expect 300 < List.filled_by(1000, seed => compare_with_model(seed)).count(found => found) < 900
 }
+
+test "a change leaves the spare minutes, but the first boarding and the finish need none" {
+  schedule = Schedule([hop(0, 0, 10, 1), hop(1, 22, 999, 1)], _ => none)
+  board = schedule.board_at(0)
+  expect search(line, board, line.start(), Terms { budget: 2, spare_minutes: 7 })?.arrives == 999
+  expect search(line, board, line.start(), Terms { budget: 2, spare_minutes: 8 }) is none
+}
+
+test "it keeps off the services that are avoided" {
+  runs = [hop(0, 0, 10, 1), Run { ..hop(1, 20, 30, 1), service: 7 }, hop(1, 20, 40, 1)]
+  schedule = Schedule(runs, _ => none)
+  terms = Terms { budget: 2, avoided: Set.of([7]) }
+  expect search(line, schedule.board_at(0), line.start(), terms)?.legs == [0, 2]
+}
+
+test "the cheapest route may leave after the soonest has arrived" {
+  runs = [hop(0, 0, 10, 5), hop(1, 20, 30, 5), hop(0, 40, 50, 4), hop(1, 60, 70, 5)]
+  schedule = Schedule(runs, _ => none)
+  expect search(line, schedule.board_at(0), line.start(), Terms { budget: 99, goal: :cheapest })
+    == Route { legs: [2, 3], arrives: 70, fare: 9 }
+}

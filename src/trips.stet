@@ -2,6 +2,7 @@
 // it shares no code with what it describes.
 import ./course { Course, Position, RunId }
 import ./delays { Board, Schedule }
+import ./planner { Goal, Terms }
 
 // Where a trip ends up. `next_stop` is how many stops are behind it.
 pub spec data Reached {
@@ -80,6 +81,54 @@ pub spec fn finish(
 ) -> Reached? {
   end = try follow(course, board, start, legs)
   if end.next_stop >= course.stops.size and end.fare <= budget { end } else { none }
+}
+
+// From position `first` on, no leg uses a service that's avoided, and each change leaves the spare
+// minutes.
+pub spec fn keeps_to(
+  course: Course,
+  board: Board,
+  terms: Terms,
+  legs: [RunId],
+  first: Int,
+) -> Bool {
+  every i, id in legs {
+    if i >= first {
+      not terms.avoided.has(board.schedule().service(id))
+        and if i > 0 {
+          time_to_spare(course, board, legs[i - 1], id) >= terms.spare_minutes
+        }
+    }
+  }
+}
+
+pub spec fn time_to_spare(course: Course, board: Board, earlier: Int, id: Int) -> Int {
+  transfer = transfer_time(course, board.schedule().to(earlier))
+  board.shown_departure(id) - board.shown_arrival(earlier) - transfer
+}
+
+pub spec fn finish_on(
+  course: Course,
+  board: Board,
+  start: Position,
+  terms: Terms,
+  legs: [RunId],
+) -> Reached? {
+  if not keeps_to(course, board, terms, legs, 0) { return none }
+  finish(course, board, start, terms.budget, legs)
+}
+
+pub spec fn is_as_good(
+  goal: Goal,
+  arrives: Int,
+  fare: Int,
+  leg_count: Int,
+  other: Reached,
+) -> Bool {
+  match goal {
+    :soonest => (arrives, fare, leg_count) <= (other.arrives, other.fare, other.leg_count)
+    :cheapest => (fare, leg_count) <= (other.fare, other.leg_count)
+  }
 }
 
 pub spec fn fares(schedule: Schedule, legs: [RunId]) -> Int {

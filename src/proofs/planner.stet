@@ -1,10 +1,72 @@
 // What's true of a Scan as it goes.
 part of planner
 
+// The scan counts the spare minutes as part of each transfer.
+
+spec fn can_ride(course: Course, board: Board, terms: Terms, way: Reached, id: Int) -> Bool {
+  can_take(course, board, way, id) and not terms.avoided.has(board.schedule().service(id))
+}
+
+spec fn after_riding(course: Course, board: Board, terms: Terms, way: Reached, id: Int) -> Reached {
+  end = after_taking(course, board, way, id)
+  Reached { ..end, ready: end.ready + terms.spare_minutes }
+}
+
+spec fn follow_on(
+  course: Course,
+  board: Board,
+  start: Position,
+  terms: Terms,
+  legs: [RunId],
+) -> Reached? {
+  claim if result is some(end) {
+    end.leg_count == legs.size and end.fare >= 0 and end.next_stop >= start.next_stop
+  }
+
+  if legs.size == 0 { return standing_at(start) }
+  so_far = try follow_on(course, board, start, terms, legs[..legs.size - 1])
+  id = legs[legs.size - 1]
+  if not can_ride(course, board, terms, so_far, id) { return none }
+  after_riding(course, board, terms, so_far, id)
+}
+
+// That allows just the trips that keep to the terms.
+proof fn same_trip(course: Course, board: Board, start: Position, terms: Terms, legs: [RunId]) {
+  claim if follow(course, board, start, legs) is some(end)
+      and keeps_to(course, board, terms, legs, 0) {
+    follow_on(course, board, start, terms, legs)
+      == Reached { ..end, ready: end.ready + if legs.size > 0 { terms.spare_minutes } else { 0 } }
+  } else {
+    follow_on(course, board, start, terms, legs) is none
+  }
+
+  if legs.size > 0 {
+    same_trip(course, board, start, terms, legs[..legs.size - 1])
+  }
+}
+
+proof fn asks_nothing_more(
+  course: Course,
+  board: Board,
+  start: Position,
+  terms: Terms,
+  legs: [RunId],
+) {
+  require terms.spare_minutes == 0, terms.avoided.is_empty()
+
+  claim if follow(course, board, start, legs) is not none {
+    keeps_to(course, board, terms, legs, 0)
+  }
+
+  if legs.size > 0 {
+    asks_nothing_more(course, board, start, terms, legs[..legs.size - 1])
+  }
+}
+
 spec data Path { legs: List<RunId>, end: Reached }
 
-spec fn extended(course: Course, board: Board, path: Path, id: RunId) -> Path {
-  Path { legs: path.legs + [id], end: after_taking(course, board, path.end, id) }
+spec fn extended(course: Course, board: Board, terms: Terms, path: Path, id: RunId) -> Path {
+  Path { legs: path.legs + [id], end: after_riding(course, board, terms, path.end, id) }
 }
 
 spec fn legs_of(paths: [Path], trail: Trail) -> [RunId] {
@@ -25,11 +87,15 @@ spec fn Scan.is_linked(self) -> Bool {
 }
 
 // Each Path is a trip that could be made, and the best one finishes.
-spec fn Scan.is_real(self, course: Course, board: Board, start: Position, budget: Int) -> Bool {
+spec fn Scan.is_real(self, course: Course, board: Board, start: Position, terms: Terms) -> Bool {
   @is_linked()
-    and every path in @paths { follow(course, board, start, path.legs) == path.end }
+    and every path in @paths {
+      follow_on(course, board, start, terms, path.legs) == path.end
+    }
     and if @best is some(best) {
-      finish(course, board, start, budget, legs_of(@paths, best.trail)) is some(end)
+      follow_on(course, board, start, terms, legs_of(@paths, best.trail)) is some(end)
+        and end.next_stop >= course.stops.size
+        and end.fare <= terms.budget
         and end.arrives == best.arrives
         and end.fare == best.trail.fare
         and end.leg_count == best.trail.leg_count
@@ -77,13 +143,13 @@ spec fn lists_departures(board: Board, ready: Int, departures: [(Minute, RunId)]
     }
 }
 
-spec fn can_afford(course: Course, board: Board, budget: Int, way: Reached, id: Int) -> Bool {
-  can_take(course, board, way, id) and way.fare + board.schedule().fare(id) <= budget
+spec fn can_afford(course: Course, board: Board, terms: Terms, way: Reached, id: Int) -> Bool {
+  can_ride(course, board, terms, way, id) and way.fare + board.schedule().fare(id) <= terms.budget
 }
 
 spec fn is_as_cheap(trails: [Trail], trail: Int, way: Reached) -> Bool {
   0 <= trail < trails.size
-    and (Int(trails[trail].fare), Int(trails[trail].leg_count)) <= (way.fare, way.leg_count)
+    and (trails[trail].fare, Int(trails[trail].leg_count)) <= (way.fare, way.leg_count)
 }
 
 spec fn Scan.has_ready(self, way: Reached) -> Bool {
@@ -106,19 +172,24 @@ spec fn Scan.keeps(self, way: Reached) -> Bool {
   @has_ready(way) or any arrival in @under_way.items() { brings(@trails, arrival, 0, way) }
 }
 
-spec fn Scan.beats(self, way: Reached) -> Bool {
+spec fn Scan.beats(self, terms: Terms, way: Reached) -> Bool {
   @best is some(best)
-    and (best.arrives, Int(best.trail.fare), Int(best.trail.leg_count))
-      <= (way.arrives, way.fare, way.leg_count)
+    and is_as_good(terms.goal, best.arrives, best.trail.fare, best.trail.leg_count, way)
 }
 
-spec fn Scan.covers(self, course: Course, way: Reached) -> Bool {
-  if way.next_stop >= course.stops.size { @beats(way) } else { @keeps(way) }
+spec fn Scan.covers(self, course: Course, terms: Terms, way: Reached) -> Bool {
+  if way.next_stop >= course.stops.size { @beats(terms, way) } else { @keeps(way) }
 }
 
 // The same, counting an Arrival that's still to be put under way.
-spec fn Scan.covers_with(self, course: Course, arrival: Arrival, way: Reached) -> Bool {
-  if way.next_stop >= course.stops.size { return @beats(way) }
+spec fn Scan.covers_with(
+  self,
+  course: Course,
+  terms: Terms,
+  arrival: Arrival,
+  way: Reached,
+) -> Bool {
+  if way.next_stop >= course.stops.size { return @beats(terms, way) }
   @has_ready(way) or brings(@trails, arrival, 0, way)
 }
 
@@ -127,13 +198,13 @@ spec fn Scan.covers_trip(
   course: Course,
   board: Board,
   start: Position,
-  budget: Int,
+  terms: Terms,
   scanned: [(Minute, RunId)],
   legs: [RunId],
 ) -> Bool {
-  way = follow(course, board, start, legs) else return true
-  if way.fare <= budget and (legs.size == 0 or has_run(scanned, legs[legs.size - 1])) {
-    @covers(course, way)
+  way = follow_on(course, board, start, terms, legs) else return true
+  if way.fare <= terms.budget and (legs.size == 0 or has_run(scanned, legs[legs.size - 1])) {
+    @covers(course, terms, way)
   } else {
     true
   }
@@ -144,7 +215,7 @@ proof fn one_more_run(
   course: Course,
   board: Board,
   start: Position,
-  budget: Int,
+  terms: Terms,
   departures: [(Minute, RunId)],
   at: Int,
   before: Scan,
@@ -152,31 +223,31 @@ proof fn one_more_run(
   legs: List<RunId>,
 ) {
   require 0 <= at < departures.size, lists_departures(board, start.ready, departures)
-  require before.covers_trip(course, board, start, budget, departures[..at], legs)
+  require before.covers_trip(course, board, start, terms, departures[..at], legs)
   require if legs.size > 0 {
-    before.covers_trip(course, board, start, budget, departures[..at], legs[..legs.size - 1])
+    before.covers_trip(course, board, start, terms, departures[..at], legs[..legs.size - 1])
   }
 
   require every arrival in before.under_way.items() { arrival.ready > departures[at].0 }
   require every way: Reached {
-    if before.covers(course, way) { after.covers(course, way) }
+    if before.covers(course, terms, way) { after.covers(course, terms, way) }
   }
 
   require every way: Reached {
-    if before.has_ready(way) and can_afford(course, board, budget, way, departures[at].1) {
-      after.covers(course, after_taking(course, board, way, departures[at].1))
+    if before.has_ready(way) and can_afford(course, board, terms, way, departures[at].1) {
+      after.covers(course, terms, after_riding(course, board, terms, way, departures[at].1))
     }
   }
 
-  claim after.covers_trip(course, board, start, budget, departures[..at + 1], legs)
+  claim after.covers_trip(course, board, start, terms, departures[..at + 1], legs)
 
   if legs.size > 0 and legs[legs.size - 1] == departures[at].1 {
-    ends_in_order(course, board, start, legs[..legs.size - 1])
+    ends_in_order(course, board, start, terms, legs[..legs.size - 1])
   }
 }
 
-proof fn ends_in_order(course: Course, board: Board, start: Position, legs: [RunId]) {
-  claim if follow(course, board, start, legs) is some(end) {
+proof fn ends_in_order(course: Course, board: Board, start: Position, terms: Terms, legs: [RunId]) {
+  claim if follow_on(course, board, start, terms, legs) is some(end) {
     end.ready >= start.ready
       and if legs.size > 0 {
         legs[legs.size - 1] < board.schedule().size()
