@@ -2,14 +2,16 @@
 import error
 import json { Json }
 import time { Date }
-import ./course { Name, Obstacle, RunId }
+import ./course { Name, Obstacle, Position, RunId }
 import ./setup { Setup }
 import ./timetable { invalid }
 import ./trips { Place, fares, is_plan, one_more_leg, place_after, transfer_time }
 
 // `date` is the local date of departure.
 pub data Leg is Json { service: Name, date: Date }
-pub type Itinerary = List<Leg> where 1 <= it.size <= 500
+
+pub const max_legs = 500
+pub type Itinerary = List<Leg> where 1 <= it.size <= max_legs
 
 table complaint(obstacle: Obstacle) -> Literal {
   :elsewhere => "doesn't leave from where the traveler would be"
@@ -38,6 +40,31 @@ pub fn book(setup: Setup, legs: Itinerary) -> List<RunId> {
 
   claim if succeeds { is_in_time(setup, result) }
 
+  beginning = book_beginning(setup, legs, "itinerary")
+  if not setup.course.is_finished(beginning.position) {
+    fail invalid("itinerary", "doesn't visit every stop in order")
+  }
+
+  beginning.runs
+}
+
+// The first runs of a plan, and where they leave a traveler if none of them is late.
+pub data Beginning { runs: List<RunId>, position: Position }
+
+pub spec fn Beginning.is_sound(self, setup: Setup) -> Bool {
+  Position { city, ready, next_stop, spent } = @position
+  origin = Place { city: setup.course.origin, next_stop: 0 }
+  is_in_time(setup, @runs)
+    and ready == ready_for(setup, @runs)
+    and spent == fares(setup.schedule, @runs)
+    and spent <= setup.course.purse
+    and place_after(setup.course, setup.schedule, origin, @runs) == Place { city, next_stop }
+}
+
+// These legs needn't reach the finish. A refusal calls them by `list_name`.
+pub fn book_beginning(setup: Setup, legs: [Leg], list_name: Str) -> Beginning {
+  claim if succeeds { result.runs.size == legs.size and result.is_sound(setup) }
+
   (course, schedule) = (setup.course, setup.schedule)
   var run_ids = Map<(Size, Int), RunId>()
   for id in 0..schedule.run_count() {
@@ -54,10 +81,9 @@ pub fn book(setup: Setup, legs: Itinerary) -> List<RunId> {
     invariant place_after(course, setup.schedule, origin, booked)
       == Place { city: position.city, next_stop: position.next_stop }
 
-    field = "itinerary[{index}]"
+    field = "{list_name}[{index}]"
     if course.is_finished(position) { fail invalid(field, "comes after the finish") }
-    service = setup.timetable.services.find_where(listed => listed.name == leg.service)
-      else fail invalid("{field}.service", "isn't in the timetable")
+    service = setup.timetable.service_named(leg.service, "{field}.service")
     id = run_ids.get((service, leg.date.day_number()))
       else fail invalid("{field}.date", "isn't a day of the race on which that service runs")
 
@@ -73,9 +99,5 @@ pub fn book(setup: Setup, legs: Itinerary) -> List<RunId> {
     booked.push(id)
   }
 
-  if not course.is_finished(position) {
-    fail invalid("itinerary", "doesn't visit every stop in order")
-  }
-
-  booked
+  Beginning { runs: booked, position }
 }

@@ -20,6 +20,7 @@ import ./races
 import ./running
 import ./standings
 import ./state { database }
+import ./suggestions
 
 // An entry or a postcard is read only for its player, or to send an entry's traveler off.
 claim never uses private_rows.read_as except [access.viewer_for, access.entry_for_start]
@@ -39,6 +40,7 @@ fn add_routes(edit router: http.Router<Text>) {
   accounts.add_routes(edit router)
   races.add_routes(edit router)
   departures.add_routes(edit router)
+  suggestions.add_routes(edit router)
   entries.add_routes(edit router)
   postcards.add_routes(edit router)
   standings.add_routes(edit router)

@@ -427,9 +427,116 @@ test "a player can see what their own plan comes to" with scenarios {
     ].map(((line, more)) => board.json_at("departures.{line}").replace("}", ",{more}}"))
     expect preview.json_at("legs") == "[{legs.join(",")}]"
 
+    whole = ann.post("{race}/suggestions", "\{{begin_with("First Second Last")}}")
+    expect whole.json_at("suggestions") == "[{preview.body}]"
+
     expect olga.get("{race}/entry/preview").status() == 404
     expect ann.get("/races/unknown/entry/preview").status() == 404
     expect anonymous().get("{race}/entry/preview").status() == 401
+  })
+}
+
+// The field that asks to begin with these services of a day trip.
+fn begin_with(services: Str) -> Text {
+  "\"begin_with\":{json.parse(day_plan("", services)).at("itinerary").json()}"
+}
+
+// Writes each suggestion as its legs, its minutes and its fare, as in "Direct Flyer 720 90".
+fn suggested(reply: Reply) -> List<Text> {
+  List.filled_by(reply.int_at("suggestions.size"), i => {
+    at = "suggestions.{i}"
+    services = List.filled_by(reply.int_at("{at}.itinerary.size"), leg => {
+      reply.text_at("{at}.itinerary.{leg}.service")
+    })
+
+    "{services.join(" ")} {reply.int_at("{at}.race_minutes")} {reply.int_at("{at}.fare")}"
+  })
+}
+
+const usual_three: List<Text> = [
+  "Direct Flyer 720 90",
+  "First Later Last 840 40",
+  "First Later Evening 1440 25",
+]
+
+test "the desk suggests the soonest itinerary, and then ever cheaper ones" with scenarios {
+  with_server(() => {
+    (race, ann) = (organize(sign_up("olga"), desk_trip), sign_up("ann"))
+    by_second: List<Text> = [
+      "First Second Flyer 720 90",
+      "First Second Last 840 60",
+      "First Second Evening 1440 45",
+    ]
+    not_later = begin_with("First") + `,"avoid":["Later"]`
+    already_chosen = begin_with("First Second") + `,"avoid":["Second"],"spare_minutes":21`
+    cases: List<(Text, List<Text>)> = [
+      ("", usual_three),
+      (`"begin_with":[],"avoid":[]`, usual_three),
+      (`"budget":90`, usual_three),
+      (`"budget":5000`, usual_three),
+      (`"budget":89`, usual_three[1..]),
+      (`"budget":24`, []),
+      (`"limit":1`, usual_three[..1]),
+      (`"spare_minutes":20`, usual_three),
+      (`"spare_minutes":21`, usual_three[1..]),
+      (`"spare_minutes":51`, ["Direct Last 840 60", "Direct Evening 1440 45"]),
+      (`"spare_minutes":1000000`, []),
+      (not_later, by_second),
+      (not_later + `,"spare_minutes":1`, []),
+      (already_chosen, by_second[1..]),
+      (already_chosen + `,"budget":39`, []),
+      (begin_with("First Second Last") + `,"budget":60,"spare_minutes":999`, by_second[1..2]),
+      (begin_with("First Second Last") + `,"budget":59`, []),
+    ]
+
+    for (fields, expected) in cases {
+      expect suggested(ann.post("{race}/suggestions", "\{{fields}}")) == expected
+    }
+  })
+}
+
+test "the desk refuses bad input, with the field at fault" with scenarios {
+  with_server(() => {
+    ann = sign_up("ann")
+    race = organize(ann, desk_trip.replace(`"purse":100`, `"purse":89`))
+    for (fields, field) in [
+      (begin_with("First Flyer"), "begin_with[1]"),
+      (begin_with("Direct Flyer"), "begin_with[1]"),
+      (begin_with("Direct Last Evening"), "begin_with[2]"),
+      (begin_with("Zeppelin"), "begin_with[0].service"),
+      (begin_with("First").replace("03-08", "03-09"), "begin_with[0].date"),
+      (begin_with("First ".repeat(501)), "begin_with"),
+      (`"avoid":["Later","Zeppelin"]`, "avoid[1]"),
+      (`"avoid":` + json.encode(List.filled(1001, "Later")), "avoid"),
+      (`"limit":0`, "limit"),
+      (`"limit":11`, "limit"),
+      (`"budget":-1`, "budget"),
+      (`"budget":1000000001`, "budget"),
+      (`"spare_minutes":-1`, "spare_minutes"),
+      (`"spare_minutes":1000001`, "spare_minutes"),
+    ] {
+      reply = ann.post("{race}/suggestions", "\{{fields}}")
+      expect reply.status() == 400 and reply.text_at("field") == field
+    }
+
+    expect anonymous().post("{race}/suggestions", `{}`).status() == 401
+    expect ann.post("/races/unknown/suggestions", `{}`).status() == 404
+  })
+}
+
+test "a time zone changes a suggestion's local times, and none of its minutes" with scenarios {
+  with_server(() => {
+    to_tokyo = desk_trip
+      .replace(`"D","zone":"UTC"`, `"D","zone":"Asia/Tokyo"`)
+      .replace(`"09:30","arrives":"10:00"`, `"09:30","arrives":"19:00"`)
+      .replace(`"arrives":"12:00"`, `"arrives":"21:00"`)
+      .replace(`"arrives":"14:00"`, `"arrives":"23:00"`)
+      .replace(`"arrives":"00:00"`, `"arrives":"09:00"`)
+    ann = sign_up("ann")
+    reply = ann.post("{organize(ann, to_tokyo)}/suggestions", `{}`)
+    expect suggested(reply) == usual_three
+    expect reply.text_at("suggestions.0.legs.1.arrives") == "2027-03-08T21:00:00+09:00"
+    expect reply.int_at("suggestions.0.legs.1.minutes") == 90
   })
 }
 
@@ -619,6 +726,7 @@ test "when a race is entered and deleted at once, just one of the two succeeds" 
 }
 
 test "before the start, nobody else can tell what Ann's plan is" with scenarios {
+  set_time_limit(5m)
   two_worlds.run(with_server, worlds => {
     (olga, ann, bo) = (sign_up("olga"), sign_up("ann"), sign_up("bo"))
     race = organize(olga)
@@ -711,6 +819,8 @@ fn set_up_customer(name: Str) -> Customer {
     path = organize(member, race)
     expect member.put("{path}/entry", next_week).status() == 204
     expect member.get("{path}/departures?date=2027-03-08&city=Dover").status() == 200
+    wishes = `{"begin_with":[{"service":"Packet","date":"2027-03-08"}],"budget":150,"spare_minutes":0,"avoid":["Arrow"],"limit":3}`
+    expect member.post("{path}/suggestions", wishes).int_at("suggestions.size") == 1
   }
 
   wait(2m)
@@ -720,11 +830,13 @@ fn set_up_customer(name: Str) -> Customer {
 test "each route keeps players apart" with scenarios {
   set_time_limit(5m)
   access_test.run(with_server, set_up_customer, [
-    // Races and their standings are for every member to see, and any member may enter one.
+    // Races and their standings are for every member to see, and any member may plan for one
+    // or enter it.
     :shared_reply("GET /races"),
     :shared_input("GET /races/:id", "id"),
     :shared("GET /races/:id/departures"),
     :shared_input("GET /races/:id/standings", "id"),
+    :shared("POST /races/:id/suggestions"),
     :shared_input("PUT /races/:id/entry", "id"),
   ])
 }

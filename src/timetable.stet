@@ -45,6 +45,11 @@ pub fn Timetable.city_named(self, name: Str, field: Str) -> CityId {
   @cities.find_where(city => city.name == name) else fail invalid(field, "isn't one of the cities")
 }
 
+pub fn Timetable.service_named(self, name: Str, field: Str) -> Size {
+  @services.find_where(service => service.name == name)
+    else fail invalid(field, "isn't in the timetable")
+}
+
 pub fn City.local_time(self, minute: Minute) -> Text { local_text(minute, @time_zone()) }
 
 pub fn City.time_zone(self) -> Zone { tzdata.load(@zone) else panic("a ZoneName names a zone") }
