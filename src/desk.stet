@@ -31,3 +31,10 @@ fn complete(course: Course, board: Board, beginning: Beginning, terms: Terms) ->
   rest = try search(course, board, Position { ..position, ready }, onward)
   Choice { runs: runs + rest.legs, fare: position.spent + rest.fare }
 }
+
+// Returns none if no purse could finish the race.
+pub fn least_purse(setup: Setup) -> Int? {
+  on_time = setup.schedule.on_time()
+  terms = Terms { budget: Int.max_value(), goal: :cheapest }
+  search(setup.course, on_time.board(), setup.course.start(), terms)?.fare
+}

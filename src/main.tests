@@ -15,7 +15,7 @@ import ./day_trips {
 }
 import ./race_time { Speed }
 import ./scenes { dash, organize, plan, sign_up, stormy_dash, twin_dashes }
-import ./setup { Days }
+import ./setup { Days, NewRace }
 
 fn with_server(scenario: fn()) { scenarios.run(main, scenario) }
 
@@ -537,6 +537,42 @@ test "a time zone changes a suggestion's local times, and none of its minutes" w
     expect suggested(reply) == usual_three
     expect reply.text_at("suggestions.0.legs.1.arrives") == "2027-03-08T21:00:00+09:00"
     expect reply.int_at("suggestions.0.legs.1.minutes") == 90
+  })
+}
+
+test "a race says what the least purse is that could finish it, and whether its own could"
+    with scenarios {
+  with_server(() => {
+    (olga, ann) = (sign_up("olga"), sign_up("ann"))
+    usual = json.decode<NewRace>(desk_trip)
+    var dear = copy usual, free = NewRace { ..usual, purse: 0 }
+    for edit service in dear.services { service.fare = 1_000_000_000 }
+    for edit service in free.services { service.fare = 0 }
+    cases: List<(NewRace, Int?, Bool)> = [
+      (usual, 25, true),
+      (NewRace { ..usual, purse: 25 }, 25, true),
+      (NewRace { ..usual, purse: 24 }, 25, false),
+      (dear, 2_000_000_000, false),
+      (free, 0, true),
+      (
+        NewRace { ..usual, services: usual.services.filter(service => service.from != "C") },
+        none,
+        false,
+      ),
+    ]
+
+    for (sent, least_purse, can_finish) in cases {
+      created = olga.post("/races", json.encode(sent))
+      expect created.status() == 201
+      race = "/races/{created.text_at("id")}"
+      for reply in [created, ann.get(race)] {
+        expect reply.json_at("can_finish") == "{can_finish}"
+        expect reply.contains("least_purse") == (least_purse is not none)
+        expect json.parse(reply.body).at("least_purse").opt_int() == least_purse
+      }
+
+      expect suggested(ann.post("{race}/suggestions", `{}`)).is_empty() != can_finish
+    }
   })
 }
 

@@ -8,6 +8,7 @@ import server/verbs { Verbs }
 import ./access
 import ./course { Minutes, Money }
 import ./delays { Odds }
+import ./desk
 import ./paging { Page, Wanted }
 import ./race_time { Present, moment_of, present }
 import ./setup { NewRace, Setup }
@@ -17,7 +18,7 @@ import ./timetable { Cities, Services, invalid }
 pub fn add_routes(edit router: http.Router<Text>) {
   router.with(http.Options { max_body: 2_000_000 }, group => group.write("POST /races", create))
   router.read("GET /races", list)
-  router.read("GET /races/:id", show)
+  router.with(http.Options { slow: :finish }, group => group.read("GET /races/:id", show))
   router.write("DELETE /races/:id", delete)
 }
 
@@ -27,9 +28,20 @@ fn summary(id: Str, race: Race, phase: Phase) -> Summary {
   Summary { id, name: race.name, phase, starts_at: race.clock.starts_at, speed: race.clock.speed }
 }
 
+// Whether the race can be finished, by the timetable.
+data Prospects is Json { least_purse: Int?, can_finish: Bool }
+
+fn Prospects.new(setup: Setup) -> Prospects {
+  least_purse = desk.least_purse(setup)
+  Prospects { least_purse, can_finish: least_purse is some(least) and least <= setup.course.purse }
+}
+
+data Receipt is Json { summary: format.Flat<Summary>, prospects: format.Flat<Prospects> }
+
 fn create(caller: SignedIn<Text>, request: Request, new: NewRace) -> Response {
   fresh_seed = codec.hex(Random.bytes(16))
   setup = request.compute(() => Frozen.of(new.set_up(fresh_seed)))
+  prospects = request.compute(() => Prospects(setup))
   database.write(request, caller, (state, tx) => {
     if new.starts_at <= tx.now { fail invalid("starts_at", "must be in the future") }
 
@@ -43,7 +55,8 @@ fn create(caller: SignedIn<Text>, request: Request, new: NewRace) -> Response {
 
     state.races.insert(id, race)
     state.setups.insert(id, setup)
-    Created(summary(id, race, state.phase(id, race, tx.now))).respond()
+    created = summary(id, race, state.phase(id, race, tx.now))
+    Created(Receipt { summary: format.Flat(created), prospects: format.Flat(prospects) }).respond()
   })
 }
 
@@ -64,6 +77,7 @@ data Details is Json {
   closes_at: Moment,  // on the race's clock
   entries: Int,
   purse: Money,
+  prospects: format.Flat<Prospects>,
   route: List<Text>,
   skip_penalty_minutes: Minutes,
   delays: Odds,
@@ -75,11 +89,13 @@ data Details is Json {
 
 fn show(_: SignedIn<Text>, request: Request, id: Str) -> Details {
   now = present()
-  database.read(request, state => {
+  (race, phase, setup, entries) = database.read(request, state => {
     (race, setup) = state.race(id)
-    phase = state.phase(id, race, now.moment)
-    details(id, race, phase, setup, state.entries.count_under(id), now)
+    (race, state.phase(id, race, now.moment), setup, state.entries.count_under(id))
   })
+
+  // The details take a search, which has to be outside the read to leave this core.
+  request.compute(() => details(id, race, phase, setup, entries, now))
 }
 
 fn details(id: Str, race: Race, phase: Phase, setup: Setup, entries: Int, now: Present) -> Details {
@@ -89,6 +105,7 @@ fn details(id: Str, race: Race, phase: Phase, setup: Setup, entries: Int, now: P
     closes_at: moment_of(course.closes),
     entries,
     purse: course.purse,
+    prospects: format.Flat(Prospects(setup)),
     route: ([course.origin] + course.stops).map(city => cities[city].name),
     skip_penalty_minutes: course.skip_penalty,
     delays: setup.odds,
