@@ -9,9 +9,7 @@ import ./trips { Place, fares, is_plan, one_more_leg, place_after, transfer_time
 
 // `date` is the local date of departure.
 pub data Leg is Json { service: Name, date: Date }
-
-pub const max_legs = 500
-pub type Itinerary = List<Leg> where 1 <= it.size <= max_legs
+pub type Itinerary = List<Leg> where 1 <= it.size <= 500
 
 table complaint(obstacle: Obstacle) -> Literal {
   :elsewhere => "doesn't leave from where the traveler would be"

@@ -540,6 +540,25 @@ test "a time zone changes a suggestion's local times, and none of its minutes" w
   })
 }
 
+test "several members can use the desk at once, even as the race is deleted" with scenarios {
+  with_server(() => {
+    members = ["olga", "ann", "bo"].map(name => sign_up(name))
+    race = organize(members[0], desk_trip)
+    replies = simulate(only: [], () => tasks.map_index(3, i => {
+      if i == 0 {
+        members[i].delete(race)
+      } else {
+        members[i].post("{race}/suggestions", "\{\"limit\":{i}}")
+      }
+    }))
+
+    expect replies[0].status() == 204
+    for i in 1..3 {
+      expect replies[i].status() == 404 or suggested(replies[i]) == usual_three[..i]
+    }
+  })
+}
+
 test "a race says what the least purse is that could finish it, and whether its own could"
     with scenarios {
   with_server(() => {

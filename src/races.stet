@@ -11,6 +11,7 @@ import ./delays { Odds }
 import ./desk
 import ./paging { Page, Wanted }
 import ./race_time { Present, moment_of, present }
+import ./searches
 import ./setup { NewRace, Setup }
 import ./state { database, Phase, Race }
 import ./timetable { Cities, Services, invalid }
@@ -41,7 +42,7 @@ data Receipt is Json { summary: format.Flat<Summary>, prospects: format.Flat<Pro
 fn create(caller: SignedIn<Text>, request: Request, new: NewRace) -> Response {
   fresh_seed = codec.hex(Random.bytes(16))
   setup = request.compute(() => Frozen.of(new.set_up(fresh_seed)))
-  prospects = request.compute(() => Prospects(setup))
+  prospects = searches.in_turn(request, setup, () => Prospects(setup))
   database.write(request, caller, (state, tx) => {
     if new.starts_at <= tx.now { fail invalid("starts_at", "must be in the future") }
 
@@ -94,8 +95,7 @@ fn show(_: SignedIn<Text>, request: Request, id: Str) -> Details {
     (race, state.phase(id, race, now.moment), setup, state.entries.count_under(id))
   })
 
-  // The details take a search, which has to be outside the read to leave this core.
-  request.compute(() => details(id, race, phase, setup, entries, now))
+  searches.in_turn(request, setup, () => details(id, race, phase, setup, entries, now))
 }
 
 fn details(id: Str, race: Race, phase: Phase, setup: Setup, entries: Int, now: Present) -> Details {

@@ -4,9 +4,10 @@ import server/http { Request, SignedIn }
 import server/verbs { Verbs }
 import ./course { Minutes, Money, Name }
 import ./desk { trade_offs }
-import ./itinerary { Leg, book_beginning, max_legs }
+import ./itinerary { Leg, book_beginning }
 import ./planner { Terms }
 import ./quotes { Quote, quote }
+import ./searches
 import ./setup { Setup }
 import ./state { database }
 
@@ -16,6 +17,8 @@ pub fn add_routes(edit router: http.Router<Text>) {
     group => group.read("POST /races/:id/suggestions", ask),
   )
 }
+
+const max_legs = 500  // as in an entry's Itinerary
 
 type FirstLegs = List<Leg> where it.size <= max_legs
 type ServiceNames = List<Name> where it.size <= 1_000
@@ -32,9 +35,8 @@ pub data Wishes is Json {
 data Suggestions is Json { suggestions: List<Quote> }
 
 fn ask(_: SignedIn<Text>, request: Request, id: Str, wishes: Wishes) -> Suggestions {
-  // The search is kept apart from the read, so that it can leave the core that moves travelers.
   setup = database.read(request, state => state.race(id).1)
-  Suggestions { suggestions: request.compute(() => suggest(setup, wishes)) }
+  Suggestions { suggestions: searches.in_turn(request, setup, () => suggest(setup, wishes)) }
 }
 
 fn suggest(setup: Setup, wishes: Wishes) -> List<Quote> {

@@ -2,10 +2,12 @@
 //
 // The timetable is a hard one to replan in. A tight shuttle between two cities covers all but the
 // last stop, the finish is 90 days off, and every other service is a long ride to nowhere.
+// A second race, of the same size, is as hard as can be for the planning desk.
 import clock
 import exec
 import json { Json }
 import settings
+import tasks
 import time { Date, TimeOfDay }
 import web
 
@@ -18,6 +20,9 @@ data Instruction is Json { action: Text = "skip_stop", max_late_minutes: Int = 0
 data Departure is Json { to: Text }
 data Postcard is Json { message: Text, instruction: Text?, next_departure: Departure? }
 data Postcards is Json { items: List<Postcard> }
+data Prospects is Json { id: Text, least_purse: Int }
+data Quote is Json { fare: Int }
+data Suggestions is Json { suggestions: List<Quote> }
 
 data Service is Json {
   name: Text,
@@ -66,6 +71,58 @@ fn largest_race(starts_at: Moment) -> Text {
     .put("cities", List.filled_by(200, i => City { name: "city {i}" }))
     .put("services", List.filled_by(1_000, i => service(i)))
     .finish()
+}
+
+// A shuttle between cities 1 and 2 calls at a hub, city 0, which is so reached with any number of
+// stops behind. From there, ten ever cheaper services reach the finish late in the race, and all
+// the rest go to cities whose transfers never end.
+fn hub_service(number: Int) -> Service {
+  usual = Service { ..service(number), from: "city 0", arrival_day: 0 }
+  if number < 57 {
+    calls = [1, 0, 2, 0, 1]
+    Service { ..usual, from: "city {calls[number % 4]}", to: "city {calls[number % 4 + 1]}" }
+  } else if number < 67 {
+    Service { ..usual, to: "city 3", arrival_day: 99, fare: 100 - number }
+  } else {
+    Service { ..usual, to: "city {4 + number % 196}", arrival_day: 1 }
+  }
+}
+
+fn hub_race() -> Text {
+  json.object()
+    .put("name", "The hardest race to plan")
+    .put("starts_at", "2999-01-01T00:00:00Z")
+    .put("days", 100)
+    .put("purse", 1_000_000_000)
+    .put("route", List.filled_by(30, i => "city {if i < 29 { 1 + i % 2 } else { 3 }}"))
+    .put("cities", List.filled_by(200, i => City {
+      name: "city {i}",
+      transfer_minutes: if i < 4 { 0 } else { 1_000_000 },
+    }))
+    .put("services", List.filled_by(1_000, i => hub_service(i)))
+    .finish()
+}
+
+fn promptly<T, E>(call: fn() -> T fails E) -> T {
+  began = Clock.monotonic()
+  answer = call()
+  if Clock.monotonic() - began > 5s { panic("the desk took over 5 seconds") }
+  answer
+}
+
+fn check_desk(api: web.Client) {
+  created = promptly(() => api.post_json<Prospects>("/races", hub_race()))
+  if created.least_purse != 91 { panic("the least purse is wrong") }
+
+  race = created.id
+  reply = promptly(() => api.post_json<Suggestions>("/races/{race}/suggestions", `{"limit":10}`))
+  if reply.suggestions.map(quote => quote.fare) != List.filled_by(10, i => 100 - i) {
+    panic("the suggestions are wrong")
+  }
+
+  // That's more searches than there's room for, so some have to wait.
+  shown = tasks.map_index(4, _ => promptly(() => api.get_json<Prospects>("/races/{race}")))
+  if shown.any(prospects => prospects != created) { panic("the least purse has changed") }
 }
 
 fn entry(date: Date) -> Text {
@@ -119,6 +176,8 @@ fn main() {
   server = start()
   later = wait_for_postcard(api, id, card => card.next_departure?.to == "city 2")
   if later[..earlier.size] != earlier { panic("a postcard was lost or changed") }
+
+  check_desk(api)
 
   if exec.stop(server, :term, 10s) is not :exited(0) { panic("the server didn't stop cleanly") }
 }
