@@ -127,6 +127,8 @@ pub fn Schedule.board_at(self, now: Minute) -> Board { Board { source: self, now
 pub type OnTime { schedule: Schedule }
 
 pub fn Schedule.on_time(self) -> OnTime {
+  claim result.board().is_timetable_of(self)
+
   OnTime { schedule: Schedule { fates: @fates.map(fate => Fate { run: fate.run, delay: none }) } }
 }
 
@@ -138,6 +140,13 @@ pub fn Board.run_count(self) -> Size { @source.run_count() }
 pub fn Board.scheduled(self, id: RunId) -> Run { @source.scheduled(id) }
 
 pub spec fn Board.schedule(self) -> Schedule { @source }
+
+// The board has this schedule's runs, and shows each at its timetabled times.
+pub spec fn Board.is_timetable_of(self, schedule: Schedule) -> Bool {
+  @source.size() == schedule.size() and every id, fate in @source.fates {
+    fate.run == schedule.fates[id].run and fate.delay is none
+  }
+}
 
 // A delay shows in full once it's announced, and until then looks just like no delay.
 pub spec fn Board.shown_departure(self, id: Int) -> Int {

@@ -179,6 +179,8 @@ pub proof fn one_more_leg(
 ) {
   claim if place_after(course, schedule, place, legs) is some(end) {
     place_after(course, schedule, place, legs + [id]) == place_after(course, schedule, end, [id])
+  } else {
+    place_after(course, schedule, place, legs + [id]) is none
   }
 
   if legs.size > 0 {

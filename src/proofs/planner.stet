@@ -45,7 +45,7 @@ proof fn same_trip(course: Course, board: Board, start: Position, terms: Terms, 
   }
 }
 
-proof fn asks_nothing_more(
+pub proof fn asks_nothing_more(
   course: Course,
   board: Board,
   start: Position,
