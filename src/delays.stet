@@ -83,6 +83,7 @@ pub fn Schedule.scheduled(self, id: RunId) -> Run { @fates[id].run }
 // For claims, what the timetable says of a run. An id that's no run's gets 0.
 pub spec fn Schedule.size(self) -> Int { @fates.size }
 pub spec fn Schedule.service(self, id: Int) -> Int { @fates.get(id)?.run.service else 0 }
+pub spec fn Schedule.day(self, id: Int) -> Int { @fates.get(id)?.run.day else 0 }
 pub spec fn Schedule.from(self, id: Int) -> Int { @fates.get(id)?.run.from else 0 }
 pub spec fn Schedule.to(self, id: Int) -> Int { @fates.get(id)?.run.to else 0 }
 pub spec fn Schedule.fare(self, id: Int) -> Int { @fates.get(id)?.run.fare else 0 }
@@ -113,6 +114,10 @@ pub spec fn Schedule.looks_like(self, other: Schedule, now: Int) -> Bool {
   }
 }
 
+pub spec fn Schedule.has_runs_of(self, other: Schedule) -> Bool {
+  @fates.size == other.fates.size and every id, fate in @fates { fate.run == other.fates[id].run }
+}
+
 spec fn Fate.announced_by(self, now: Int) -> Delay? {
   if @delay is some(late) and late.announced_at <= now { late } else { none }
 }
@@ -123,30 +128,28 @@ pub type Board { source: read Schedule, pub readonly now: Minute }
 // src/main.stet lists the few functions that may choose the minute.
 pub fn Schedule.board_at(self, now: Minute) -> Board { Board { source: self, now } }
 
-// The runs as the timetable has them. It holds no delays, so whatever goes by it gives none away.
-pub type OnTime { schedule: Schedule }
-
-pub fn Schedule.on_time(self) -> OnTime {
-  claim result.board().is_timetable_of(self)
-
-  OnTime { schedule: Schedule { fates: @fates.map(fate => Fate { run: fate.run, delay: none }) } }
+pub spec fn Schedule.has_no_delays(self) -> Bool {
+  every fate in @fates { fate.delay is none }
 }
 
-// With nothing to announce, the board is the same at every minute.
-pub fn OnTime.board(self) -> Board { Board { source: @schedule, now: 0 } }
+pub fn Schedule.without_delays(self) -> Schedule {
+  claim result.has_runs_of(self) and result.has_no_delays()
+
+  Schedule { fates: @fates.map(fate => Fate { run: fate.run, delay: none }) }
+}
+
+// With nothing to announce, the board is the same at every minute, so anyone may have it.
+pub fn Schedule.on_time_board(self) -> Board {
+  proved require @has_no_delays()
+
+  Board { source: self, now: 0 }
+}
 
 pub fn Board.run_count(self) -> Size { @source.run_count() }
 
 pub fn Board.scheduled(self, id: RunId) -> Run { @source.scheduled(id) }
 
 pub spec fn Board.schedule(self) -> Schedule { @source }
-
-// The board has this schedule's runs, and shows each at its timetabled times.
-pub spec fn Board.is_timetable_of(self, schedule: Schedule) -> Bool {
-  @source.size() == schedule.size() and every id, fate in @source.fates {
-    fate.run == schedule.fates[id].run and fate.delay is none
-  }
-}
 
 // A delay shows in full once it's announced, and until then looks just like no delay.
 pub spec fn Board.shown_departure(self, id: Int) -> Int {

@@ -54,12 +54,11 @@ pub spec fn Inquiry.is_answered_by(self, choices: [Choice], limit: Int) -> Bool 
 
 // Returns the best itinerary with this beginning, then the best that's cheaper, and so on.
 pub fn trade_offs(setup: Setup, beginning: Beginning, terms: Terms, limit: Size) -> List<Choice> {
-  proved require beginning.is_sound(setup), terms.goal is :soonest
+  proved require beginning.is_sound(setup), setup.schedule.has_no_delays(), terms.goal is :soonest
 
-  spec timetable = setup.schedule.on_time()
   spec asked = Inquiry {
     course: setup.course,
-    board: timetable.board(),
+    board: setup.schedule.on_time_board(),
     begun: beginning.runs,
     terms,
   }
@@ -77,8 +76,8 @@ pub fn trade_offs(setup: Setup, beginning: Beginning, terms: Terms, limit: Size)
     }
   }
 
-  on_time = setup.schedule.on_time()
-  proof booked_is_trip(setup, on_time.board(), beginning.runs)
+  board = setup.schedule.on_time_board()
+  proof booked_is_trip(setup, board, beginning.runs)
   var choices = List<Choice>(), stricter = copy terms
   while choices.size < limit {
     invariant choices.size <= limit
@@ -87,7 +86,7 @@ pub fn trade_offs(setup: Setup, beginning: Beginning, terms: Terms, limit: Size)
       and stricter.budget <= terms.budget
     invariant every at, earlier in choices { asked.is_best(earlier, asked.budget_at(choices, at)) }
 
-    choice = complete(setup.course, on_time.board(), beginning, stricter) else break
+    choice = complete(setup.course, board, beginning, stricter) else break
     stricter.budget = choice.fare - 1
     choices.push(choice)
   }
@@ -137,27 +136,28 @@ fn complete(course: Course, board: Board, beginning: Beginning, terms: Terms) ->
 // Returns none if no purse could finish the race.
 pub fn least_purse(setup: Setup) -> Int? {
   spec course = setup.course
-  spec timetable = setup.schedule.on_time()
+  spec timetable = setup.schedule.without_delays().on_time_board()
   claim if result is some(least) {
     any legs: List<RunId> {
-      finish(course, timetable.board(), course.start(), least, legs) is not none
+      finish(course, timetable, course.start(), least, legs) is not none
     }
   }
 
   claim every legs: List<RunId> {
-    if finish(course, timetable.board(), course.start(), Int.max_value(), legs) is some(end) {
+    if finish(course, timetable, course.start(), Int.max_value(), legs) is some(end) {
       result is some(least) and least <= end.fare
     }
   }
 
-  on_time = setup.schedule.on_time()
+  schedule = setup.schedule.without_delays()
+  board = schedule.on_time_board()
   terms = Terms { budget: Int.max_value(), goal: :cheapest }
   prove every legs: List<RunId> {
-    finish_on(course, on_time.board(), course.start(), terms, legs)
-      == finish(course, on_time.board(), course.start(), terms.budget, legs)
+    finish_on(course, board, course.start(), terms, legs)
+      == finish(course, board, course.start(), terms.budget, legs)
   } by {
-    asks_nothing_more(course, on_time.board(), course.start(), terms, legs)
+    asks_nothing_more(course, board, course.start(), terms, legs)
   }
 
-  search(setup.course, on_time.board(), setup.course.start(), terms)?.fare
+  search(setup.course, board, setup.course.start(), terms)?.fare
 }

@@ -60,7 +60,10 @@ fn show(caller: SignedIn<Text>, request: Request, id: Str) -> Plan {
 }
 
 fn preview(caller: SignedIn<Text>, request: Request, id: Str) -> Quote {
-  database.read(request, state => quote(state.race(id).1, own_entry(state, caller, id).runs))
+  database.read(request, state => {
+    entry = own_entry(state, caller, id)
+    quote(state.race(id).1.without_delays(), entry.runs)
+  })
 }
 
 fn withdraw(caller: SignedIn<Text>, request: Request, id: Str) -> Response {

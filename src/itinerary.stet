@@ -30,6 +30,14 @@ pub spec fn ready_for(setup: Setup, earlier: [RunId]) -> Int {
   setup.schedule.planned_arrival(id) + transfer_time(setup.course, setup.schedule.to(id))
 }
 
+// Each leg gives the service and the date of its run.
+pub spec fn names_runs(setup: Setup, legs: [Leg], runs: [RunId]) -> Bool {
+  legs.size == runs.size and every i, id in runs {
+    setup.timetable.services.get(setup.schedule.service(id))?.name == legs[i].service
+      and setup.schedule.day(id) == legs[i].date.day_number()
+  }
+}
+
 // Returns the itinerary's runs. It fails unless they'd finish the race if none of them were late.
 pub fn book(setup: Setup, legs: Itinerary) -> List<RunId> {
   claim if succeeds {
@@ -61,11 +69,17 @@ pub spec fn Beginning.is_sound(self, setup: Setup) -> Bool {
 
 // These legs needn't reach the finish. A refusal calls them by `list_name`.
 pub fn book_beginning(setup: Setup, legs: [Leg], list_name: Str) -> Beginning {
-  claim if succeeds { result.runs.size == legs.size and result.is_sound(setup) }
+  claim if succeeds {
+    names_runs(setup, legs, result.runs) and result.is_sound(setup)
+  }
 
   (course, schedule) = (setup.course, setup.schedule)
   var run_ids = Map<(Size, Int), RunId>()
   for id in 0..schedule.run_count() {
+    invariant every key, known in run_ids {
+      key.0 == schedule.service(known) and key.1 == schedule.day(known)
+    }
+
     run = schedule.scheduled(id)
     run_ids[(run.service, run.day)] = id
   }
@@ -74,6 +88,7 @@ pub fn book_beginning(setup: Setup, legs: [Leg], list_name: Str) -> Beginning {
   spec origin = Place { city: course.origin, next_stop: 0 }
   for index, leg in legs {
     invariant booked.size == index and is_in_time(setup, booked)
+    invariant names_runs(setup, legs[..index], booked)
     invariant position.ready == ready_for(setup, booked) and position.ready >= course.opens
     invariant position.spent == fares(setup.schedule, booked) and position.spent <= course.purse
     invariant place_after(course, setup.schedule, origin, booked)

@@ -540,6 +540,45 @@ test "a time zone changes a suggestion's local times, and none of its minutes" w
   })
 }
 
+test "the desk answers the same at any time, whatever the delays, the seed and others' plans"
+    with scenarios {
+  with_server(() => {
+    (olga, ann) = (sign_up("olga"), sign_up("ann"))
+    calm =
+      organize(olga, desk_trip.replace(`"max_minutes":601`, `"percent":0`).replace("SEED", "calm"))
+    stormy = organize(olga, desk_trip.replace(`"max_minutes":601`, `"percent":100`))
+    for race in [calm, stormy] { expect ann.put("{race}/entry", day_plan()).status() == 204 }
+    expect olga.put("{stormy}/entry", day_plan("", "Direct Flyer")).status() == 204
+    (suggestions, preview) = (ann.post("{calm}/suggestions", `{}`), ann.get("{calm}/entry/preview"))
+    expect suggested(suggestions) == usual_three and preview.int_at("fare") == 60
+
+    for at in ["2027-03-07T23:59:00Z", "2027-03-08T12:00:00Z", "2027-03-10T00:00:00Z"] {
+      wait(moment(at) - Clock.now())
+      expect ann.post("{stormy}/suggestions", `{}`).body == suggestions.body
+      expect ann.get("{stormy}/entry/preview").body == preview.body
+      expect ann.get(stormy).int_at("least_purse") == 25
+    }
+
+    expect ann.get("{stormy}/postcards").contains("Missed the Second")
+  })
+}
+
+test "a suggestion can be entered as it is, and then ends as it said" with scenarios {
+  with_server(() => {
+    ann = sign_up("ann")
+    race = organize(ann, desk_trip.replace(`"max_minutes":601`, `"percent":0`))
+    (reply, chosen) = (ann.post("{race}/suggestions", `{}`), "suggestions.{each(0..3)}")
+    expect stored_rows("entries").is_empty()
+    entry = "\{\"traveler\":\"Fogg\",\"itinerary\":{reply.json_at("{chosen}.itinerary")}}"
+    expect ann.put("{race}/entry", entry).status() == 204
+
+    wait(day * 8)
+    results = ann.get("{race}/standings")
+    expect results.int_at("travelers.0.race_minutes") == reply.int_at("{chosen}.race_minutes")
+    expect results.int_at("travelers.0.spent") == reply.int_at("{chosen}.fare")
+  })
+}
+
 test "several members can use the desk at once, even as the race is deleted" with scenarios {
   with_server(() => {
     members = ["olga", "ann", "bo"].map(name => sign_up(name))

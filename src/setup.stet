@@ -40,6 +40,17 @@ pub spec fn Setup.looks_like(self, other: Setup, now: Int) -> Bool {
     and @seed.looks_like(other.seed, now)
 }
 
+// The two differ only in their seeds and their delays, announced or not.
+pub spec fn Setup.has_timetable_of(self, other: Setup) -> Bool {
+  identical(other, Setup { ..self, schedule: other.schedule, seed: other.seed })
+    and @schedule.has_runs_of(other.schedule)
+}
+
+// What the planning desk goes by.
+pub fn Setup.without_delays(self) -> Setup {
+  Setup { ..self, schedule: @schedule.without_delays() }
+}
+
 pub fn NewRace.clock(self) -> RaceClock { RaceClock { starts_at: @starts_at, speed: @speed } }
 
 // A course names each city by its position in the organizer's list.

@@ -104,7 +104,7 @@ fn compare_with_model(seed: Int) -> Int {
     if expected.all(sooner => trip.fare < sooner.fare) { expected.push(trip) }
   }
 
-  suggestions = suggest(stormy, wishes)
+  suggestions = suggest(stormy.without_delays(), wishes)
   expect suggestions == suggest(calm, wishes)
   expect suggestions.map(it => (calm.course.opens + it.race_minutes, it.fare, it.legs.size))
     == expected.first_items(wishes.limit).map(it => (it.arrives, it.fare, it.legs.size))
@@ -145,7 +145,7 @@ test "a suggestion with over 500 legs is left out, counting those that it begins
   race.services.push(
     daily("Slow", race.services[legs - 2].from, race.services[legs - 1].to, 600, 700, 0)
   )
-  setup = race.set_up("unused")
+  setup = race.set_up("unused").without_delays()
   begin_with = written(setup, List.filled_by(each(0, 498), id => id))
   sizes: List<Int> = if legs == 500 { [500, 499] } else { [500] }
   expect suggest(setup, Wishes { begin_with }).map(it => it.itinerary.size) == sizes

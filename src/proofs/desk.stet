@@ -60,7 +60,7 @@ proof fn joins_on(
 proof fn booked_is_trip(setup: Setup, board: Board, legs: [RunId]) {
   spec origin = Place { city: setup.course.origin, next_stop: 0 }
 
-  require board.is_timetable_of(setup.schedule)
+  require identical(board.schedule(), setup.schedule), setup.schedule.has_no_delays()
 
   claim if is_in_time(setup, legs)
       and place_after(setup.course, setup.schedule, origin, legs) is some(place) {
