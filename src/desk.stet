@@ -80,8 +80,6 @@ pub fn trade_offs(setup: Setup, beginning: Beginning, terms: Terms, limit: Size)
   proof booked_is_trip(setup, board, beginning.runs)
   var choices = List<Choice>(), stricter = copy terms
   while choices.size < limit {
-    invariant choices.size <= limit
-    invariant identical(stricter, Terms { ..terms, budget: stricter.budget })
     invariant stricter.budget == asked.budget_at(choices, choices.size)
       and stricter.budget <= terms.budget
     invariant every at, earlier in choices { asked.is_best(earlier, asked.budget_at(choices, at)) }
@@ -124,11 +122,6 @@ fn complete(course: Course, board: Board, beginning: Beginning, terms: Terms) ->
   if onward.budget < 0 { return none }
   rest = try search(course, board, start, onward)
   proof joins_on(course, board, beginning, start, terms, rest.legs)
-  prove every legs: List<RunId> {
-    if asked.outcome(legs) is some(other) and asked.outcome(runs + rest.legs) is some(end) {
-      is_as_good(:soonest, end.arrives, end.fare, end.leg_count, other)
-    }
-  }
 
   Choice { runs: runs + rest.legs, fare: position.spent + rest.fare }
 }

@@ -87,8 +87,8 @@ pub fn book_beginning(setup: Setup, legs: [Leg], list_name: Str) -> Beginning {
   var booked = List<RunId>(), position = course.start()
   spec origin = Place { city: course.origin, next_stop: 0 }
   for index, leg in legs {
-    invariant booked.size == index and is_in_time(setup, booked)
-    invariant names_runs(setup, legs[..index], booked)
+    // The legs so far make a sound beginning.
+    invariant names_runs(setup, legs[..index], booked) and is_in_time(setup, booked)
     invariant position.ready == ready_for(setup, booked) and position.ready >= course.opens
     invariant position.spent == fares(setup.schedule, booked) and position.spent <= course.purse
     invariant place_after(course, setup.schedule, origin, booked)

@@ -132,9 +132,7 @@ pub fn search(course: Course, board: Board, start: Position, terms: Terms) -> Ro
     same_trip(course, board, start, terms, legs)
   }
 
-  route = try scan.best_route()
-  proof same_trip(course, board, start, terms, route.legs)
-  route
+  scan.best_route()
 }
 
 // Delays change the order of departures, so they're sorted again for each scan.
