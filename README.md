@@ -8,7 +8,7 @@ An HTTP service for a real-time travel race over invented trains and ferries. An
 
 The settings `HOST`, `PORT` and `DATA` change those places.
 
-The service is for a club whose members trust each other. Anyone who can reach it may join, and the quotas count races and entries, whatever their size. The largest race takes about 10 MB of memory, or about 65 MB with 200 of the longest entries and their postcards. A server that ran one peaked at about 100 MB. So two members could fill a 512 MB server, which then refuses whatever adds data.
+The service is for a club whose members trust each other. Anyone who can reach it may join, and the quotas count races and entries, whatever their size. The largest race takes about 10 MB of memory, or about 65 MB with 200 of the longest entries and their postcards. A server that ran one peaked at about 120 MB, and the planning desk's searches can take up to 250 MB more. So two members could fill a 512 MB server, which then refuses whatever adds data.
 
 ## The API
 Bodies are JSON. Sign up, and then send the token that comes back with each request:
@@ -19,11 +19,13 @@ Bodies are JSON. Sign up, and then send the token that comes back with each requ
 | Route | What it does |
 |-|-|
 | `POST /join`, `/login`, `/logout`, `DELETE /me` | Accounts |
-| `POST /races` | Sets up a race. Any member may |
-| `GET /races`, `/races/:id` | Lists races, or shows one with its timetable |
+| `POST /races` | Sets up a race, and says whether it can be finished. Any member may |
+| `GET /races`, `/races/:id` | Lists races, or shows one with its timetable and whether it can be finished |
 | `DELETE /races/:id` | Deletes a race of your own. One that outlasts its organizer's account goes by itself, a week after it closes |
 | `GET /races/:id/departures?date=2027-03-01&city=Paris` | A local date's departures, with the delays announced so far. `city` is optional |
+| `POST /races/:id/suggestions` | Suggests itineraries to any member. It saves nothing |
 | `PUT`, `GET`, `DELETE /races/:id/entry` | Your entry, which you can change until the start |
+| `GET /races/:id/entry/preview` | What your itinerary comes to, as you entered it |
 | `GET /races/:id/postcards` | Your traveler's postcards, each with their location, spending and next departure |
 | `GET /races/:id/standings` | Where everyone is, and how the finishers rank. Ranks can change until its `phase` is `over` |
 
@@ -44,6 +46,8 @@ Races and postcards come in pages: pass a reply's `next` as `cursor`, with a `li
 | `skip_penalty_minutes` | Optional. What each skipped stop adds to a traveler's time (1440) |
 | `speed` | Optional. How many race minutes pass in a real one (1), up to 86400 |
 
+The replies to `POST /races` and `GET /races/:id` have `least_purse`, the smallest purse that could finish by the timetable, which is absent if none could. `can_finish` says whether the race's own purse could. Both ignore the limit of 500 legs, and a race that can't be finished is still accepted.
+
 ### An entry
     {"traveler": "Fogg",
      "itinerary": [{"service": "Channel Mole", "date": "2027-03-01"}, …],
@@ -62,6 +66,31 @@ An instruction doesn't work if it finds no route, or if the one that it chose ar
 
 A waiting traveler looks at their next run when their transfer ends, or as the race starts, and again at its timetabled departure. If it's announced to arrive after the close, they drop it unpaid, and replan from that minute as after a missed connection. They wait for any other late run.
 
+### The planning desk
+    {"begin_with": [{"service": "Channel Mole", "date": "2027-03-01"}],
+     "budget": 800, "spare_minutes": 30, "avoid": ["Pepper Packet"], "limit": 3}
+
+Every field of a request for suggestions is optional, so `{}` will do.
+
+| Field | Meaning |
+|-|-|
+| `begin_with` | Up to 500 legs with which each suggestion begins. They're checked as an entry's are, but needn't reach the finish. If they do, they're the only candidate |
+| `budget` | The most that the whole itinerary may cost, up to 1,000,000,000. If it's absent or over the purse, the purse applies |
+| `spare_minutes` | What each change onto an added leg must leave beyond the transfer time (0), up to 1,000,000. The race's first boarding needs none, and nor does the finish |
+| `avoid` | Up to 1,000 names of services that no added leg may use |
+| `limit` | The most suggestions to give (5), from 1 to 10 |
+
+The reply is `{"suggestions": […]}`, which is empty if nothing fits. The first is the earliest arrival that meets the request, and each later one is the earliest that's strictly cheaper than the one before. Ties go to the cheapest, and then to the fewest legs. Any of these with over 500 legs is then left out, since it couldn't be entered. It still counts toward `limit`, and nothing takes its place.
+
+Each suggestion, and a preview, has:
+- `itinerary`, ready to go into an entry.
+- `race_minutes`, counted as in the standings, and the total `fare`.
+- `legs`, each with the fields of a departure on the board, and `left`, the purse after paying for it. All but the first have `spare_minutes`, the wait before it beyond the transfer time.
+
+Both go by the timetable alone, so they're the same before, during and after the race, and `delay_minutes` is always 0.
+
+On the largest race, ten suggestions take from 0.1 s to about 1.2 s, depending on its timetable, and `least_purse` takes up to 0.15 s. These searches run apart from the travelers, with room for two of the largest at once. Others wait their turn, so a call can take over 5 s if about ten of the hardest are ahead of it. An overloaded desk answers 429, or 503 after a wait of 20 s.
+
 ## How sure it is
 NOTES.md lists the rules that must always hold.
 
@@ -77,6 +106,12 @@ NOTES.md lists the rules that must always hold.
 - No route through the same stops and within that budget arrives sooner. The search breaks ties by fare and then by legs, and finds a route whenever there is one.
 - A stranded traveler follows the first instruction that works, and skips a stop only if told to, and if that beats every way of keeping it on the same budget, penalty and all. They give up only if no instruction works and the money that's left can't finish the race.
 
+*The planning desk,* when it answers (src/desk.stet says what meets a request)
+- Each suggestion begins with the legs that were sent, keeps to the budget, the purse, the spare minutes and the services to avoid, and finishes the race by the timetable.
+- They're chosen in the order given above, with none missing but those that are past `limit` or have over 500 legs. No itinerary that meets the request is sooner than one of them and no dearer, or cheaper and no later.
+- The `itinerary` of a suggestion or a preview names its runs. Its `race_minutes`, `fare`, `left` and `spare_minutes` are what those come to by the timetable, and `delay_minutes` is 0.
+- `least_purse` could finish by the timetable, and no smaller purse could. It's absent only if no purse under 2^63 could.
+
 *Travelers,* for one who set out with an accepted itinerary
 - They board only the next run of their plan, where they are, at the minute that it really leaves, and with the full transfer time since they really arrived. If it leaves once they're ready, and is expected to arrive by the close, they board it.
 - They pay a run's fare on boarding it, nothing at any other time, and never more than the purse.
@@ -90,8 +125,9 @@ NOTES.md lists the rules that must always hold.
 
 *Secrets*
 - The board for a minute shows the delays announced by then, and no others. None is announced while entries are open.
-- A board can be had only for now, for a step that has come due, or for when a postcard was sent. The seed can be had only after the race has closed.
+- A board with any delays can be had only for now, for a step that has come due, or for when a postcard was sent. The seed can be had only after the race has closed.
 - A race's details and departures are the same whatever the sealed seed and the unannounced delays are. So is the wording of a postcard, and of a traveler's line in the standings.
+- Suggestions and previews are the same whatever the seed and the delays are, announced or not.
 - A saved entry or postcard is read only for its player, or to send the traveler off. What the standings get of a traveler doesn't depend on their remaining legs, their instructions or the time of their next step.
 
 *Saved data,* for every route and job
@@ -118,4 +154,7 @@ NOTES.md lists the rules that must always hold.
 - Once a race has started, an entry or a traveler goes only with its player's account or with the race.
 - On the whole server, other members can't tell two plans apart, before or during the race, until the travelers act differently. Nor can a player tell two seeds apart until a delay that differs is announced.
 - A good itinerary is accepted, and gets the runs that it names.
+- A suggestion is accepted as an itinerary. If nothing is late, its traveler finishes in just its `race_minutes`, having spent just its `fare`.
+- The desk answers a good request and refuses a bad one, and its answers don't depend on anyone else's plan. `can_finish` is right, and so is the rest of each leg.
+- On the largest race, suggestions and `least_purse` come within 5 s. That travelers keep moving meanwhile was measured by hand.
 - What postcards say, and the times and ranks in the standings.
