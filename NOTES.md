@@ -1,7 +1,7 @@
 # Notes
 
 ## Open questions
-- Should a suggestion that's left out for having over 500 legs count toward `limit`? For now it does, since the ticket makes the list and "then" leaves those out. So a reply can be shorter than `limit`, or empty, though a higher `limit` would show more.
+- Should other members see the `leg` of a waiting traveler? The ticket gives each line one, but a run that's yet to be boarded is part of a plan, which rule 7 keeps private. So for now only the traveler's own player sees it, and everyone else, the organizer too, sees it from boarding. To show it to all, rule 7 needs an exception.
 
 ## Rules that must always hold
 1. My traveler boards only where they are, and only after arriving with the full transfer time to spare.
@@ -19,6 +19,8 @@
 13. Every suggestion meets my request, and is accepted as an itinerary while entries are open. If nothing is late, my traveler finishes in just its `race_minutes`, having spent just its `fare`.
 14. No itinerary that meets my request is sooner than a suggestion and no dearer, or cheaper and no later.
 15. The planning desk tells me nothing of the delays, the seed or anyone else's plan.
+16. While my traveler is aboard, their `leg` in the standings is the run that they boarded.
+17. A `leg` never disagrees with the departure board.
 
 ## Other rules
 - A service goes from one city to one other. Every change takes the city's transfer time, but the first boarding needs none.
@@ -40,8 +42,9 @@
 - Entries close at `starts_at`, which is in the future and before the year 3000. Race time counts from the first whole minute. Arriving in the closing minute counts as finishing, whatever the penalties.
 - Travelers can lag behind the race's clock while the server is busy, or catching up after an outage. A race that has closed is `running`, with its clock stopped, until they've all caught up. Only then is it `over`.
 - Finishers rank by time with penalties, and then by least spent. A dead heat shares its rank, and other travelers have none.
-- The standings show only what has happened: where a traveler is, what they're aboard, what they've spent, and any stop that they've decided to skip.
+- Of another player's traveler, the standings show only what has happened: where they are, the run that they're aboard, what they've spent, and any stop that they've decided to skip.
 - A traveler who's aboard is listed at the city that they left. A postcard has no next departure if the traveler expects to miss it, or their race is over. It still lists a run that they've yet to drop.
+- A waiting traveler's `leg` goes by the same rule, on the board as it is now. So it also comes back if the run that they were to miss is announced late enough to catch.
 - Legs in `begin_with` that cost more than the purse are refused, as an entry's are. If they only cost more than the `budget`, there are no suggestions.
 - A leg's `left` counts down from the race's purse, whatever the `budget`.
 - A race can't be edited. One that others have entered can't be deleted until a week after it closes, and until then it outlasts its organizer's account. Any other goes with the account. A player who leaves takes their travelers out of every race.
