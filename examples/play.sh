@@ -40,4 +40,4 @@ sleep 22
 echo "Lavish Lou's postcards:"
 call GET "$race/postcards" | grep -o '"message":"[^"]*"' | field message
 echo 'The standings:'
-call GET "$race/standings" | grep -o '{[^{}]*}'
+call GET "$race/standings" | grep -oE '\{"(rank|traveler)"([^{}]|\{[^{}]*\})*\}'

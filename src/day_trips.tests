@@ -37,6 +37,21 @@ pub const desk_trip = """
     {train("Evening", "C", "D", "18:00", "00:00", fare: 5).replace("}", `,"arrival_day":1}`)}]}
   """
 
+// From A to C. First is 40 minutes late, which is announced at 08:42, and Later is 48 minutes late,
+// which is announced at 10:14.
+pub const short_trip = """
+  \{"name":"Monday","starts_at":"2027-03-08T00:00:00Z","days":1,"purse":100,"route":["A","C"],
+  "seed":"54","delays":\{"percent":50,"max_minutes":60,"max_notice_minutes":60},
+  "cities":[
+    \{"name":"A","zone":"UTC","transfer_minutes":10},
+    \{"name":"B","zone":"UTC","transfer_minutes":10},
+    \{"name":"C","zone":"UTC","transfer_minutes":10}],
+  "services":[
+    {train("First", "A", "B", "08:00", "09:00")},
+    {train("Second", "B", "C", "09:20", "10:00", fare: 30)},
+    {train("Later", "B", "C", "11:00", "12:00")}]}
+  """
+
 fn train(name: Str, from: Str, to: Str, departs: Str, arrives: Str, fare: Int = 10) -> Text {
   """
     \{"name":"{name}","kind":"train","from":"{from}","to":"{to}",

@@ -11,7 +11,7 @@ import server/scenarios {
 import server/two_worlds
 import ./course { Minutes, Money }
 import ./day_trips {
-  Late, day_plan, day_trip, desk_trip, with_late, without_evening, without_later,
+  Late, day_plan, day_trip, desk_trip, short_trip, with_late, without_evening, without_later,
 }
 import ./race_time { Speed }
 import ./scenes { dash, organize, plan, sign_up, stormy_dash, twin_dashes }
@@ -405,8 +405,88 @@ test "a late run is waited for if it arrives in the closing minute" with scenari
 
 test "a run isn't dropped by a traveler who's already aboard" with scenarios {
   (results, _) = run_day_trip(day_trip, :last_601_at_1201, day_plan())
-  expect results.text_at("travelers.0.status") == "out_of_time"
+  expect results.text_at("travelers.0.status") == "out_of_time" and not results.contains(`"leg"`)
   expect results.int_at("travelers.0.spent") == 30
+}
+
+// Ann plans to take First and Second in Olga's race, which Bo doesn't enter.
+data Club { race: Text, olga: TestClient, ann: TestClient, bo: TestClient }
+
+fn Club.new(trip: Str = short_trip) -> Club {
+  (olga, ann, bo) = (sign_up("olga"), sign_up("ann"), sign_up("bo"))
+  race = organize(olga, trip)
+  expect ann.put("{race}/entry", day_plan("", "First Second")).status() == 204
+  Club { race, olga, ann, bo }
+}
+
+// Waits until this time on the race's day, in UTC, and returns Ann's line as the member sees it.
+fn Club.line_at(self, time_of_day: Str, member: TestClient) -> json.Doc {
+  wait(max(moment("2027-03-08T{time_of_day}:01Z") - Clock.now(), 0s))
+  json.parse(member.get("{@race}/standings").json_at("travelers.0"))
+}
+
+fn Club.board_line(self, index: Int) -> Text {
+  @bo.get("{@race}/departures?date=2027-03-08").json_at("departures.{index}")
+}
+
+const first_on_time = `{"service":"First","kind":"train","date":"2027-03-08","from":"A","to":"B","departs":"2027-03-08T08:00:00+00:00","arrives":"2027-03-08T09:00:00+00:00","minutes":60,"delay_minutes":0,"fare":10}`
+
+const first_late = `{"service":"First","kind":"train","date":"2027-03-08","from":"A","to":"B","departs":"2027-03-08T08:00:00+00:00","arrives":"2027-03-08T09:40:00+00:00","minutes":100,"delay_minutes":40,"fare":10}`
+
+const later_late = `{"service":"Later","kind":"train","date":"2027-03-08","from":"B","to":"C","departs":"2027-03-08T11:48:00+00:00","arrives":"2027-03-08T12:48:00+00:00","minutes":60,"delay_minutes":48,"fare":10}`
+
+test "any member sees the run that a traveler is aboard, as the board has it" with scenarios {
+  with_server(() => {
+    club = Club()
+    for (at, leg) in [
+      ("08:30", first_on_time),
+      ("08:41", first_on_time),
+      ("08:42", first_late),
+      ("08:45", first_late),
+    ] {
+      line = club.line_at(at, club.bo)
+      expect line.at("location").text() == "A" and line.at("aboard").text() == "First"
+      expect line.at("leg").json() == leg and club.board_line(0) == leg
+    }
+  })
+}
+
+test "a leg outlasts a restart, and is gone at the finish" with scenarios {
+  with_server(() => {
+    club = Club()
+    line = club.line_at("12:00", club.olga)
+    expect line.at("status").text() == "aboard" and line.at("leg").json() == later_late
+    kill()
+    start([])
+    expect club.line_at("12:00", club.olga).json() == line.json()
+    expect club.line_at("13:00", club.ann).json()
+      == `{"rank":1,"traveler":"Fogg","agent":"ann","status":"finished","location":"C","stops_visited":1,"skipped":[],"spent":20,"race_minutes":768,"total_minutes":768}`
+  })
+}
+
+test "a time zone changes a leg's local times, and none of its minutes" with scenarios {
+  with_server(() => {
+    club = Club(
+      short_trip
+        .replace(`"C","zone":"UTC"`, `"C","zone":"Asia/Tokyo"`)
+        .replace(`"arrives":"10:00"`, `"arrives":"19:00"`)
+        .replace(`"arrives":"12:00"`, `"arrives":"21:00"`)
+    )
+    expect club.line_at("12:00", club.ann).at("leg").json()
+      == later_late.replace("12:48:00+00:00", "21:48:00+09:00")
+  })
+}
+
+test "a traveler who has given up has no leg" with scenarios {
+  with_server(() => {
+    var trip = json.decode<NewRace>(short_trip)
+    trip.services = trip.services.filter(service => service.name != "Later")
+    club = Club(json.encode(trip))
+    line = club.line_at("10:00", club.ann)
+    expect line.at("status").text() == "gave_up" and not line.at("leg").has_value()
+    expect club.ann.get("{club.race}/postcards").text_at("items.2.sent_at")
+      == "2027-03-08T09:50:00+00:00"
+  })
 }
 
 test "a player can see what their own plan comes to" with scenarios {

@@ -2,10 +2,11 @@
 import json { Json }
 import server/http { Request, SignedIn }
 import server/verbs { Verbs }
+import ./departures { Departure, describe }
 import ./journey { Progress }
-import ./race_time { moment_of }
+import ./race_time { Present, moment_of, present }
 import ./setup { Setup }
-import ./state { database, Phase }
+import ./state { database, Phase, Race }
 import ./traveler { Status }
 
 pub fn add_routes(edit router: http.Router<Text>) { router.read("GET /races/:id/standings", show) }
@@ -18,6 +19,7 @@ data Standing is Json {
   status: Text,
   location: Text,
   aboard: Text? = none,
+  leg: Departure? = none,
   stops_visited: Int,
   skipped: List<Text>,
   spent: Int,
@@ -29,20 +31,20 @@ data Standing is Json {
 data Standings is Json { phase: Phase, race_clock: Moment?, travelers: List<Standing> }
 
 fn show(_: SignedIn<Text>, request: Request, id: Str) -> Standings {
-  (now, members) = (Clock.now(), database.members())
+  (now, members) = (present(), database.members())
   database.read(request, state => {
     (race, setup) = state.race(id)
     var travelers = List<Standing>()
     for row in state.journeys.all().under(id) {
       // A member who has just left still has rows, until a job removes them.
       agent = members.get(row.key().1) else continue
-      travelers.push(standing(setup, row.value().progress(), agent.name))
+      travelers.push(standing(race, setup, now, row.value().progress(), agent.name))
     }
 
     rank(edit travelers)
-    phase = state.phase(id, race, now)
+    phase = state.phase(id, race, now.moment)
     race_clock = if phase is :running {
-      moment_of(min(race.clock.minute_at(now), race.closes))
+      moment_of(min(race.clock.minute_at(now.moment), race.closes))
     } else {
       none
     }
@@ -59,7 +61,7 @@ table status_name(status: Status) -> Str {
   :out_of_time => "out_of_time"
 }
 
-fn standing(setup: Setup, traveler: Progress, agent: Str) -> Standing {
+fn standing(race: Race, setup: Setup, now: Present, traveler: Progress, agent: Str) -> Standing {
   (course, cities) = (setup.course, setup.timetable.cities)
   var shown = Standing {
     traveler: traveler.name,
@@ -74,6 +76,7 @@ fn standing(setup: Setup, traveler: Progress, agent: Str) -> Standing {
   if traveler.status is :aboard(id) {
     run = setup.schedule.scheduled(id)
     shown.aboard = setup.timetable.services[run.service].name
+    shown.leg = describe(setup, race.board(setup, now), id)
   }
 
   if traveler.status is :finished(minute) {
@@ -104,18 +107,18 @@ fn rank(edit travelers: List<Standing>) {
   }
 }
 
-// A standing depends on no delay at all, except through what its traveler has done.
 pub proof fn standing_keeps_secrets(
+  race: Race,
   one: Setup,
   other: Setup,
-  now: Int,
+  now: Present,
   traveler: Progress,
   agent: Text,
 ) {
-  require one.looks_like(other, now)
+  require one.looks_like(other, race.clock.minute_at(now.moment))
 
-  claim if standing(one, traveler, agent) returns first
-      and standing(other, traveler, agent) returns second {
+  claim if standing(race, one, now, traveler, agent) returns first
+      and standing(race, other, now, traveler, agent) returns second {
     first == second
   }
 }
