@@ -9,3 +9,5 @@ limits src/main.stet
   only src/running may use src/access.entry_for_start
   // Moving a traveler on, even a copy, would show their plan.
   only src/running may use src/journey.Journey.wake, src/journey.set_out
+  // The run that a traveler is waiting for is only for their player.
+  only src/access may use src/journey.Journey.next_departure

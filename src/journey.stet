@@ -1,5 +1,6 @@
 // A traveler who's under way, and the postcards that they send. Their plan, their instructions and
-// the time of their next step stay private to this module: other code gets only their Progress.
+// the time of their next step stay private to this module: other code gets only their Progress,
+// and for their own player, their next departure.
 import server/store
 import ./backup { Instructions }
 import ./course { CityId, Name, RunId }
@@ -44,6 +45,9 @@ pub fn Journey.progress(self) -> Progress {
     skipped: @traveler.skipped,
   }
 }
+
+// This is part of the plan, so package.stet lets only src/access call it.
+pub fn Journey.next_departure(self, board: Board) -> RunId? { @traveler.next_departure(board) }
 
 // `skipped` is a stop that the traveler has just decided to leave out.
 pub type Postcard {

@@ -2,8 +2,9 @@
 import json { Json }
 import server/http { Request, SignedIn }
 import server/verbs { Verbs }
+import ./access { Viewer }
 import ./departures { Departure, describe }
-import ./journey { Progress }
+import ./journey { Journey }
 import ./race_time { Present, moment_of, present }
 import ./setup { Setup }
 import ./state { database, Phase, Race }
@@ -12,6 +13,7 @@ import ./traveler { Status }
 pub fn add_routes(edit router: http.Router<Text>) { router.read("GET /races/:id/standings", show) }
 
 // Only a finisher has a rank and a time. `total_minutes` includes the penalties for skipped stops.
+// `leg` is the run that the traveler is aboard, or for their own player, is waiting for.
 data Standing is Json {
   rank: Int? = none,
   traveler: Text,
@@ -30,15 +32,16 @@ data Standing is Json {
 // `race_clock` is there while the race is running. It stops at the closing minute.
 data Standings is Json { phase: Phase, race_clock: Moment?, travelers: List<Standing> }
 
-fn show(_: SignedIn<Text>, request: Request, id: Str) -> Standings {
+fn show(caller: SignedIn<Text>, request: Request, id: Str) -> Standings {
   (now, members) = (present(), database.members())
   database.read(request, state => {
     (race, setup) = state.race(id)
+    viewer = access.viewer_for(caller)
     var travelers = List<Standing>()
     for row in state.journeys.all().under(id) {
       // A member who has just left still has rows, until a job removes them.
       agent = members.get(row.key().1) else continue
-      travelers.push(standing(race, setup, now, row.value().progress(), agent.name))
+      travelers.push(standing(race, setup, now, viewer, row.key().1, row.value(), agent.name))
     }
 
     rank(edit travelers)
@@ -61,7 +64,16 @@ table status_name(status: Status) -> Str {
   :out_of_time => "out_of_time"
 }
 
-fn standing(race: Race, setup: Setup, now: Present, traveler: Progress, agent: Str) -> Standing {
+fn standing(
+  race: Race,
+  setup: Setup,
+  now: Present,
+  viewer: Viewer,
+  player: Str,
+  journey: Journey,
+  agent: Str,
+) -> Standing {
+  (traveler, board) = (journey.progress(), race.board(setup, now))
   (course, cities) = (setup.course, setup.timetable.cities)
   var shown = Standing {
     traveler: traveler.name,
@@ -76,7 +88,9 @@ fn standing(race: Race, setup: Setup, now: Present, traveler: Progress, agent: S
   if traveler.status is :aboard(id) {
     run = setup.schedule.scheduled(id)
     shown.aboard = setup.timetable.services[run.service].name
-    shown.leg = describe(setup, race.board(setup, now), id)
+    shown.leg = describe(setup, board, id)
+  } else if viewer.next_departure(player, journey, board) is some(id) {
+    shown.leg = describe(setup, board, id)
   }
 
   if traveler.status is :finished(minute) {
@@ -112,13 +126,15 @@ pub proof fn standing_keeps_secrets(
   one: Setup,
   other: Setup,
   now: Present,
-  traveler: Progress,
+  viewer: Viewer,
+  player: Text,
+  journey: Journey,
   agent: Text,
 ) {
   require one.looks_like(other, race.clock.minute_at(now.moment))
 
-  claim if standing(race, one, now, traveler, agent) returns first
-      and standing(race, other, now, traveler, agent) returns second {
+  claim if standing(race, one, now, viewer, player, journey, agent) returns first
+      and standing(race, other, now, viewer, player, journey, agent) returns second {
     first == second
   }
 }

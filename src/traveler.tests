@@ -163,6 +163,20 @@ test "a traveler who has slept through both looks drops the run at their next st
   expect traveler.legs == [5]
 }
 
+test "a run is the next departure just while the board has it leaving once they're ready" {
+  schedule = put_off_world(announced_at: 30).schedule()
+  (ready, now, is_next) =
+    each((30, 29, true), (31, 29, false), (31, 30, true), (95, 30, true), (96, 30, false))
+  traveler = Traveler {
+    position: Position { city: 1, ready, next_stop: 0, spent: 1 },
+    due: ready,
+    legs: [1],
+    instructions: [],
+  }
+
+  expect traveler.next_departure(schedule.board_at(now)) == if is_next { some(1) } else { none }
+}
+
 data Attempt { world: World, legs: List<RunId>, instructions: Instructions }
 
 // The plan is the tightest that the timetable allows, so that delays often break it.
