@@ -2,7 +2,8 @@
 //
 // The timetable is a hard one to replan in. A tight shuttle between two cities covers all but the
 // last stop, the finish is 90 days off, and every other service is a long ride to nowhere.
-// A second race, of the same size, is as hard as can be for the planning desk.
+// A second race, of the same size, is as hard as can be for the planning desk. A third is
+// the first with nothing late, and has 200 travelers for its standings.
 import clock
 import exec
 import json { Json }
@@ -20,6 +21,8 @@ data Instruction is Json { action: Text = "skip_stop", max_late_minutes: Int = 0
 data Departure is Json { to: Text }
 data Postcard is Json { message: Text, instruction: Text?, next_departure: Departure? }
 data Postcards is Json { items: List<Postcard> }
+data Standing is Json { aboard: Text?, leg: Departure? }
+data Standings is Json { travelers: List<Standing> }
 data Prospects is Json { id: Text, least_purse: Int }
 data Quote is Json { fare: Int }
 data Suggestions is Json { suggestions: List<Quote> }
@@ -58,7 +61,7 @@ fn service(number: Int) -> Service {
   }
 }
 
-fn largest_race(starts_at: Moment) -> Text {
+fn largest_race(starts_at: Moment, percent_late: Int) -> Text {
   json.object()
     .put("name", "The largest race")
     .put("starts_at", "{starts_at}")
@@ -67,7 +70,7 @@ fn largest_race(starts_at: Moment) -> Text {
     .put("purse", 1_000_000_000)
     .put("route", List.filled_by(30, i => "city {if i <= shuttles { i % 2 } else { 2 }}"))
     .put("seed", "largest")
-    .object("delays", json.object().put("percent", 100).put("max_minutes", 9))
+    .object("delays", json.object().put("percent", percent_late).put("max_minutes", 9))
     .put("cities", List.filled_by(200, i => City { name: "city {i}" }))
     .put("services", List.filled_by(1_000, i => service(i)))
     .finish()
@@ -106,7 +109,7 @@ fn hub_race() -> Text {
 fn promptly<T, E>(call: fn() -> T fails E) -> T {
   began = Clock.monotonic()
   answer = call()
-  if Clock.monotonic() - began > 5s { panic("the desk took over 5 seconds") }
+  if Clock.monotonic() - began > 5s { panic("a call took over 5 seconds") }
   answer
 }
 
@@ -133,6 +136,42 @@ fn entry(date: Date) -> Text {
     .finish()
 }
 
+fn enter(player: web.Client, id: Str, starts_at: Moment) {
+  _ = player.request("/races/{id}/entry", web.Request {
+    method: "PUT",
+    body: :json(entry(time.date(starts_at + 24h))),
+  })
+}
+
+fn join(name: Str) -> web.Client {
+  url = settings.url("URL") else panic("URL isn't set")
+  var api = web.Client { site: web.site(url) }
+  login = Login { name, password: "a long password" }
+  token = api.post_json<Joined>("/join", json.encode(login)).token
+  api.auth = web.bearer_from_secret(copy token, url)
+  api
+}
+
+fn check_standings(api: web.Client) {
+  players = List.filled_by(200, i => join("player{i}"))
+  starts_at = Clock.now() + 15s
+  id = api.post_json<Created>("/races", largest_race(starts_at, percent_late: 0)).id
+  for player in players { enter(player, id, starts_at) }
+
+  // The last leg takes 90 days, so they're all aboard it at once.
+  for _ in 0..600 {
+    lines = promptly(() => api.get_json<Standings>("/races/{id}/standings")).travelers
+    if lines.any(line => (line.aboard is none) != (line.leg is none)) {
+      panic("a leg is missing, or gives away a plan")
+    }
+
+    if lines.count(line => line.leg?.to == "city 2") == 200 { return }
+    _ = clock.sleep_until(Clock.now() + 100ms)
+  }
+
+  panic("the travelers never boarded their last leg")
+}
+
 // Starts the server, and waits until it says that it's ready.
 fn start() -> exec.Child {
   program = settings.program("PROGRAM") else panic("PROGRAM isn't set")
@@ -154,21 +193,12 @@ fn wait_for_postcard(api: web.Client, id: Str, is_wanted: fn(Postcard) -> Bool) 
 }
 
 fn main() {
-  url = settings.url("URL") else panic("URL isn't set")
-  var api = web.Client { site: web.site(url) }, server = start()
-  token = api.post_json<Joined>("/join", json.encode(Login {
-    name: "ann",
-    password: "a long password",
-  })).token
-
-  api.auth = web.bearer_from_secret(copy token, url)
+  var server = start()
+  api = join("ann")
 
   starts_at = Clock.now() + 10s
-  id = api.post_json<Created>("/races", largest_race(starts_at)).id
-  _ = api.request("/races/{id}/entry", web.Request {
-    method: "PUT",
-    body: :json(entry(time.date(starts_at + 24h))),
-  })
+  id = api.post_json<Created>("/races", largest_race(starts_at, percent_late: 100)).id
+  enter(api, id, starts_at)
 
   earlier = wait_for_postcard(api, id, card => card.instruction is not none)
 
@@ -178,6 +208,7 @@ fn main() {
   if later[..earlier.size] != earlier { panic("a postcard was lost or changed") }
 
   check_desk(api)
+  check_standings(api)
 
   if exec.stop(server, :term, 10s) is not :exited(0) { panic("the server didn't stop cleanly") }
 }
