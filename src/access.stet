@@ -12,6 +12,8 @@ import ./state { Entry, Race }
 // Who is asking. The field is private, so that a handler can't read a row by itself.
 pub check Viewer { reader: Reader }
 
+pub spec fn Viewer.is_player(self, player: Str) -> Bool { @reader.owner == player }
+
 pub fn viewer_for(caller: http.SignedIn<Text>) -> Viewer {
   claim result.reader.owner == caller.id
 

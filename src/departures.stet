@@ -4,7 +4,7 @@ import time { Date }
 import server/http { Request, SignedIn }
 import server/verbs { Verbs }
 import ./course { CityId, Money, RunId }
-import ./delays { Board }
+import ./delays { Board, Schedule }
 import ./race_time { Present, present }
 import ./setup { Setup }
 import ./state { database, Race }
@@ -27,6 +27,8 @@ pub data Departure is Json {
 }
 
 pub fn describe(setup: Setup, board: Board, id: RunId) -> Departure {
+  claim id < board.schedule().size() and result.date.day_number() == board.schedule().day(id)
+
   run = board.expected(id)
   service = setup.timetable.services[run.service]
   Departure {
@@ -45,7 +47,7 @@ pub fn describe(setup: Setup, board: Board, id: RunId) -> Departure {
 
 // `date` is the local date on which the runs are meant to leave.
 data Wanted is http.Query { date: Date, city: Text? }
-data Departures is Json { departures: List<Departure> }
+pub data Departures is Json { departures: List<Departure> }
 
 fn list(_: SignedIn<Text>, request: Request, id: Str, wanted: Wanted) -> Departures {
   now = present()
@@ -56,10 +58,34 @@ fn list(_: SignedIn<Text>, request: Request, id: Str, wanted: Wanted) -> Departu
   })
 }
 
-fn on_day(race: Race, setup: Setup, now: Present, day: Int, city: CityId?) -> Departures {
+// Those of the first `count` runs that are meant to leave on this day, and from any city that's
+// given.
+pub spec fn runs_on(schedule: Schedule, day: Int, city: CityId?, count: Int) -> [Int] {
+  claim every id in 0..count {
+    if schedule.day(id) == day and city is none { result.has(id) }
+  }
+
+  range_list(0, count).filter(
+    id => schedule.day(id) == day
+      and (city is none or (city is some(from) and from == schedule.from(id)))
+  )
+}
+
+pub spec fn are_lines_for(lines: [Departure], setup: Setup, board: Board, runs: [Int]) -> Bool {
+  lines.size == runs.size and every at, id in runs {
+    describe(setup, board, id) returns _ and lines[at] == describe(setup, board, id)
+  }
+}
+
+pub fn on_day(race: Race, setup: Setup, now: Present, day: Int, city: CityId?) -> Departures {
+  spec wanted = runs_on(setup.schedule, day, city, setup.schedule.size())
+  claim are_lines_for(result.departures, setup, race.board(setup, now), wanted)
+
   board = race.board(setup, now)
   var departures = List<Departure>()
   for id in 0..board.run_count() {
+    invariant are_lines_for(departures, setup, board, runs_on(setup.schedule, day, city, id))
+
     run = board.scheduled(id)
     if run.day == day and (city is none or city == run.from) {
       departures.push(describe(setup, board, id))
@@ -83,4 +109,18 @@ pub proof fn departures_keep_secrets(
       and on_day(race, other, now, day, city) returns second {
     first == second
   }
+
+  same_runs_on(one.schedule, other.schedule, day, city, one.schedule.size())
+  prove every id in 0..one.schedule.size() {
+    if describe(one, race.board(one, now), id) returns first
+        and describe(other, race.board(other, now), id) returns second {
+      first == second
+    }
+  }
+}
+
+proof fn same_runs_on(one: Schedule, other: Schedule, day: Int, city: CityId?, count: Int) {
+  require one.has_runs_of(other)
+
+  claim runs_on(one, day, city, count) == runs_on(other, day, city, count)
 }

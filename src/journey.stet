@@ -46,6 +46,8 @@ pub fn Journey.progress(self) -> Progress {
   }
 }
 
+pub spec fn Journey.awaits(self, board: Board, id: RunId) -> Bool { @traveler.awaits(board, id) }
+
 // This is part of the plan, so package.stet lets only src/access call it.
 pub fn Journey.next_departure(self, board: Board) -> RunId? { @traveler.next_departure(board) }
 

@@ -3,7 +3,8 @@ import json { Json }
 import server/http { Request, SignedIn }
 import server/verbs { Verbs }
 import ./access { Viewer }
-import ./departures { Departure, describe }
+import ./course { RunId }
+import ./departures { Departure, describe, on_day }
 import ./journey { Journey }
 import ./race_time { Present, moment_of, present }
 import ./setup { Setup }
@@ -73,6 +74,21 @@ fn standing(
   journey: Journey,
   agent: Str,
 ) -> Standing {
+  claim match journey.progress().status {
+    :aboard(id) => result.leg == describe(setup, race.board(setup, now), id)
+    :waiting => if viewer.is_player(player)
+        and any id: RunId { journey.awaits(race.board(setup, now), id) } {
+      every id: RunId {
+        if journey.awaits(race.board(setup, now), id) {
+          result.leg == describe(setup, race.board(setup, now), id)
+        }
+      }
+    } else {
+      result.leg is none
+    }
+    :finished(_) | :gave_up | :out_of_time => result.leg is none
+  }
+
   (traveler, board) = (journey.progress(), race.board(setup, now))
   (course, cities) = (setup.course, setup.timetable.cities)
   var shown = Standing {
@@ -136,5 +152,41 @@ pub proof fn standing_keeps_secrets(
   claim if standing(race, one, now, viewer, player, journey, agent) returns first
       and standing(race, other, now, viewer, player, journey, agent) returns second {
     first == second
+  }
+}
+
+// To anyone but their player, two travelers who have done the same so far look the same.
+pub proof fn standing_hides_plan(
+  race: Race,
+  setup: Setup,
+  now: Present,
+  viewer: Viewer,
+  player: Text,
+  one: Journey,
+  other: Journey,
+  agent: Text,
+) {
+  require not viewer.is_player(player), one.progress() == other.progress()
+
+  claim if standing(race, setup, now, viewer, player, one, agent) returns first
+      and standing(race, setup, now, viewer, player, other, agent) returns second {
+    first == second
+  }
+}
+
+// Whoever looks up a leg's date on the departure board at that moment finds that very line.
+pub proof fn leg_is_on_the_board(
+  race: Race,
+  setup: Setup,
+  now: Present,
+  viewer: Viewer,
+  player: Text,
+  journey: Journey,
+  agent: Text,
+) {
+  claim if standing(race, setup, now, viewer, player, journey, agent) returns line
+      and line.leg is some(leg)
+      and on_day(race, setup, now, leg.date.day_number(), none) returns listed {
+    listed.departures.has(leg)
   }
 }

@@ -74,6 +74,11 @@ pub fn Traveler.new(
   Traveler { position: course.start(), due: course.opens, legs, instructions }
 }
 
+// They're waiting for this run, and the board doesn't have it leaving before they're ready.
+pub spec fn Traveler.awaits(self, board: Board, id: RunId) -> Bool {
+  @status is :waiting and @legs.first() == id and @position.ready <= board.shown_departure(id)
+}
+
 // The run that they'll board next, unless the board shows that they'll miss it.
 pub fn Traveler.next_departure(self, board: Board) -> RunId? {
   if @status is not :waiting { return none }
