@@ -27,7 +27,7 @@ Bodies are JSON. Sign up, and then send the token that comes back with each requ
 | `PUT`, `GET`, `DELETE /races/:id/entry` | Your entry, which you can change until the start |
 | `GET /races/:id/entry/preview` | What your itinerary comes to, as you entered it |
 | `GET /races/:id/postcards` | Your traveler's postcards, each with their location, spending and next departure |
-| `GET /races/:id/standings` | Where everyone is, and how the finishers rank. Ranks can change until its `phase` is `over` |
+| `GET /races/:id/standings` | Where everyone is, their current leg, and how the finishers rank. Ranks can change until its `phase` is `over` |
 
 Races and postcards come in pages: pass a reply's `next` as `cursor`, with a `limit` of up to 200. A refusal has an `error`, a `message` and any `field` that's at fault.
 
@@ -65,6 +65,14 @@ After a missed connection, the traveler follows the first of up to five instruct
 An instruction doesn't work if it finds no route, or if the one that it chose arrives over `max_late_minutes` after the timetable's time for the broken plan's last run. A penalty doesn't count as lateness. If none works, the traveler tries `wait`, then `pay_more` with all that's left, and then gives up.
 
 A waiting traveler looks at their next run when their transfer ends, or as the race starts, and again at its timetabled departure. If it's announced to arrive after the close, they drop it unpaid, and replan from that minute as after a missed connection. They wait for any other late run.
+
+### A traveler's leg
+A line of the standings has a `leg`: the run that the traveler is aboard or is waiting for, just as the departure board shows it at that moment. After a replan it goes by the new plan.
+- Every member sees the run that a traveler is aboard. The one that they're waiting for is part of their plan, so only their own player sees it.
+- A waiting traveler has none while the board has their run leaving before their transfer ends.
+- A traveler who has finished, given up or run out of time has none.
+
+On the largest race, standings with 200 legs take about 7 ms.
 
 ### The planning desk
     {"begin_with": [{"service": "Channel Mole", "date": "2027-03-01"}],
@@ -123,12 +131,17 @@ NOTES.md lists the rules that must always hold.
 *Results*
 - A race is `over` only once its travelers have set out, and none is still waiting or aboard.
 
+*A `leg` in the standings*
+- While a traveler is aboard, it's the run that they boarded, whoever is looking.
+- While they wait, their own player gets the next run of their plan, unless the board has it leaving before they're ready. Otherwise there's no `leg`.
+- It's one of the lines that the departure board has for its date at that moment.
+
 *Secrets*
 - The board for a minute shows the delays announced by then, and no others. None is announced while entries are open.
 - A board with any delays can be had only for now, for a step that has come due, or for when a postcard was sent. The seed can be had only after the race has closed.
 - A race's details and departures are the same whatever the sealed seed and the unannounced delays are. So is the wording of a postcard, and of a traveler's line in the standings.
 - Suggestions and previews are the same whatever the seed and the delays are, announced or not.
-- A saved entry or postcard is read only for its player, or to send the traveler off. What the standings get of a traveler doesn't depend on their remaining legs, their instructions or the time of their next step.
+- A saved entry or postcard is read only for its player, or to send the traveler off. To anyone but their player, a traveler's line in the standings doesn't depend on their remaining legs, their instructions or the time of their next step.
 
 *Saved data,* for every route and job
 - No member but its organizer adds or removes a race, and its timetable and delays never change. It goes by itself only if its organizer is no longer a member.
@@ -158,3 +171,4 @@ NOTES.md lists the rules that must always hold.
 - The desk answers a good request and refuses a bad one, and its answers don't depend on anyone else's plan. `can_finish` is right, and so is the rest of each leg.
 - On the largest race, suggestions and `least_purse` come within 5 s. That travelers keep moving meanwhile was measured by hand.
 - What postcards say, and the times and ranks in the standings.
+- The names, local times and minutes in a line of the board, and so in a `leg`. That the standings know which traveler is the caller's, and come within 5 s with 200 travelers in the largest race.
