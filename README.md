@@ -110,49 +110,56 @@ NOTES.md lists the rules that must always hold.
 
 *Itineraries and replanning* (src/trips.stet says what a trip is)
 - An accepted itinerary joins up, leaves each transfer time, fits the purse, and visits the stops in order before the race closes, if nothing is late.
-- So does a replanned route, going by the delays announced so far, and within its instruction's budget.
-- No route through the same stops and within that budget arrives sooner. The search breaks ties by fare and then by legs, and finds a route whenever there is one.
-- A stranded traveler follows the first instruction that works, and skips a stop only if told to, and if that beats every way of keeping it on the same budget, penalty and all. They give up only if no instruction works and the money that's left can't finish the race.
+- So does a replanned route, going by the delays announced so far, and within its instruction's budget. No route through the same stops and within that budget arrives sooner.
+- The search for that route finds one whenever there is one. Of those that arrive together it takes the cheapest, and then the one with the fewest legs.
+- A stranded traveler follows the first instruction that works. They give up only if none does, and the money that's left can't finish the race.
+- They skip a stop only if told to, and only if that's sooner, even with the penalty, than every way of keeping it on the same budget.
 
 *The planning desk,* when it answers (src/desk.stet says what meets a request)
 - Each suggestion begins with the legs that were sent, keeps to the budget, the purse, the spare minutes and the services to avoid, and finishes the race by the timetable.
-- They're chosen in the order given above, with none missing but those that are past `limit` or have over 500 legs. No itinerary that meets the request is sooner than one of them and no dearer, or cheaper and no later.
-- The `itinerary` of a suggestion or a preview names its runs. Its `race_minutes`, `fare`, `left` and `spare_minutes` are what those come to by the timetable, and `delay_minutes` is 0.
+- The first is the soonest, and each later one is the soonest that's cheaper. None is missing, except those past `limit` or with over 500 legs.
+- No itinerary that meets the request is sooner than one of them and no dearer, or cheaper and no later.
+- In a suggestion or a preview, `race_minutes`, the total `fare`, `left` and `spare_minutes` are what its `itinerary` comes to by the timetable, and `delay_minutes` is 0.
 - `least_purse` could finish by the timetable, and no smaller purse could. It's absent only if no purse under 2^63 could.
 
 *Travelers,* for one who set out with an accepted itinerary
-- They board only the next run of their plan, where they are, at the minute that it really leaves, and with the full transfer time since they really arrived. If it leaves once they're ready, and is expected to arrive by the close, they board it.
+- They board only the next run of their plan, where they are, at the minute that it really leaves, and with the full transfer time since they really arrived.
+- They do board it if they're in time for it, and it's expected to arrive by the close.
 - They pay a run's fare on boarding it, nothing at any other time, and never more than the purse.
-- They never board a run that's announced to arrive after the close. They drop it at the first of their two looks that shows this, unless it has left or the race has closed. They drop no other.
-- They replan just when they drop a run, or when their transfer ends and they've missed one. They go by that minute's board, and never board a run that left before it.
+- They never board a run that's announced to arrive after the close. They check for that when their transfer ends or the race starts, and again at its timetabled departure. They drop it at the first check that shows it, unless it has left or the race has closed. They drop no other.
+- They replan when they drop a run, or when their transfer ends and they've missed one, and at no other time. They go by that minute's board, and never board a run that left before it.
 - They finish only at the finish, with every stop visited or skipped. That's at the minute that they really arrived, or at which they skipped a last side trip.
-- Each step is set for the real time at which the race's clock reaches its minute. At speed 1 that clock is the real one.
+- Each of their steps, such as boarding or arriving, is set for the real time at which the race's clock reaches its minute. At speed 1 that clock is the real one.
 
 *Results*
-- A race is `over` only once its travelers have set out, and none is still waiting or aboard.
+- A race is `over` only once it has started, and none of its travelers is still waiting or aboard. Even then, a player who deletes their account drops out of the standings, and those behind them move up.
 
 *A `leg` in the standings*
 - While a traveler is aboard, it's the run that they boarded, whoever is looking.
-- While they wait, their own player gets the next run of their plan, unless the board has it leaving before they're ready. Otherwise there's no `leg`.
+- While they wait, their own player sees the next run of their plan, unless the board has it leaving before their transfer ends.
+- There's no `leg` in any other case.
 - It's one of the lines that the departure board has for its date at that moment.
 
 *Secrets*
-- The board for a minute shows the delays announced by then, and no others. None is announced while entries are open.
-- A board with any delays can be had only for now, for a step that has come due, or for when a postcard was sent. The seed can be had only after the race has closed.
-- A race's details and departures are the same whatever the sealed seed and the unannounced delays are. So is the wording of a postcard, and of a traveler's line in the standings.
+- The board that a traveler goes by has all the delays announced so far, and no others. None is announced while entries are open.
+- The service never looks up delays for a minute that the race's clock hasn't reached, and shows the seed only after the close.
+- A race's details and its departure board give away nothing of an unpublished seed or an unannounced delay. Nor does the way that a postcard or a line of the standings describes a traveler.
 - Suggestions and previews are the same whatever the seed and the delays are, announced or not.
 - A saved entry or postcard is read only for its player, or to send the traveler off. To anyone but their player, a traveler's line in the standings doesn't depend on their remaining legs, their instructions or the time of their next step.
 
 *Saved data,* for every route and job
-- No member but its organizer adds or removes a race, and its timetable and delays never change. It goes by itself only if its organizer is no longer a member.
-- Nobody changes another's entry, except by deleting its race. No plan is saved after the start, and no member moves a traveler.
+- Only a race's organizer adds or removes it, and its timetable and delays never change. It's removed automatically only if its organizer is no longer a member.
+- Nobody changes another's entry, except by deleting its race. No plan is saved after the start, and no member moves a traveler. That a player can't withdraw after the start is only tested.
 
 **Where the proofs stop**
 - They're about calls that return. They don't rule out a panic, apart from the one at boarding below, or say how long a call takes.
 - They take the store's word for its rows. It's only tested that a race is saved with the setup that was made for it, and that its speed, its delays and its runs' days and times go by what the organizer sent.
 - They say what a step does and when it's due. That every step is then taken and sends its postcard, so that a race does end, is only tested. A busy server takes steps late, with the same result.
-- The proofs on itineraries, setting out and each step fit together, but it's only tested that the routes and jobs pass each one's result to the next, with the same race and its own clock.
-- The proofs on replies cover the functions that build them, and not the handlers, refusals or timing. That a traveler's own choices don't depend on an unannounced delay rests on their seeing only the board, and is tested.
+- They cover the stages of a race one by one. It's only tested that every entry gets a traveler, who sets out with that entry's itinerary and instructions, keeps to that race's timetable and clock, and sends postcards to the right player.
+- They say what a traveler does, and mostly not how it's reported. Even that announced delays appear on the departure board is only tested.
+- The proofs on replies cover the functions that build them, and not who is passed in as the caller, refusals or how long a reply takes.
+- That a traveler's choices don't depend on an unannounced delay rests on their seeing only the board, and is tested.
+- Nothing stops a member from working out the delays from a seed that they chose, guessed or saw in an earlier race. Leave `seed` out to get one that nobody knows.
 
 **Checked at run time**
 - At every step, and at the end of a race's week: that its time has come.
@@ -170,5 +177,6 @@ NOTES.md lists the rules that must always hold.
 - A suggestion is accepted as an itinerary. If nothing is late, its traveler finishes in just its `race_minutes`, having spent just its `fare`.
 - The desk answers a good request and refuses a bad one, and its answers don't depend on anyone else's plan. `can_finish` is right, and so is the rest of each leg.
 - On the largest race, suggestions and `least_purse` come within 5 s. That travelers keep moving meanwhile was measured by hand.
-- What postcards say, and the times and ranks in the standings.
-- The names, local times and minutes in a line of the board, and so in a `leg`. That the standings know which traveler is the caller's, and come within 5 s with 200 travelers in the largest race.
+- The standings know which traveler is the caller's, and come within 5 s with 200 travelers in the largest race.
+- What postcards say, and the places, stops, spending, times and ranks in the standings.
+- The names, local times, minutes, delay and fare in a line of the board, and so in a `leg`.
