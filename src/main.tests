@@ -81,6 +81,32 @@ test "a race that makes no sense is refused, with the field at fault" with scena
   })
 }
 
+const no_room = "The server has no room for this race."
+
+fn dash_of(days: Int) -> Text { dash.replace(`"days":3`, "\"days\":{days}") }
+
+test "a race is refused if there's no room, and those that are stored go on" with scenarios {
+  with_server(() => {
+    start(["RACE_ROOM=100"])
+    (olga, ann) = (sign_up("olga"), sign_up("ann"))
+    long = organize(olga, dash_of(days: 15))
+    refused = ann.post("/races", dash_of(days: 11))
+    expect refused.status() == 409 and refused.text_at("message") == no_room
+    short = organize(ann, dash_of(days: 10))
+    expect ann.post("/races", dash.replace("01T10", "01T08")).text_at("field") == "starts_at"
+
+    start(["RACE_ROOM=10"])
+    expect ann.post("/races", dash_of(days: 1)).text_at("message") == no_room
+    for race in [long, short] { expect ann.put("{race}/entry", plan("Fogg")).status() == 204 }
+    wait(day * 11)
+    expect ann.get("{short}/standings").int_at("travelers.0.rank") == 1
+    expect ann.get(short).text_at("phase") == "over" and ann.delete(short).status() == 204
+    wait(day * 5)
+    expect ann.get("{long}/standings").int_at("travelers.0.rank") == 1
+    expect ann.get(long).text_at("phase") == "over"
+  })
+}
+
 test "the seed is published only once the race is over" with scenarios {
   with_server(() => {
     (race, ann) = (organize(sign_up("olga")), sign_up("ann"))

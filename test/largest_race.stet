@@ -12,11 +12,11 @@ import tasks
 import time { Date, TimeOfDay }
 import web
 
-data Login is Json { name: Text, password: Text }
+pub data Login is Json { name: Text, password: Text }
 data Joined is Json { token: Text }
-data Created is Json { id: Text }
-data City is Json { name: Text, zone: Text = "UTC", transfer_minutes: Int = 0 }
-data Leg is Json { service: Text, date: Date }
+pub data Created is Json { id: Text }
+pub data City is Json { name: Text, zone: Text = "UTC", transfer_minutes: Int = 0 }
+pub data Leg is Json { service: Text, date: Date }
 data Instruction is Json { action: Text = "skip_stop", max_late_minutes: Int = 0 }
 data Departure is Json { to: Text }
 data Postcard is Json { message: Text, instruction: Text?, next_departure: Departure? }
@@ -27,7 +27,7 @@ data Prospects is Json { id: Text, least_purse: Int }
 data Quote is Json { fare: Int }
 data Suggestions is Json { suggestions: List<Quote> }
 
-data Service is Json {
+pub data Service is Json {
   name: Text,
   kind: Text = "train",
   from: Text,
@@ -41,7 +41,7 @@ data Service is Json {
 
 const shuttles = 28
 
-fn service(number: Int) -> Service {
+pub fn service(number: Int) -> Service {
   (to, arrival_day) = if number < shuttles {
     (1 - number % 2, 0)
   } else if number == shuttles {
@@ -61,7 +61,7 @@ fn service(number: Int) -> Service {
   }
 }
 
-fn largest_race(starts_at: Moment, percent_late: Int) -> Text {
+pub fn largest_race(starts_at: Moment, percent_late: Int) -> Text {
   json.object()
     .put("name", "The largest race")
     .put("starts_at", "{starts_at}")
@@ -143,7 +143,7 @@ fn enter(player: web.Client, id: Str, starts_at: Moment) {
   })
 }
 
-fn join(name: Str) -> web.Client {
+pub fn join(name: Str) -> web.Client {
   url = settings.url("URL") else panic("URL isn't set")
   var api = web.Client { site: web.site(url) }
   login = Login { name, password: "a long password" }
@@ -173,9 +173,15 @@ fn check_standings(api: web.Client) {
 }
 
 // Starts the server, and waits until it says that it's ready.
-fn start() -> exec.Child {
+pub fn start(variables: List<exec.EnvVar> = []) -> exec.Child {
   program = settings.program("PROGRAM") else panic("PROGRAM isn't set")
-  options = exec.Start { output: :pipe, error: :inherit, overrides: exec.any_environment() }
+  options = exec.Start {
+    output: :pipe,
+    error: :inherit,
+    settings: variables,
+    overrides: exec.any_environment(),
+  }
+
   :started(server) = exec.start(program, options) else panic("the server didn't start")
   if Exec.stream(server, :output)?.next() is none { panic("the server didn't start") }
   server
