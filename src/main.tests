@@ -107,6 +107,62 @@ test "a race is refused if there's no room, and those that are stored go on" wit
   })
 }
 
+type SmallRoom = Int where 1 <= it <= 40
+type FewServices = Int where 0 <= it <= 4
+type FewDays = Int where 1 <= it <= 5
+type Batch = List<(FewServices, FewDays)> where 1 <= it.size <= 3
+type RoomStep = send_at_once(Batch) | delete_one | restart_with(SmallRoom) | two_days_pass
+type RoomSteps = List<RoomStep> where it.size <= 5
+
+test "races are accepted just when they fit, whoever sends them and however many at once" (
+  first_room: SmallRoom,
+  steps: RoomSteps,
+  last: Batch,
+) with scenarios {
+  set_time_limit(5m)
+  scenarios.run(main, settings: ["RACE_ROOM={first_room}"], () => {
+    members = ["olga", "ann", "bo"].map(name => sign_up(name))
+    var room = first_room, stored = List<(TestClient, Text, Int)>()
+    for step in steps + [:send_at_once(last)] {
+      match step {
+        :send_at_once(batch) => {
+          replies = tasks.map_index(batch.size, i => {
+            var race = json.decode<NewRace>(dash_of(days: batch[i].1))
+            race.starts_at = Clock.now() + 1h
+            race.services = race.services[..batch[i].0]
+            members[i].post("/races", json.encode(race))
+          })
+
+          sizes = batch.map(((services, days)) => services * days)
+          for i, reply in replies {
+            if reply.status() == 201 { stored.push((members[i], reply.text_at("id"), sizes[i])) }
+          }
+
+          used = stored.sum(((_, _, size)) => size)
+          for i, reply in replies {
+            if reply.status() == 201 {
+              expect used <= room
+            } else {
+              expect reply.status() == 409 and reply.text_at("message") == no_room
+              expect used + sizes[i] > room
+            }
+          }
+        }
+        :delete_one => if stored.pop() is some((organizer, id, _)) {
+          expect organizer.delete("/races/{id}").status() == 204
+        }
+        :restart_with(new_room) => {
+          start(["RACE_ROOM={new_room}"])
+          room = new_room
+        }
+        :two_days_pass => wait(day * 2, jumps: 2)
+      }
+    }
+
+    expect stored_rows("races").size == stored.size
+  })
+}
+
 test "the seed is published only once the race is over" with scenarios {
   with_server(() => {
     (race, ann) = (organize(sign_up("olga")), sign_up("ann"))
