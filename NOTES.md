@@ -21,6 +21,7 @@
 15. The planning desk tells me nothing of the delays, the seed or anyone else's plan.
 16. While my traveler is aboard, their `leg` in the standings is the run that they boarded.
 17. A `leg` never disagrees with the departure board.
+18. No race is accepted that would take the stored races past `RACE_ROOM`, even when several are sent at once.
 
 ## Other rules
 - A service goes from one city to one other. Every change takes the city's transfer time, but the first boarding needs none.
@@ -50,3 +51,4 @@
 - A race can't be edited. One that others have entered can't be deleted until a week after it closes, and until then it outlasts its organizer's account. Any other goes with the account. A player who leaves takes their travelers out of every race.
 - An organizer may play. One who chose the seed could work out the delays, so a race says whether its organizer did.
 - Anyone may join. A member may have 20 races and 1,000 entries, whatever their size, with one entry in each race. A race takes 200 entries.
+- A race with no services has a size of 0, so it fits unless the stored races are already over `RACE_ROOM`.

@@ -8,7 +8,11 @@ An HTTP service for a real-time travel race over invented trains and ferries. An
 
 The settings `HOST`, `PORT` and `DATA` change those places.
 
-The service is for a club whose members trust each other. Anyone who can reach it may join, and the quotas count races and entries, whatever their size. The largest race takes about 10 MB of memory, or about 65 MB with 200 of the longest entries and their postcards. A server that ran one peaked at about 120 MB, and the planning desk's searches can take up to 250 MB more. So two members could fill a 512 MB server, which then refuses whatever adds data.
+The service is for a club whose members trust each other. Anyone who can reach it may join, and the quotas count races and entries, whatever their size. The largest race takes about 10 MB of memory, or about 65 MB with 200 of the longest entries and their postcards. A server that ran one peaked at about 120 MB, and the planning desk's searches can take up to 250 MB more.
+
+The setting `RACE_ROOM` is the most that the sizes of all stored races may add up to, where a race's size is its number of services times its `days`. It's a whole number from 1 to 1,000,000,000, or the server doesn't start. The default of 2,000,000, or 20 of the largest races, is meant for 512 MB. A race that wouldn't fit gets 409, and a removed race frees its room. Data that's already over the limit still opens.
+
+Entries and postcards aren't counted, so they can still fill a server. A full server refuses whatever adds data, and stops its travelers until it's given more memory.
 
 ## The API
 Bodies are JSON. Sign up, and then send the token that comes back with each request:
@@ -164,10 +168,11 @@ NOTES.md lists the rules that must always hold.
 **Checked at run time**
 - At every step, and at the end of a race's week: that its time has come.
 - At every boarding, in case of damaged data: the run leaves from where the traveler is, and its fare fits the purse. It's proved that a traveler with an accepted itinerary passes this.
-- At every save: the rules on saved data above, the quotas, that a race isn't deleted while its players need it, and that no postcard is rewritten.
+- At every save: the rules on saved data above, the quotas, that a new race fits in `RACE_ROOM`, that a race isn't deleted while its players need it, and that no postcard is rewritten.
 
 **Only tested**
 - Time zones neither add nor remove a minute, including across the date line and when clocks change.
+- A race that fits in `RACE_ROOM` isn't refused for want of room. With the default room filled, a 512 MB server restarts, moves its travelers and lets members log in.
 - Known seeds give known delays, and runs are late as often as the odds say.
 - A race goes the same way at any speed, and through outages, crashes, disk faults and a clock that's set back.
 - A race that outlasts its organizer's account does go a week after it closes, and leaves nothing behind.

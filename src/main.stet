@@ -20,7 +20,7 @@ import ./postcards
 import ./races
 import ./running
 import ./standings
-import ./state { database }
+import ./state { database, RaceRoom }
 import ./suggestions
 
 // An entry or a postcard is read only for its player, or to send an entry's traveler off.
@@ -53,11 +53,18 @@ fn sign_in(request: http.SignInRequest) -> auth.SignIn<Text> {
   members.identify_caller(request, database.members())
 }
 
+fn race_room() -> RaceRoom {
+  // `settings` would take an empty value as not set.
+  if Env.get("RACE_ROOM") == "" { fail settings.invalid("RACE_ROOM", "it's empty") }
+  RaceRoom { size: settings.int("RACE_ROOM", 1, 1_000_000_000) else 2_000_000 }
+}
+
 // HOSTS lists the names that the server answers to, and DATA is the folder for its data.
 fn main() {
   system.private_file_modes()  // so that this machine's other users can't read what it saves
   host = settings.host("HOST") else "127.0.0.1"
   port = settings.port("PORT") else 8080
+  room = race_room()
 
   http_config = http.Config {
     max_body: 65_536,
@@ -66,7 +73,9 @@ fn main() {
 
   // Check the settings first, since opening the data may upgrade it, and that can't be undone.
   http_config.validate(host)
-  with saved_state.Store = database.open(), slots.Slots = slots.SlotTable.new() {
+  with saved_state.Store = database.open(),
+      slots.Slots = slots.SlotTable.new(),
+      settings.Given = settings.give(room) {
     // Up to four cores serve requests. They share what's provided above, and each has its own
     // copy of anything that's created inside this call.
     cores.each(config.core_count(port), _ => {

@@ -5,8 +5,8 @@ import time
 import server/access_test { Customer }
 import server/request_search
 import server/scenarios {
-  Reply, TestClient, anonymous, becomes_true, day, kill, move_clock, set_disk_fault, start,
-  stored_rows, wait,
+  Reply, TestClient, anonymous, becomes_true, day, kill, move_clock, run_command, set_disk_fault,
+  start, stored_rows, wait,
 }
 import server/two_worlds
 import ./course { Minutes, Money }
@@ -104,6 +104,28 @@ test "a race is refused if there's no room, and those that are stored go on" wit
     wait(day * 5)
     expect ann.get("{long}/standings").int_at("travelers.0.rank") == 1
     expect ann.get(long).text_at("phase") == "over"
+  })
+}
+
+test "the server doesn't start unless RACE_ROOM is a whole number in range" with scenarios {
+  scenarios.run(main, autostart: false, () => {
+    for room in ["0", "-1", "1000000001", "1.5", "lots", ""] {
+      ended = run_command("RACE_ROOM={room}")
+      expect ended.exit_code == 2 and ended.stderr.contains("RACE_ROOM")
+    }
+
+    for room in [1, 1_000_000_000] {
+      start(["RACE_ROOM={room}"])
+      expect anonymous().get("/healthz").status() == 200
+    }
+  })
+}
+
+test "a member with too many races is told so, even if there's also no room" with scenarios {
+  scenarios.run(main, settings: ["RACE_ROOM=80"], () => {
+    olga = sign_up("olga")
+    for _ in 0..20 { _ = organize(olga, dash_of(days: 1)) }
+    expect olga.post("/races", dash).text_at("message") == "You have too many races."
   })
 }
 

@@ -46,6 +46,11 @@ pub spec fn Setup.has_timetable_of(self, other: Setup) -> Bool {
     and @schedule.has_runs_of(other.schedule)
 }
 
+// The room that the race takes on the server.
+pub fn Setup.size(self) -> Size {
+  @timetable.services.size * ((@course.closes - @course.opens) / 1440)
+}
+
 // What the planning desk goes by.
 pub fn Setup.without_delays(self) -> Setup {
   Setup { ..self, schedule: @schedule.without_delays() }
@@ -84,6 +89,8 @@ pub fn NewRace.set_up(self, fresh_seed: Seed) -> Setup {
   claim if succeeds {
     every id in 0..result.schedule.size() { result.timetable.lists(result.schedule.scheduled(id)) }
   }
+
+  claim if succeeds and result.size() returns size { size == @services.size * @days }
 
   // The seed stays sealed up to the closing minute.
   claim if succeeds { result.seed.open_at(result.course.closes) is none }

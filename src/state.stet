@@ -1,5 +1,6 @@
 // The stored data, and the rules that every change to it has to pass.
 import error
+import settings
 import server/private_rows { Private }
 import server/saved_state { Tx }
 import server/store
@@ -70,6 +71,20 @@ pub RaceIndexes is store.Indexes<Text, Race> {
   }
 }
 
+// The most that the sizes of all stored races may add up to.
+pub data RaceRoom { size: Int }
+
+// Every race has the same key, so that the index keeps one total.
+pub data SetupIndexes { size: store.Index<Text> }
+
+const all_races = ""
+
+pub SetupIndexes is store.Indexes<Text, Frozen<Setup>> {
+  fn add_keys(edit self, _id: Text, setup: Frozen<Setup>) {
+    @size.add_amount(all_races, setup.size())
+  }
+}
+
 // A race's id, and a player's.
 pub type EntryKey = (Text, Text)
 
@@ -97,7 +112,7 @@ pub DiscardedIndexes is store.Indexes<EntryKey, Moment> {
 // A race's setup can take megabytes, so it has a table of its own, with the same keys.
 pub type State {
   pub races: store.Table<Text, Race, store.InMemory, RaceIndexes> = store.Table(),
-  pub setups: store.Table<Text, Frozen<Setup>> = store.Table(),
+  pub setups: store.Table<Text, Frozen<Setup>, store.InMemory, SetupIndexes> = store.Table(),
   pub entries: store.Table<EntryKey, Private<Entry>, store.InMemory, EntryIndexes> = store.Table(),
   pub journeys: store.Table<EntryKey, Journey, store.InMemory, JourneyIndexes> = store.Table(),
 
@@ -269,5 +284,17 @@ pub State is saved_state.Stored {
 
     few_races = races.count_by(it => it.organizer, tx.user_id) <= 20
     tx.guard_rule("a member has at most 20 races", few_races, message: "You have too many races.")
+
+    // The stored races may be over the limit already, so only a new one is held to it.
+    room = settings.Given<RaceRoom>.get().size
+    race_fits = setups.all_changes(before.setups, (_, _, setup) => {
+      setup is none or setups.sum_by(it => it.size, all_races) <= room
+    })
+
+    tx.guard_rule(
+      "a new race fits in RACE_ROOM",
+      race_fits,
+      message: "The server has no room for this race.",
+    )
   }
 }

@@ -6,6 +6,8 @@ import ./itinerary { Leg }
 import ./scenes { dash, sample_journey, stormy_dash }
 import ./setup { NewRace }
 
+with settings.Given = settings.give(RaceRoom { size: 1_000 })
+
 fn add_race(edit state: State, organizer: Str, id: Str, text: Str = dash) {
   new = json.decode<NewRace>(text)
   made = new.set_up("fresh")
