@@ -14,6 +14,7 @@ import ./day_trips {
   Late, day_plan, day_trip, desk_trip, short_trip, with_late, without_evening, without_later,
 }
 import ./race_time { Speed }
+import ./round_trips { round_plan, round_trip, round_trip_with, tight_round_trip }
 import ./scenes { dash, organize, plan, sign_up, stormy_dash, twin_dashes }
 import ./setup { Days, NewRace }
 
@@ -437,6 +438,55 @@ test "a stop is skipped only if that beats keeping it, penalty and all" with sce
   expect cards.text_at("items.2.sent_at") == "2027-03-08T09:30:00+00:00"
   expect cards.text_at("items.2.instruction") == "skip_stop"
   expect cards.text_at("items.2.next_departure.service") == ["Later", "Shortcut"][skipped]
+}
+
+// Ann and Bo have entered Olga's round trip. Ann's traveler may skip a stop, and Bo's will wait.
+data Rivals { race: Text, olga: TestClient, ann: TestClient, bo: TestClient }
+
+fn Rivals.new(trip: Str) -> Rivals {
+  (olga, ann, bo) = (sign_up("olga"), sign_up("ann"), sign_up("bo"))
+  race = organize(olga, trip)
+  expect ann.put("{race}/entry", round_plan("Hasty", "skip_stop")).status() == 204
+  expect bo.put("{race}/entry", round_plan("Patient", "wait")).status() == 204
+  Rivals { race, olga, ann, bo }
+}
+
+// Waits until this long after the round trip opens.
+fn wait_until(since_opening: Duration) {
+  wait(moment("2027-03-08T00:00:00Z") + since_opening - Clock.now())
+}
+
+test "a penalty that's left out is the race's length, so a missed train wins nothing"
+    with scenarios {
+  with_server(() => {
+    Rivals { race, bo, .. } = Rivals(round_trip)
+    expect bo.get(race).int_at("skip_penalty_minutes") == 21_600
+    wait_until(day * 16)
+    results = sign_up("cy").get("{race}/standings")
+    for line in ["travelers.0", "travelers.1"] {
+      expect results.int_at("{line}.rank") == 1 and results.int_at("{line}.total_minutes") == 17_040
+      expect results.int_at("{line}.spent") == 30 and results.json_at("{line}.skipped") == "[]"
+    }
+  })
+}
+
+const hasty_wins = `{"rank":1,"traveler":"Hasty","agent":"ann","status":"finished","location":"L","stops_visited":1,"skipped":["T"],"spent":20,"race_minutes":960,"total_minutes":2400}`
+
+const patient_is_second = `{"rank":2,"traveler":"Patient","agent":"bo","status":"finished","location":"L","stops_visited":2,"skipped":[],"spent":30,"race_minutes":17040,"total_minutes":17040}`
+
+const patient_gives_up = `{"traveler":"Patient","agent":"bo","status":"gave_up","location":"P","stops_visited":0,"skipped":[],"spent":10}`
+
+test "a stop is still skipped for a small penalty, or if no route keeps it" with scenarios {
+  (trip, penalty, lines) = each(
+    (round_trip_with(penalty: "1440"), 1_440, "{hasty_wins},{patient_is_second}"),
+    (tight_round_trip, 15_840, "{hasty_wins.replace("2400", "16800")},{patient_gives_up}"),
+  )
+  with_server(() => {
+    Rivals { race, bo, .. } = Rivals(trip)
+    expect bo.get(race).int_at("skip_penalty_minutes") == penalty
+    wait_until(day * 16)
+    expect sign_up("cy").get("{race}/standings").json_at("travelers") == "[{lines}]"
+  })
 }
 
 const skip_unless_late = `{"action":"skip_stop","max_late_minutes":0}`
