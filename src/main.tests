@@ -470,6 +470,31 @@ test "a penalty that's left out is the race's length, so a missed train wins not
   })
 }
 
+type RoundTripDays = Int where 11 <= it <= 100
+
+test "unless a penalty was sent, no finisher who skips a stop beats the time of one who doesn't" (
+  days: RoundTripDays,
+  seed: Int,
+) with scenarios {
+  var trip = json.decode<NewRace>(round_trip)
+  trip.days = days
+  trip.seed = "{seed}"
+  trip.delays.percent = 60
+  with_server(() => {
+    race = Rivals(json.encode(trip)).race
+    move_clock(day * (7 + days))
+    wait(10s)
+    results = json.parse(sign_up("cy").get("{race}/standings").body)
+    finishers = results.at("travelers").items().filter_map(line => {
+      (line.at("skipped").json() != "[]", try line.at("total_minutes").as_int())
+    })
+
+    for (has_skipped, total) in finishers {
+      if has_skipped { expect finishers.all(((_, other)) => other <= total) }
+    }
+  })
+}
+
 const hasty_wins = `{"rank":1,"traveler":"Hasty","agent":"ann","status":"finished","location":"L","stops_visited":1,"skipped":["T"],"spent":20,"race_minutes":960,"total_minutes":2400}`
 
 const patient_is_second = `{"rank":2,"traveler":"Patient","agent":"bo","status":"finished","location":"L","stops_visited":2,"skipped":[],"spent":30,"race_minutes":17040,"total_minutes":17040}`
