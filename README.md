@@ -47,7 +47,7 @@ Races and postcards come in pages: pass a reply's `next` as `cursor`, with a `li
 | `services` | Up to 1,000, each with a `name`, a `kind` (`train` or `ferry`), `from`, `to`, the local times at which it `departs` and `arrives`, the `days` on which it leaves (`mon` to `sun`) and a `fare`. `arrival_day` is how many local dates later it arrives: 0 by default, and perhaps -1 across the date line |
 | `delays` | Optional. The `percent` of runs that are late (20), by at most `max_minutes` (120), announced at most `max_notice_minutes` before they leave (120) |
 | `seed` | Optional, and otherwise random. It's published once the race closes |
-| `skip_penalty_minutes` | Optional. What each skipped stop adds to a traveler's time (1440) |
+| `skip_penalty_minutes` | Optional. What each skipped stop adds to a traveler's time. If it's left out, that's the race's whole length: `days` times 1,440 |
 | `speed` | Optional. How many race minutes pass in a real one (1), up to 86400 |
 
 The replies to `POST /races` and `GET /races/:id` have `least_purse`, the smallest purse that could finish by the timetable, which is absent if none could. `can_finish` says whether the race's own purse could. Both ignore the limit of 500 legs, and a race that can't be finished is still accepted.
@@ -109,7 +109,7 @@ NOTES.md lists the rules that must always hold.
 **Proved**
 
 *A race's setup,* if it's accepted
-- Its transfer times, purse, stops, start, length and skip penalty are exactly those that its organizer sent.
+- Its transfer times, purse, stops, start, length and skip penalty are exactly those that its organizer sent. A penalty that was left out is the race's whole length.
 - Each run has its service's cities and fare.
 
 *Itineraries and replanning* (src/trips.stet says what a trip is)

@@ -14,7 +14,7 @@ import ./day_trips {
   Late, day_plan, day_trip, desk_trip, short_trip, with_late, without_evening, without_later,
 }
 import ./race_time { Speed }
-import ./round_trips { round_plan, round_trip, round_trip_with, tight_round_trip }
+import ./round_trips { lenient_round_trip, round_plan, round_trip, tight_round_trip }
 import ./scenes { dash, organize, plan, sign_up, stormy_dash, twin_dashes }
 import ./setup { Days, NewRace }
 
@@ -75,6 +75,8 @@ test "a race that makes no sense is refused, with the field at fault" with scena
       (`"12:30"`, `"10:30"`, "services[0].arrives"),
       (`"12:30"`, `"12:30:20"`, "services[0].arrives"),
       (`"fare":20`, `"fare":-20`, "services[0].fare"),
+      (":600", ":null", "skip_penalty_minutes"),
+      (":600", ":-1", "skip_penalty_minutes"),
     ] {
       reply = olga.post("/races", dash.replace(right, wrong))
       expect reply.status() == 400 and reply.text_at("field") == field
@@ -503,7 +505,7 @@ const patient_gives_up = `{"traveler":"Patient","agent":"bo","status":"gave_up",
 
 test "a stop is still skipped for a small penalty, or if no route keeps it" with scenarios {
   (trip, penalty, lines) = each(
-    (round_trip_with(penalty: "1440"), 1_440, "{hasty_wins},{patient_is_second}"),
+    (lenient_round_trip, 1_440, "{hasty_wins},{patient_is_second}"),
     (tight_round_trip, 15_840, "{hasty_wins.replace("2400", "16800")},{patient_gives_up}"),
   )
   with_server(() => {

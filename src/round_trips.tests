@@ -20,9 +20,7 @@ pub const round_trip = """
 // This leaves no time for T after a missed connection.
 pub const tight_round_trip = round_trip.replace(`"days":15`, `"days":11`)
 
-pub fn round_trip_with(penalty: Str) -> Text {
-  round_trip.replace(`"purse"`, "\"skip_penalty_minutes\":{penalty},\"purse\"")
-}
+pub const lenient_round_trip = round_trip.replace(`"purse"`, `"skip_penalty_minutes":1440,"purse"`)
 
 fn daily(name: Str, from: Str, to: Str, departs: Str, arrives: Str, arrival_day: Int = 0) -> Text {
   """

@@ -1,4 +1,5 @@
 // What an organizer sends, and the setup that's made from it, which never changes afterward.
+import error
 import json { Json }
 import ./course { CityId, Course, Minutes, Money, Name }
 import ./delays { Odds, Schedule, SealedSeed, Seed }
@@ -15,7 +16,7 @@ pub data NewRace is Json {
   speed: Speed = 1,
   purse: Money,
   route: CityList,
-  skip_penalty_minutes: Minutes = 1440,
+  skip_penalty_minutes: Minutes?? = none,  // It may be left out, but not null.
   delays: Odds = Odds {},
   seed: Seed? = none,
   cities: Cities,
@@ -62,7 +63,11 @@ pub fn NewRace.clock(self) -> RaceClock { RaceClock { starts_at: @starts_at, spe
 pub spec fn NewRace.is_laid_out_as(self, course: Course) -> Bool {
   route = [course.origin] + course.stops
   course.purse == @purse
-    and course.skip_penalty == @skip_penalty_minutes
+    and if @skip_penalty_minutes is some(sent) {
+      sent == course.skip_penalty
+    } else {
+      course.skip_penalty == course.closes - course.opens
+    }
     and 0 <= course.opens * 60_000 - @starts_at.ms() < 60_000
     and course.closes - course.opens == @days * 24 * 60
     and course.transfer_minutes.size == @cities.size
@@ -117,14 +122,20 @@ fn NewRace.course(self, timetable: Timetable) -> Course {
     route.push(city)
   }
 
-  opens = @clock().first_minute()
+  (opens, length) = (@clock().first_minute(), @days * 1440)
+  skip_penalty = if @skip_penalty_minutes is some(sent) {
+    error.check_field("skip_penalty_minutes", sent, "is null")
+  } else {
+    length
+  }
+
   Course {
     transfer_minutes: @cities.map(city => city.transfer_minutes),
     origin: route[0],
     stops: route[1..],
     purse: @purse,
     opens,
-    closes: opens + @days * 1440,
-    skip_penalty: @skip_penalty_minutes,
+    closes: opens + length,
+    skip_penalty,
   }
 }
