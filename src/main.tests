@@ -15,7 +15,7 @@ import ./day_trips {
 }
 import ./race_time { Speed }
 import ./round_trips { lenient_round_trip, round_plan, round_trip, tight_round_trip }
-import ./scenes { dash, organize, plan, sign_up, stormy_dash, twin_dashes }
+import ./scenes { dash, leave, log_in, organize, plan, sign_up, stormy_dash, twin_dashes }
 import ./setup { Days, NewRace }
 
 fn with_server(scenario: fn()) { scenarios.run(main, scenario) }
@@ -991,6 +991,66 @@ test "a race outlasts its organizer's account, and a player who leaves takes onl
     results = ann.get("{race}/standings")
     expect results.int_at("travelers.size") == 1 and results.int_at("travelers.0.rank") == 1
     expect ann.get("{race}/postcards").int_at("items.size") == 4
+  })
+}
+
+fn without_names(standings: Str, traveler: Str, agent: Str) -> Text {
+  standings.replace("\"traveler\":\"{traveler}\",\"agent\":\"{agent}\",", "")
+}
+
+test "a winner who leaves once the race is over keeps their line, without its names"
+    with scenarios {
+  with_server(() => {
+    race = Rivals(lenient_round_trip).race
+    wait_until(day * 16)
+    bo = log_in("bo")
+    lines = "[{without_names(hasty_wins, "Hasty", "ann")},{patient_is_second}]"
+
+    set_disk_fault(:slow(100ms))  // so that her rows are still there at the first look
+    leave("ann")
+    expect bo.get("{race}/standings").json_at("travelers") == lines
+    set_disk_fault(:ok)
+    kill()
+    start([])
+    expect bo.get("{race}/standings").json_at("travelers") == lines
+
+    newcomer = sign_up("ann")
+    expect becomes_true(1m, () => bo.get(race).int_at("entries") == 1)
+    expect newcomer.get("{race}/standings").json_at("travelers") == lines
+    for part in ["/entry", "/postcards"] { expect newcomer.get(race + part).status() == 404 }
+  })
+}
+
+test "a player who leaves before the race is over has no line, even if they had finished"
+    with scenarios {
+  with_server(() => {
+    Rivals { race, bo, .. } = Rivals(lenient_round_trip)
+    wait_until(day * 2)
+    expect bo.get("{race}/standings").json_at("travelers.0") == hasty_wins
+    leave("ann")
+    wait_until(day * 16)
+    expect log_in("bo").get("{race}/standings").json_at("travelers")
+      == "[{patient_is_second.replace(`"rank":2`, `"rank":1`)}]"
+  })
+}
+
+test "a line with no rank stays too, and nothing else of its player's does" with scenarios {
+  with_server(() => {
+    race = Rivals(tight_round_trip).race
+    wait_until(day * 12)
+    expect stored_rows("journeys").all(row => not row.value.contains(`"instructions":[]`))
+    for player in ["bo", "ann"] { leave(player) }
+    wait(1m)
+    olga = log_in("olga")
+    expect olga.get("{race}/standings").json_at("travelers.1")
+      == without_names(patient_gives_up, "Patient", "bo")
+    expect stored_rows("entries").is_empty() and stored_rows("postcards").is_empty()
+    for row in stored_rows("journeys") {
+      expect row.value.contains(`"legs":[]`) and row.value.contains(`"instructions":[]`)
+      expect not row.value.contains("Hasty") and not row.value.contains("Patient")
+    }
+
+    expect olga.delete(race).status() == 204 and stored_rows("journeys").is_empty()
   })
 }
 

@@ -8,6 +8,14 @@ pub fn sign_up(name: Str) -> TestClient {
   as_user(name).with_login(anonymous().post("/join", "name={name}&password={name}+password", :form))
 }
 
+// Logs in afresh, since a session doesn't last as long as a race can.
+pub fn log_in(name: Str) -> TestClient {
+  as_user(name)
+    .with_login(anonymous().post("/login", "name={name}&password={name}+password", :form))
+}
+
+pub fn leave(name: Str) { expect log_in(name).delete("/me").status() == 204 }
+
 // From Dover by Calais and Paris to Rome. The Local leaves Calais just as the Packet's passengers
 // have had their time to transfer.
 pub const dash = """
