@@ -1135,6 +1135,93 @@ test "a race still goes if its organizer leaves while the clock is set back" wit
   check_lifetime([:clock_set_to(11), :clock_set_to(9), :olga_leaves])
 }
 
+type Player = ann | bo | cy
+type Happening = leaves(Player) | clock_set_to(Day) | crash
+type Happenings = List<Happening> where it.size <= 4
+
+test "once a race is over, nothing changes its standings but the loss of a leaver's names" (
+  earlier: Happenings,
+  later: Happenings,
+) with scenarios {
+  check_results_stand(earlier + [:clock_set_to(4)] + later)
+}
+
+test "results stand if a player leaves while the clock is set back" with scenarios {
+  check_results_stand([:clock_set_to(4), :clock_set_to(1), :leaves(each(Player.all))])
+}
+
+// Ann and Bo end in a dead heat, so it shows if their lines change places.
+fn check_results_stand(happenings: [Happening]) {
+  with_server(() => {
+    race = organize(sign_up("olga"), stormy_dash)
+    for player in Player.all {
+      entry = plan(player.name, if player is :cy { `{"action":"pay_more"}` } else { "" })
+      expect sign_up(player.name).put("{race}/entry", entry).status() == 204
+    }
+
+    var gone = List<Player>(), results: Text? = none
+    for happening in happenings {
+      match happening {
+        :leaves(player) => if not gone.has(player) {
+          leave(player.name)
+          gone.push(player)
+          results = results.map(body => without_names(body, player.name, player.name))
+        }
+        :clock_set_to(number) => {
+          move_clock(moment("2027-03-01T10:00:00Z") + day * number - Clock.now())
+          wait(10s)
+        }
+        :crash => {
+          kill()
+          start([])
+        }
+      }
+
+      shown = log_in("olga").get("{race}/standings")
+      if results is some(body) {
+        expect shown.body == body
+      } else if shown.text_at("phase") == "over" {
+        expect shown.int_at("travelers.size") == 3 - gone.size
+        results = shown.body
+      }
+    }
+
+    expect results is not none
+  })
+}
+
+test "a player who leaves just as the race ends is in all of its results or in none"
+    with scenarios {
+  lead = 100ms * each(-2..6)
+  with_server(() => {
+    olga = sign_up("olga")
+    race = organize(olga)
+    for name in ["ann", "bo"] {
+      expect sign_up(name).put("{race}/entry", plan(name)).status() == 204
+    }
+
+    ends = moment("2027-03-04T10:01:00Z")
+    move_clock(ends - 1m - Clock.now())
+    ann = log_in("ann")
+    wait(ends - lead - Clock.now())
+
+    set_disk_fault(:slow(100ms))
+    (left, seen) = tasks.all(
+      () => ann.delete("/me").status(),
+      () => List.filled_by(40, _ => {
+        wait(50ms)
+        olga.get("{race}/standings")
+      }),
+    )
+
+    results = seen.last() else panic("she looked")
+    expect left == 204 and results.text_at("phase") == "over" and not results.contains(`"ann"`)
+    for shown in seen.filter(reply => reply.text_at("phase") == "over") {
+      expect without_names(shown.body, "ann", "ann") == results.body
+    }
+  })
+}
+
 test "a race goes if its organizer leaves just as its week ends" with scenarios {
   with_server(() => {
     (olga, ann) = (sign_up("olga"), sign_up("ann"))
