@@ -22,6 +22,7 @@
 16. While my traveler is aboard, their `leg` in the standings is the run that they boarded.
 17. A `leg` never disagrees with the departure board.
 18. No race is accepted that would take the stored races past `RACE_ROOM`, even when several are sent at once.
+19. Once a race is `over`, its standings never change while it's stored, except that a player who leaves loses their names.
 
 ## Other rules
 - A service goes from one city to one other. Every change takes the city's transfer time, but the first boarding needs none.
@@ -41,14 +42,15 @@
 - A departure at a time that the clocks skip doesn't run that day, and one that they repeat runs the first time. A skipped arrival time moves forward with the clocks, and a repeated one is the first after the departure.
 - A timetable is refused if any run of the race wouldn't arrive after it leaves. Names are matched exactly.
 - Entries close at `starts_at`, which is in the future and before the year 3000. Race time counts from the first whole minute. Arriving in the closing minute counts as finishing, whatever the penalties.
-- Travelers can lag behind the race's clock while the server is busy, or catching up after an outage. A race that has closed is `running`, with its clock stopped, until they've all caught up. Only then is it `over`.
+- Travelers can lag behind the race's clock while the server is busy, or catching up after an outage. A race that has closed is `running`, with its clock stopped, until they've all caught up. Only then is it `over`, and it stays so even if the machine's clock is set back.
 - Finishers rank by time with penalties, and then by least spent. A dead heat shares its rank, and other travelers have none.
 - Of another player's traveler, the standings show only what has happened: where they are, the run that they're aboard, what they've spent, and any stop that they've decided to skip.
 - A traveler who's aboard is listed at the city that they left. A postcard has no next departure if the traveler expects to miss it, or their race is over. It still lists a run that they've yet to drop.
 - A waiting traveler's `leg` goes by the same rule, on the board as it is now. So it also comes back if the run that they were to miss is announced late enough to catch.
 - Legs in `begin_with` that cost more than the purse are refused, as an entry's are. If they only cost more than the `budget`, there are no suggestions.
 - A leg's `left` counts down from the race's purse, whatever the `budget`.
-- A race can't be edited. One that others have entered can't be deleted until a week after it closes, and until then it outlasts its organizer's account. Any other goes with the account. A player who leaves takes their travelers out of every race.
+- A race can't be edited. One that others have entered can't be deleted until a week after it closes, and until then it outlasts its organizer's account. Any other goes with the account.
+- A player who leaves takes their traveler out of every race that isn't `over`. In one that is, their line stays in its place, ranked or not, without `traveler` and `agent`. Their names, entry, plan and postcards are deleted either way. The line isn't an entry, doesn't keep the race from being deleted, and goes with the race.
 - An organizer may play. One who chose the seed could work out the delays, so a race says whether its organizer did.
 - Anyone may join. A member may have 20 races and 1,000 entries, whatever their size, with one entry in each race. A race takes 200 entries.
 - A race with no services has a size of 0, so it fits unless the stored races are already over `RACE_ROOM`.

@@ -31,7 +31,7 @@ Bodies are JSON. Sign up, and then send the token that comes back with each requ
 | `PUT`, `GET`, `DELETE /races/:id/entry` | Your entry, which you can change until the start |
 | `GET /races/:id/entry/preview` | What your itinerary comes to, as you entered it |
 | `GET /races/:id/postcards` | Your traveler's postcards, each with their location, spending and next departure |
-| `GET /races/:id/standings` | Where everyone is, their current leg, and how the finishers rank. Ranks can change until its `phase` is `over` |
+| `GET /races/:id/standings` | Where everyone is, their current leg, and how the finishers rank. Once its `phase` is `over` they're final, and a player who then leaves keeps their line, without `traveler` and `agent` |
 
 Races and postcards come in pages: pass a reply's `next` as `cursor`, with a `limit` of up to 200. A refusal has an `error`, a `message` and any `field` that's at fault.
 
@@ -136,7 +136,8 @@ NOTES.md lists the rules that must always hold.
 - Each of their steps, such as boarding or arriving, is set for the real time at which the race's clock reaches its minute. At speed 1 that clock is the real one.
 
 *Results*
-- A race is `over` only once it has started, and none of its travelers is still waiting or aboard. Even then, a player who deletes their account drops out of the standings, and those behind them move up.
+- A race is `over` only once it has started and closed, and none of its travelers is still waiting or aboard. Neither its start nor its close is ever undone.
+- Once a traveler's race has ended, their line in the standings is the same for everyone and at any time. With no player, it loses `traveler` and `agent`, and nothing else. That its rank and place then stay too is only tested.
 
 *A `leg` in the standings*
 - While a traveler is aboard, it's the run that they boarded, whoever is looking.
@@ -153,7 +154,7 @@ NOTES.md lists the rules that must always hold.
 
 *Saved data,* for every route and job
 - Only a race's organizer adds or removes it, and its timetable and delays never change. It's removed automatically only if its organizer is no longer a member.
-- Nobody changes another's entry, except by deleting its race. No plan is saved after the start, and no member moves a traveler. That a player can't withdraw after the start is only tested.
+- Nobody changes another's entry, except by deleting its race. No plan is saved after the start, and no member moves a traveler, though one who leaves takes their name and plan away. That a player can't withdraw after the start is only tested.
 
 **Where the proofs stop**
 - They're about calls that return. They don't rule out a panic, apart from the one at boarding below, or say how long a call takes.
@@ -166,9 +167,9 @@ NOTES.md lists the rules that must always hold.
 - Nothing stops a member from working out the delays from a seed that they chose, guessed or saw in an earlier race. Leave `seed` out to get one that nobody knows.
 
 **Checked at run time**
-- At every step, and at the end of a race's week: that its time has come.
+- At every step, at a race's close and at the end of its week: that its time has come.
 - At every boarding, in case of damaged data: the run leaves from where the traveler is, and its fare fits the purse. It's proved that a traveler with an accepted itinerary passes this.
-- At every save: the rules on saved data above, the quotas, that a new race fits in `RACE_ROOM`, that a race isn't deleted while its players need it, and that no postcard is rewritten.
+- At every save: the rules on saved data above, the quotas, that a new race fits in `RACE_ROOM`, that a race isn't deleted while its players need it, that no postcard is rewritten, and that a race that's `over` keeps its travelers as they were, but for a leaver's name and plan.
 
 **Only tested**
 - Time zones neither add nor remove a minute, including across the date line and when clocks change.
@@ -176,6 +177,7 @@ NOTES.md lists the rules that must always hold.
 - Known seeds give known delays, and runs are late as often as the odds say.
 - A race goes the same way at any speed, and through outages, crashes, disk faults and a clock that's set back.
 - A race that outlasts its organizer's account does go a week after it closes, and leaves nothing behind.
+- The standings of a race that's `over` stay the same through crashes and a clock that's set back. A player who left before then has no line. Of one who left later, only the line is kept.
 - Once a race has started, an entry or a traveler goes only with its player's account or with the race.
 - On the whole server, other members can't tell two plans apart, before or during the race, until the travelers act differently. Nor can a player tell two seeds apart until a delay that differs is announced.
 - A good itinerary is accepted, and gets the runs that it names.

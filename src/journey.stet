@@ -11,8 +11,8 @@ import ./traveler { News, Status, Traveler }
 import ./trips { is_plan }
 
 // Each entry gets one when its race starts. `wakes_at` is the real time of the traveler's next
-// step.
-pub type Journey { name: Name, traveler: Traveler, wakes_at: Moment? }
+// step. It has no `name` once its player has left.
+pub type Journey { name: Name?, traveler: Traveler, wakes_at: Moment? }
 pub Journey is store.Row
 pub Journey is Equal
 
@@ -27,7 +27,7 @@ pub JourneyIndexes is store.Indexes<(Text, Text), Journey> {
 
 // What any member may know of a traveler, all of which has already happened.
 pub data Progress {
-  name: Name,
+  name: Name?,
   status: Status,
   city: CityId,
   spent: Size,
@@ -44,6 +44,11 @@ pub fn Journey.progress(self) -> Progress {
     stops_visited: @traveler.position.next_stop - @traveler.skipped.size,
     skipped: @traveler.skipped,
   }
+}
+
+// All that's kept for the standings if their player leaves once the race is over.
+pub fn Journey.anonymous(take self) -> Journey {
+  Journey { ..self, name: none, traveler: @traveler.without_plan() }
 }
 
 pub spec fn Journey.awaits(self, board: Board, id: RunId) -> Bool { @traveler.awaits(board, id) }

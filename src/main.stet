@@ -76,6 +76,8 @@ fn main() {
   with saved_state.Store = database.open(),
       slots.Slots = slots.SlotTable.new(),
       settings.Given = settings.give(room) {
+    running.close_overdue_races()
+
     // Up to four cores serve requests. They share what's provided above, and each has its own
     // copy of anything that's created inside this call.
     cores.each(config.core_count(port), _ => {

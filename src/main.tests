@@ -1046,7 +1046,7 @@ test "a line with no rank stays too, and nothing else of its player's does" with
       == without_names(patient_gives_up, "Patient", "bo")
     expect stored_rows("entries").is_empty() and stored_rows("postcards").is_empty()
     for row in stored_rows("journeys") {
-      expect row.value.contains(`"legs":[]`) and row.value.contains(`"instructions":[]`)
+      expect row.value.contains(`"legs":""`) and row.value.contains(`"instructions":[]`)
       expect not row.value.contains("Hasty") and not row.value.contains("Patient")
     }
 

@@ -1,8 +1,9 @@
-// The background work that starts each race, moves its travelers as its clock runs, and removes it
-// if its organizer has left.
+// The background work that starts each race, moves its travelers as its clock runs, closes it, and
+// removes it if its organizer has left.
 import server/http
 import server/jobs
 import server/private_rows { Private }
+import server/rules
 import server/saved_state { Tx }
 import ./access
 import ./journey { Postcard, set_out }
@@ -14,6 +15,9 @@ pub fn add_jobs(edit router: http.Router<Text>) {
   )
   router.background(
     () => jobs.when_due(database, state => state.journeys.times(it => it.wakes), wake)
+  )
+  router.background(
+    () => jobs.when_due(database, state => state.races.times(it => it.closes), close_race)
   )
   router.background(
     () => jobs.when_due(database, state => state.races.times(it => it.week_ends), end_week)
@@ -49,6 +53,27 @@ fn send(edit state: State, key: EntryKey, postcard: Postcard) {
     (race, player, state.postcards.count_under(key)),
     Private(player, postcard),
   )
+}
+
+fn close_race(edit state: State, edit tx: Tx, id: Str) {
+  (race, _) = state.race(id)
+  if tx.now < race.last_minute_ends() { panic("a race isn't closed early") }
+
+  tx.allow_when_full()
+  _ = state.races.update(id, row => { row.has_closed = true })
+  state.settle(tx, id)
+}
+
+// Call this before serving. Older builds didn't save `has_closed`, so their finished races would be
+// running again until the job got to them.
+pub fn close_overdue_races() {
+  database.change(rules.no_caller(), (state, tx) => {
+    for id in state.races.all_by(it => it.closes.index).through(tx.now).keys() {
+      close_race(edit state, edit tx, id)
+    }
+  }) catch e {
+    Log.line("couldn't close the overdue races, which are left to their job: {e}")
+  }
 }
 
 fn end_week(edit state: State, edit tx: Tx, id: Str) {

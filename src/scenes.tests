@@ -69,3 +69,15 @@ pub fn sample_journey() -> (Journey, Postcard) {
   race = json.decode<NewRace>(dash)
   set_out("Fogg", [0, 1, 3], [], race.set_up("fresh"), race.clock(), race.starts_at)
 }
+
+// The same traveler, once they've reached Rome.
+pub fn finished_journey() -> Journey {
+  race = json.decode<NewRace>(dash)
+  setup = race.set_up("fresh")
+  var journey = sample_journey().0
+  while journey.progress().status is not :finished(_) {
+    _ = journey.wake(setup, race.clock(), race.starts_at + 24h)
+  }
+
+  journey
+}

@@ -14,11 +14,12 @@ import ./traveler { Status }
 pub fn add_routes(edit router: http.Router<Text>) { router.read("GET /races/:id/standings", show) }
 
 // Only a finisher has a rank and a time. `total_minutes` includes the penalties for skipped stops.
-// `leg` is the run that the traveler is aboard, or for their own player, is waiting for.
+// `leg` is the run that the traveler is aboard, or for their own player, is waiting for. A player
+// who left once the race was over has no `traveler` or `agent`.
 data Standing is Json {
   rank: Int? = none,
-  traveler: Text,
-  agent: Text,
+  traveler: Text? = none,
+  agent: Text? = none,
   status: Text,
   location: Text,
   aboard: Text? = none,
@@ -38,15 +39,16 @@ fn show(caller: SignedIn<Text>, request: Request, id: Str) -> Standings {
   database.read(request, state => {
     (race, setup) = state.race(id)
     viewer = access.viewer_for(caller)
+    phase = state.phase(id, race, now.moment)
     var travelers = List<Standing>()
     for row in state.journeys.all().under(id) {
-      // A member who has just left still has rows, until a job removes them.
-      agent = members.get(row.key().1) else continue
-      travelers.push(standing(race, setup, now, viewer, row.key().1, row.value(), agent.name))
+      // A member who has just left still has rows, until a job gets to them.
+      agent = members.get(row.key().1)?.name
+      if agent is none and phase is not :over { continue }
+      travelers.push(standing(race, setup, now, viewer, row.key().1, row.value(), agent))
     }
 
     rank(edit travelers)
-    phase = state.phase(id, race, now.moment)
     race_clock = if phase is :running {
       moment_of(min(race.clock.minute_at(now.moment), race.closes))
     } else {
@@ -72,7 +74,7 @@ fn standing(
   viewer: Viewer,
   player: Str,
   journey: Journey,
-  agent: Str,
+  agent: Text?,
 ) -> Standing {
   claim match journey.progress().status {
     :aboard(id) => result.leg == describe(setup, race.board(setup, now), id)
@@ -92,13 +94,16 @@ fn standing(
   (traveler, board) = (journey.progress(), race.board(setup, now))
   (course, cities) = (setup.course, setup.timetable.cities)
   var shown = Standing {
-    traveler: traveler.name,
-    agent,
     status: status_name(traveler.status),
     location: cities[traveler.city].name,
     stops_visited: traveler.stops_visited,
     skipped: traveler.skipped.map(city => cities[city].name),
     spent: traveler.spent,
+  }
+
+  if traveler.name is not none and agent is not none {
+    shown.traveler = traveler.name
+    shown.agent = agent
   }
 
   if traveler.status is :aboard(id) {
@@ -145,7 +150,7 @@ pub proof fn standing_keeps_secrets(
   viewer: Viewer,
   player: Text,
   journey: Journey,
-  agent: Text,
+  agent: Text?,
 ) {
   require one.looks_like(other, race.clock.minute_at(now.moment))
 
@@ -164,13 +169,41 @@ pub proof fn standing_hides_plan(
   player: Text,
   one: Journey,
   other: Journey,
-  agent: Text,
+  agent: Text?,
 ) {
   require not viewer.is_player(player), one.progress() == other.progress()
 
   claim if standing(race, setup, now, viewer, player, one, agent) returns first
       and standing(race, setup, now, viewer, player, other, agent) returns second {
     first == second
+  }
+}
+
+// Once a traveler's race has ended, their line is the same for everyone and at any time. If their
+// player leaves, it loses its names and nothing else.
+pub proof fn result_outlasts_its_player(
+  race: Race,
+  setup: Setup,
+  now: Present,
+  later: Present,
+  viewer: Viewer,
+  other: Viewer,
+  player: Text,
+  journey: Journey,
+  kept: Journey,
+  agent: Text?,
+) {
+  require journey.progress().status is :finished(_) | :gave_up | :out_of_time
+  require kept == journey or kept == journey.anonymous()
+
+  claim if standing(race, setup, now, viewer, player, journey, agent) returns first
+      and standing(race, setup, later, other, player, journey, agent) returns second {
+    second == first
+  }
+
+  claim if standing(race, setup, now, viewer, player, journey, agent) returns first
+      and standing(race, setup, later, other, player, kept, none) returns second {
+    second == Standing { ..first, traveler: none, agent: none }
   }
 }
 
@@ -182,7 +215,7 @@ pub proof fn leg_is_on_the_board(
   viewer: Viewer,
   player: Text,
   journey: Journey,
-  agent: Text,
+  agent: Text?,
 ) {
   claim if standing(race, setup, now, viewer, player, journey, agent) returns line
       and line.leg is some(leg)

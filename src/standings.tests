@@ -22,6 +22,6 @@ test "finishers rank by time and then by spending, and a dead heat shares its ra
   ]
 
   rank(edit travelers)
-  expect travelers.map(shown => "{shown.rank else 0} {shown.traveler}")
+  expect travelers.map(shown => "{shown.rank else 0} {shown.traveler else ""}")
     == ["1 thrifty", "1 twin", "3 lavish", "4 slow", "0 ahead", "0 behind"]
 }

@@ -12,17 +12,21 @@ import ./journey { Journey, JourneyIndexes, Postcard }
 import ./race_time { Minute, Present, RaceClock }
 import ./setup { Setup }
 
-// `has_started` keeps a race shut to entries even if the machine's clock is set back. `is_kept`
-// means that its organizer was still a member when its week ended, so it stays until they delete it
-// or leave.
+// `has_started` keeps a race shut to entries even if the machine's clock is set back, and
+// `has_closed` keeps it over. `is_kept` means that its organizer was still a member when its week
+// ended, so it stays until they delete it or leave.
 pub data Race {
   organizer: Text,
   name: Name,
   clock: RaceClock,
   closes: Minute,
   has_started: Bool = false,
+  has_closed: Bool = false,
   is_kept: Bool = false,
 }
+
+// The closing minute is part of the race.
+pub fn Race.last_minute_ends(self) -> Moment { @clock.real_time_of(@closes + 1) }
 
 // Players have a week of real time after the close to see the results.
 pub fn Race.week_ends(self) -> Moment { @clock.real_time_of(@closes) + 24h * 7 }
@@ -51,12 +55,14 @@ pub fn Race.seed(self, setup: Setup, now: Present) -> Text? {
   setup.seed.open_at(@clock.minute_at(now.moment))
 }
 
-// With a type of its own for this index, the compiler checks that a job runs it.
+// With a type of its own for each index, the compiler checks that a job runs it.
+pub data Close {}
 pub data EndOfWeek {}
 
 pub data RaceIndexes {
   organizer: store.Index<Text>,
   starts: store.Due,
+  closes: store.Due<Close>,
   week_ends: store.Due<EndOfWeek>,
 }
 
@@ -65,6 +71,8 @@ pub RaceIndexes is store.Indexes<Text, Race> {
     @organizer.add(race.organizer)
     if not race.has_started {
       @starts.add(race.clock.real_time_of(race.clock.first_minute()))
+    } else if not race.has_closed {
+      @closes.add(race.last_minute_ends())
     }
 
     if not race.is_kept { @week_ends.add(race.week_ends()) }
@@ -136,7 +144,7 @@ pub fn State.phase(self, id: Str, race: Race, now: Moment) -> Phase {
   // The results of a race that's over are final: its travelers have set out, and none is still on
   // the road.
   claim if result is :over {
-    race.has_started and every player: Text {
+    race.has_started and race.has_closed and every player: Text {
       if @journeys.row((id, player)) is some(journey) {
         journey.progress().status is :finished(_) | :gave_up | :out_of_time
       }
@@ -144,11 +152,24 @@ pub fn State.phase(self, id: Str, race: Race, now: Moment) -> Phase {
   }
 
   if race.takes_entries(now) { return :open }
-  if race.clock.minute_at(now) <= race.closes { return :running }
+  if @is_over(id, race) { :over } else { :running }
+}
 
-  // The jobs can be behind the clock, as they are after an outage.
-  is_caught_up = race.has_started and @journeys.count_by(it => it.racing_in, id) == 0
-  if is_caught_up { :over } else { :running }
+// This goes by what's saved and not by the clock, so that every change comes either before a race's
+// end or after it. Travelers can still be under way after the close, as they are after an outage.
+fn State.is_over(self, id: Str, race: Race) -> Bool {
+  race.has_started and race.has_closed and @journeys.count_by(it => it.racing_in, id) == 0
+}
+
+// Call this after any edit that may have ended a race which wasn't over.
+pub fn State.settle(edit self, tx: Tx, id: Str) {
+  race = @races.get(id) else panic("only a stored race can end")
+  if not @is_over(id, race) { return }
+
+  // These players left before the end, and `remove_member` has yet to get to them.
+  for key in @journeys.all().under(id).keys() {
+    if tx.members.get(key.1) is none { @journeys.remove(key) }
+  }
 }
 
 // A race that anyone but its organizer has entered is kept until its players have had a week to see
@@ -172,14 +193,25 @@ pub fn State.remove_race(edit self, id: Str, now: Moment) {
     @remove_entry(key, now)
   }
 
+  _ = @journeys.remove_range(:under(id))
   @races.remove(id)
   @setups.remove(id)
 }
 
 pub fn State.remove_entry(edit self, key: EntryKey, now: Moment) {
   @entries.remove(key)
-  @journeys.remove(key)
   if @postcards.count_under(key) > 0 { @discarded.put(key, now) }
+}
+
+// A race that's over keeps their line in its standings.
+fn State.remove_traveler(edit self, tx: Tx, key: EntryKey) {
+  race = @races.get(key.0) else panic("every entry has a race")
+  if @is_over(key.0, race) {
+    _ = @journeys.update(key, journey => { journey = journey.anonymous() })
+  } else {
+    @journeys.remove(key)
+    @settle(tx, key.0)
+  }
 }
 
 // The library calls this as the member who has left. A race that's in use goes on without them
@@ -192,6 +224,7 @@ pub fn State.remove_member(edit self, edit tx: Tx, _member_id: Str) {
     invariant @has_no_new_entry(old self)
 
     @remove_entry(key, tx.now)
+    @remove_traveler(tx, key)
   }
 
   for id in @races.all_with_key(it => it.organizer, tx.user_id).keys() {
@@ -219,6 +252,7 @@ pub State is saved_state.Stored {
         (some(earlier), some(later)) => later == Race {
           ..earlier,
           has_started: earlier.has_started or later.has_started,
+          has_closed: earlier.has_closed or later.has_closed,
           is_kept: later.is_kept,
         }
         (none, some(race)) => race.organizer == tx.user_id
@@ -260,10 +294,20 @@ pub State is saved_state.Stored {
     kept_in_time = tx.keeps_rule("no plan is saved once its race has started", in_time)
     proved require kept_in_time
 
-    hands_off =
-      journeys.all_changes(before.journeys, (_, _, journey) => journey is none or tx.user_id == "")
+    hands_off = journeys.all_changes(before.journeys, (_, earlier, later) => {
+      later is none or tx.user_id == "" or later == earlier?.anonymous()
+    })
+
     kept_hands_off = tx.keeps_rule("no member moves a traveler", hands_off)
     proved require kept_hands_off
+
+    results_stand = journeys.all_changes(before.journeys, ((id, player), earlier, later) => {
+      was_over = before.races.get(id) is some(race) and before.is_over(id, race)
+      loses_names = tx.members.get(player) is none and later == earlier?.anonymous()
+      not was_over or loses_names or not races.has(id)
+    })
+
+    tx.guard_rule("a race that's over keeps its results, but for a leaver's names", results_stand)
 
     cards_are_kept = postcards.all_changes(before.postcards, ((id, player, _), old_card, _) => {
       old_card is none or not entries.has((id, player))

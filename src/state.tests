@@ -3,7 +3,7 @@
 import json
 import server/members
 import ./itinerary { Leg }
-import ./scenes { dash, sample_journey, stormy_dash }
+import ./scenes { dash, finished_journey, sample_journey, stormy_dash }
 import ./setup { NewRace }
 
 with settings.Given = settings.give(RaceRoom { size: 1_000 })
@@ -67,12 +67,16 @@ test "a job removes a race only once its organizer and its week are gone" {
 test "a race isn't edited, or reopened once it has started" {
   var before = State {}, tx = saved_state.fake_tx("olga", Moment.epoch())
   add_race(edit before, "olga", "race")
-  started = Race { ..before.race("race").0, has_started: true }
+  started = Race { ..before.race("race").0, has_started: true, has_closed: true }
   before.races.put("race", started)
   var after = copy before
   after.races.put(
     "race",
-    each(Race { ..started, has_started: false }, Race { ..started, closes: 0 }),
+    each(
+      Race { ..started, has_started: false },
+      Race { ..started, has_closed: false },
+      Race { ..started, closes: 0 },
+    ),
   )
   saved_state.run_rules(before, after, edit tx)
   expect tx.broken_rule is not none
@@ -104,6 +108,29 @@ test "no member moves a traveler" {
   (journey, _) = sample_journey()
   expect is_allowed("", state => state.journeys.put(("race", "ann"), journey))
   expect not is_allowed("ann", state => state.journeys.put(("race", "ann"), journey))
+}
+
+test "a race that's over keeps its results, but for a leaver's names" {
+  var before = State {}, tx = saved_state.fake_tx("", Moment.epoch())
+  member = members.add_account(edit tx, "ann", members.no_password(), database).id
+  add_race(edit before, "olga", "race")
+  _ = before.races.update("race", race => {
+    race.has_started = true
+    race.has_closed = true
+  })
+
+  result = finished_journey()
+  for player in [member, "gone"] { before.journeys.put(("race", player), result) }
+  var after = copy before
+  (player, kind) = (each(member, "gone", "newcomer"), each("anonymous", "restarted", "removed"))
+  match kind {
+    "anonymous" => after.journeys.put(("race", player), result.anonymous())
+    "restarted" => after.journeys.put(("race", player), sample_journey().0)
+    else => after.journeys.remove(("race", "gone"))
+  }
+
+  saved_state.run_rules(before, after, edit tx)
+  expect (tx.broken_rule is none) == (player == "gone" and kind == "anonymous")
 }
 
 test "a postcard stays as it was sent, for as long as its entry" {

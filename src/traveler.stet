@@ -74,6 +74,10 @@ pub fn Traveler.new(
   Traveler { position: course.start(), due: course.opens, legs, instructions }
 }
 
+pub fn Traveler.without_plan(take self) -> Traveler {
+  Traveler { ..self, legs: [], instructions: [] }
+}
+
 // They're waiting for this run, and the board doesn't have it leaving before they're ready.
 pub spec fn Traveler.awaits(self, board: Board, id: RunId) -> Bool {
   @status is :waiting and @legs.first() == id and @position.ready <= board.shown_departure(id)
