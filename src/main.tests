@@ -1079,6 +1079,51 @@ test "a race whose organizer has left goes a week after it closes" with scenario
   })
 }
 
+test "a race's week counts from its last result, if an outage put that off" with scenarios {
+  has_organizer = each(false, true)
+  with_server(() => {
+    race = Rivals(round_trip).race
+    wait_until(1h)
+    if not has_organizer { leave("olga") }
+    wait_until(day * 2)
+    kill()
+    wait_until(day * 23)
+    start([])
+    wait(10s)
+    expect log_in("ann").get(race).text_at("phase") == "over"
+
+    // Once begun, the week runs on while the server is down.
+    kill()
+    wait_until(day * 30 - 1m)
+    start([])
+    (ann, parts) = (log_in("ann"), ["", "/standings", "/postcards"])
+    for part in parts { expect ann.get(race + part).status() == 200 }
+    if has_organizer {
+      expect log_in("olga").delete(race).text_at("error") == "race_in_use"
+    }
+
+    wait(2m)
+    if has_organizer { expect log_in("olga").delete(race).status() == 204 }
+    for part in parts { expect ann.get(race + part).status() == 404 }
+  })
+}
+
+test "a race's week counts from its close, if its results were in by then" with scenarios {
+  with_server(() => {
+    race = Rivals(round_trip).race
+    wait_until(1h)
+    leave("olga")
+    (goes_down, phase) = each((day * 13, "running"), (day * 15 + 2m, "over"))
+    wait_until(goes_down)
+    expect log_in("ann").get(race).text_at("phase") == phase
+    kill()
+    wait_until(day * 23)
+    start([])
+    wait(10s)
+    expect log_in("ann").get(race).status() == 404
+  })
+}
+
 // Days after the dash starts. It closes on day 3, so its week ends on day 10.
 type Day = Int where 0 <= it <= 20
 
