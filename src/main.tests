@@ -1124,45 +1124,67 @@ test "a race's week counts from its close, if its results were in by then" with 
   })
 }
 
-// Days after the dash starts. It closes on day 3, so its week ends on day 10.
+// Days after the dash starts. Its traveler finishes before day 1, and it closes on day 3.
 type Day = Int where 0 <= it <= 20
 
-type Event = olga_leaves | ann_leaves | clock_set_to(Day) | outage_until(Day)
+type Event =
+  | olga_leaves
+  | ann_leaves
+  | olga_deletes
+  | clock_set_to(Day)
+  | outage_until(Day)
+  | week_passes
+
 type Events = List<Event> where it.size <= 6
 
+fn set_clock_to_day(number: Int) {
+  move_clock(moment("2027-03-01T10:00:00Z") + day * number - Clock.now())
+}
+
 // Ann has entered Olga's race. Checks that it stays for as long as either needs it, and no longer.
+// Ann needs it for a week from its close, or from when the server could first show her result.
 fn check_lifetime(events: Events) {
   with_server(() => {
-    (olga, ann, bo) = (sign_up("olga"), sign_up("ann"), sign_up("bo"))
+    (olga, ann, _) = (sign_up("olga"), sign_up("ann"), sign_up("bo"))
     race = organize(olga)
     expect ann.put("{race}/entry", plan("Fogg")).status() == 204
 
-    var has_olga = true, has_ann = true, today = 0, latest = 0
-    for event in events + [:clock_set_to(10)] {
+    var has_olga = true, has_ann = true, is_deleted = false, today = 0, latest = 0, week_ends = 10
+    for event in events + [:clock_set_to(10), :clock_set_to(20), :week_passes] {
       match event {
         :olga_leaves => if has_olga {
-          expect olga.call("DELETE", "/me", `{"password":"olga password"}`).status() == 204
+          leave("olga")
           _ = sign_up("olga")  // Someone else takes her name.
           has_olga = false
         }
         :ann_leaves => if has_ann {
-          expect ann.call("DELETE", "/me", `{"password":"ann password"}`).status() == 204
+          leave("ann")
           has_ann = false
+        }
+        :olga_deletes => if has_olga and not is_deleted {
+          is_deleted = not has_ann or today >= week_ends
+          expect log_in("olga").delete(race).status() == if is_deleted { 204 } else { 409 }
         }
         :clock_set_to(number) | :outage_until(number) => {
           if event is :outage_until(_) { kill() }
-          move_clock(moment("2027-03-01T10:00:00Z") + day * number - Clock.now())
+          set_clock_to_day(number)
           if event is :outage_until(_) { start([]) }
           today = number
-          latest = max(latest, number)
+        }
+        :week_passes => {
+          today += 7
+          set_clock_to_day(today)
         }
       }
 
+      if has_ann and latest == 0 { week_ends = max(3, today) + 7 }
+      latest = max(latest, today)
       wait(10s)
-      if has_olga or (has_ann and latest < 10) {
-        expect bo.get(race).status() == 200
-      } else if today >= 10 {
-        expect bo.get(race).status() == 404
+      status = log_in("bo").get(race).status()
+      if not is_deleted and (has_olga or (has_ann and latest < week_ends)) {
+        expect status == 200
+      } else if is_deleted or today >= week_ends {
+        expect status == 404
         for name in "races setups entries journeys postcards discarded".words() {
           expect stored_rows(name).is_empty()
         }
@@ -1213,7 +1235,7 @@ fn check_results_stand(happenings: [Happening]) {
           results = results.map(body => without_names(body, player.name, player.name))
         }
         :clock_set_to(number) => {
-          move_clock(moment("2027-03-01T10:00:00Z") + day * number - Clock.now())
+          set_clock_to_day(number)
           wait(10s)
         }
         :crash => {
