@@ -14,7 +14,7 @@
 8. A race isn't called over until its results are in.
 9. My traveler never skips a stop when, by the delays announced, keeping it on the same budget gives as good a total time.
 10. A traveler who drops a run acts only on delays already announced, and never boards a run that left before that minute.
-11. A race that outlasts its organizer's account goes by itself, with its entries and postcards, a week of real time after it closes. One whose organizer is still a member never does.
+11. A race that outlasts its organizer's account goes by itself, with its entries and postcards, when its week ends. One whose organizer is still a member never does.
 12. A race's transfer times, purse, stops and length are exactly those that its organizer sent.
 13. Every suggestion meets my request, and is accepted as an itinerary while entries are open. If nothing is late, my traveler finishes in just its `race_minutes`, having spent just its `fare`.
 14. No itinerary that meets my request is sooner than a suggestion and no dearer, or cheaper and no later.
@@ -23,6 +23,7 @@
 17. A `leg` never disagrees with the departure board.
 18. No race is accepted that would take the stored races past `RACE_ROOM`, even when several are sent at once.
 19. Once a race is `over`, its standings never change while it's stored, except that a player who leaves loses their names.
+20. A race that others have entered is kept for a week of real time after its results are in.
 
 ## Other rules
 - A service goes from one city to one other. Every change takes the city's transfer time, but the first boarding needs none.
@@ -49,7 +50,8 @@
 - A waiting traveler's `leg` goes by the same rule, on the board as it is now. So it also comes back if the run that they were to miss is announced late enough to catch.
 - Legs in `begin_with` that cost more than the purse are refused, as an entry's are. If they only cost more than the `budget`, there are no suggestions.
 - A leg's `left` counts down from the race's purse, whatever the `budget`.
-- A race can't be edited. One that others have entered can't be deleted until a week after it closes, and until then it outlasts its organizer's account. Any other goes with the account.
+- A race's week counts from its close or, if that's later, from the real time at which the server worked out its last traveler's result. If the last traveler under way is taken out because their player leaves, the results are in at that moment. Once begun, the week runs on while the server is down. A race whose results an older build worked out counts from its close.
+- A race can't be edited. One that others have entered can't be deleted until its week ends, and until then it outlasts its organizer's account. Any other goes with the account.
 - A player who leaves takes their traveler out of every race that isn't `over`. In one that is, their line stays in its place, ranked or not, without `traveler` and `agent`. Their names, entry, plan and postcards are deleted either way. The line isn't an entry, doesn't keep the race from being deleted, and goes with the race.
 - An organizer may play. One who chose the seed could work out the delays, so a race says whether its organizer did.
 - Anyone may join. A member may have 20 races and 1,000 entries, whatever their size, with one entry in each race. A race takes 200 entries.

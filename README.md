@@ -25,7 +25,7 @@ Bodies are JSON. Sign up, and then send the token that comes back with each requ
 | `POST /join`, `/login`, `/logout`, `DELETE /me` | Accounts |
 | `POST /races` | Sets up a race, and says whether it can be finished. Any member may |
 | `GET /races`, `/races/:id` | Lists races, or shows one with its timetable and whether it can be finished |
-| `DELETE /races/:id` | Deletes a race of your own. One that outlasts its organizer's account goes by itself, a week after it closes |
+| `DELETE /races/:id` | Deletes a race of your own. One that others have entered is kept for a week from its close, or from its last result if that came later. If its organizer has left, it then goes by itself |
 | `GET /races/:id/departures?date=2027-03-01&city=Paris` | A local date's departures, with the delays announced so far. `city` is optional |
 | `POST /races/:id/suggestions` | Suggests itineraries to any member. It saves nothing |
 | `PUT`, `GET`, `DELETE /races/:id/entry` | Your entry, which you can change until the start |
@@ -169,14 +169,14 @@ NOTES.md lists the rules that must always hold.
 **Checked at run time**
 - At every step, at a race's close and at the end of its week: that its time has come.
 - At every boarding, in case of damaged data: the run leaves from where the traveler is, and its fare fits the purse. It's proved that a traveler with an accepted itinerary passes this.
-- At every save: the rules on saved data above, the quotas, that a new race fits in `RACE_ROOM`, that a race isn't deleted while its players need it, that no postcard is rewritten, and that a race that's `over` keeps its travelers as they were, but for a leaver's name and plan.
+- At every save: the rules on saved data above, the quotas, that a new race fits in `RACE_ROOM`, that a race isn't deleted while its players need it, that its week doesn't start before its close or its results, that no postcard is rewritten, and that a race that's `over` keeps its travelers as they were, but for a leaver's name and plan.
 
 **Only tested**
 - Time zones neither add nor remove a minute, including across the date line and when clocks change.
 - A race that fits in `RACE_ROOM` isn't refused for want of room. With the default room filled, a 512 MB server restarts, moves its travelers and lets members log in.
 - Known seeds give known delays, and runs are late as often as the odds say.
 - A race goes the same way at any speed, and through outages, crashes, disk faults and a clock that's set back.
-- A race that outlasts its organizer's account does go a week after it closes, and leaves nothing behind.
+- A race that outlasts its organizer's account does go when its week ends, and leaves nothing behind.
 - The standings of a race that's `over` stay the same through crashes and a clock that's set back. A player who left before then has no line. Of one who left later, only the line is kept.
 - Once a race has started, an entry or a traveler goes only with its player's account or with the race.
 - On the whole server, other members can't tell two plans apart, before or during the race, until the travelers act differently. Nor can a player tell two seeds apart until a delay that differs is announced.

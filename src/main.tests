@@ -1199,7 +1199,12 @@ test "nothing is left of a race once its organizer and its week are gone" (event
 }
 
 test "a race still goes if its organizer leaves while the clock is set back" with scenarios {
-  check_lifetime([:clock_set_to(11), :clock_set_to(9), :olga_leaves])
+  check_lifetime([:clock_set_to(1), :clock_set_to(11), :clock_set_to(9), :olga_leaves])
+}
+
+test "a race that ran only after an outage has its week, whenever its organizer leaves"
+    with scenarios {
+  check_lifetime(each([:olga_leaves, :outage_until(11)], [:outage_until(11), :olga_leaves]))
 }
 
 type Player = ann | bo | cy
@@ -1294,10 +1299,11 @@ test "a race goes if its organizer leaves just as its week ends" with scenarios 
     (olga, ann) = (sign_up("olga"), sign_up("ann"))
     race = organize(olga)
     expect ann.put("{race}/entry", plan("Fogg")).status() == 204
+    wait(day)
     kill()
-    wait(day * 11)
+    wait(day * 10)
     simulate(only: [], () => {
-      start([])  // The race's start and the end of its week are both due now.
+      start([])  // The race's close and the end of its week are both due now.
       expect olga.call("DELETE", "/me", `{"password":"olga password"}`).status() == 204
     })
 

@@ -138,7 +138,7 @@ fn delete(caller: SignedIn<Text>, request: Request, id: Str) -> Response {
     access.check_organizer(tx, error.found(state.races.get(id)))
     if state.is_in_use(id, tx.now) {
       fail error.conflict(
-        "a race with entries is kept until a week after it closes",
+        "a race with entries is kept until a week after it closes and its results are in",
         code: "race_in_use",
       )
     }

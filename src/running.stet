@@ -45,6 +45,7 @@ fn wake(edit state: State, edit tx: Tx, key: EntryKey) {
   var journey = state.journeys.get(key) else panic("a row that's due is there")
   for postcard in journey.wake(setup, race.clock, tx.now) { send(edit state, key, postcard) }
   state.journeys.put(key, journey)
+  state.settle(tx, key.0, results_in_by: tx.now)
 }
 
 fn send(edit state: State, key: EntryKey, postcard: Postcard) {
@@ -61,7 +62,9 @@ fn close_race(edit state: State, edit tx: Tx, id: Str) {
 
   tx.allow_when_full()
   _ = state.races.update(id, row => { row.has_closed = true })
-  state.settle(tx, id)
+
+  // A race can have its results and no week yet, if it had no travelers or an older build ran it.
+  state.settle(tx, id, results_in_by: race.closes_at())
 }
 
 // Call this before serving. Older builds didn't save `has_closed`, so their finished races would be
@@ -78,7 +81,7 @@ pub fn close_overdue_races() {
 
 fn end_week(edit state: State, edit tx: Tx, id: Str) {
   (race, _) = state.race(id)
-  if tx.now < race.week_ends() { panic("a race's week isn't ended early") }
+  if not race.has_had_its_week(tx.now) { panic("a race's week isn't ended early") }
 
   if tx.members.get(race.organizer) is none {
     state.remove_race(id, tx.now)

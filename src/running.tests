@@ -1,5 +1,9 @@
+import json
+import server/members
 import server/saved_state
-import ./scenes { sample_journey }
+import ./scenes { dash, finished_journey, sample_journey }
+import ./setup { NewRace }
+import ./state { Race }
 
 test "a removed entry's postcards are swept up, and nobody else's are" {
   var state = State {}, tx = saved_state.fake_tx("", Moment.epoch())
@@ -12,4 +16,33 @@ test "a removed entry's postcards are swept up, and nobody else's are" {
   for key in state.discarded.all().keys() { sweep(edit state, edit tx, key) }
   expect state.postcards.size() == 1 and state.postcards.has(("race", "bo", 0))
   expect state.discarded.size() == 0
+}
+
+test "a player who left before the end isn't in the results, even if their rows are still there" {
+  new = json.decode<NewRace>(dash)
+  setup = new.set_up("fresh")
+  var state = State {}, tx = saved_state.fake_tx("", new.starts_at + 24h * 4)
+  member = members.add_account(edit tx, "ann", members.no_password(), database).id
+  race = Race {
+    organizer: member,
+    name: new.name,
+    clock: new.clock(),
+    closes: setup.course.closes,
+    has_started: true,
+  }
+
+  state.races.put("race", race)
+  state.setups.put("race", Frozen.of(setup))
+  state.journeys.put(("race", member), sample_journey().0)
+  state.journeys.put(("race", "gone"), finished_journey())
+
+  closes_first = each(true, false)
+  if closes_first { close_race(edit state, edit tx, "race") }
+  while state.journeys.count_by(it => it.racing_in, "race") > 0 {
+    wake(edit state, edit tx, ("race", member))
+  }
+
+  if not closes_first { close_race(edit state, edit tx, "race") }
+  expect state.phase("race", state.race("race").0, tx.now) is :over
+  expect state.journeys.size() == 1 and state.journeys.has(("race", member))
 }

@@ -13,8 +13,8 @@ import ./race_time { Minute, Present, RaceClock }
 import ./setup { Setup }
 
 // `has_started` keeps a race shut to entries even if the machine's clock is set back, and
-// `has_closed` keeps it over. `is_kept` means that its organizer was still a member when its week
-// ended, so it stays until they delete it or leave.
+// `has_closed` keeps it over. `week_starts` is none until its results are in. `is_kept` means that
+// its organizer was still a member when its week ended, so it stays until they delete it or leave.
 pub data Race {
   organizer: Text,
   name: Name,
@@ -22,14 +22,19 @@ pub data Race {
   closes: Minute,
   has_started: Bool = false,
   has_closed: Bool = false,
+  week_starts: Moment? = none,
   is_kept: Bool = false,
 }
+
+pub fn Race.closes_at(self) -> Moment { @clock.real_time_of(@closes) }
 
 // The closing minute is part of the race.
 pub fn Race.last_minute_ends(self) -> Moment { @clock.real_time_of(@closes + 1) }
 
-// Players have a week of real time after the close to see the results.
-pub fn Race.week_ends(self) -> Moment { @clock.real_time_of(@closes) + 24h * 7 }
+// Players have a week of real time to see the results.
+fn Race.week_ends(self) -> Moment? { @week_starts.map(start => start + 24h * 7) }
+
+pub fn Race.has_had_its_week(self, now: Moment) -> Bool { @week_ends() is some(end) and end <= now }
 
 pub fn Race.takes_entries(self, now: Moment) -> Bool {
   // The race's clock counts whole milliseconds, and `starts_at` may have a fraction of one.
@@ -157,14 +162,21 @@ pub fn State.phase(self, id: Str, race: Race, now: Moment) -> Phase {
 
 // This goes by what's saved and not by the clock, so that every change comes either before a race's
 // end or after it. Travelers can still be under way after the close, as they are after an outage.
-fn State.is_over(self, id: Str, race: Race) -> Bool {
-  race.has_started and race.has_closed and @journeys.count_by(it => it.racing_in, id) == 0
+fn State.is_over(self, id: Str, race: Race) -> Bool { race.has_closed and @has_results(id, race) }
+
+fn State.has_results(self, id: Str, race: Race) -> Bool {
+  race.has_started and @journeys.count_by(it => it.racing_in, id) == 0
 }
 
-// Call this after any edit that may have ended a race which wasn't over.
-pub fn State.settle(edit self, tx: Tx, id: Str) {
+// Call this after any edit that may have brought in a race's last result, or ended the race.
+pub fn State.settle(edit self, tx: Tx, id: Str, results_in_by: Moment) {
   race = @races.get(id) else panic("only a stored race can end")
-  if not @is_over(id, race) { return }
+  if not @has_results(id, race) { return }
+  if race.week_starts is none {
+    @races.put(id, Race { ..race, week_starts: max(race.closes_at(), results_in_by) })
+  }
+
+  if not race.has_closed { return }
 
   // These players left before the end, and `remove_member` has yet to get to them.
   for key in @journeys.all().under(id).keys() {
@@ -177,7 +189,7 @@ pub fn State.settle(edit self, tx: Tx, id: Str) {
 pub fn State.is_in_use(self, id: Str, now: Moment) -> Bool {
   race = @races.get(id) else return false
   own_entries = if @entries.has((id, race.organizer)) { 1 } else { 0 }
-  @entries.count_under(id) > own_entries and now < race.week_ends()
+  @entries.count_under(id) > own_entries and not race.has_had_its_week(now)
 }
 
 spec fn State.has_no_new_entry(self, earlier: State) -> Bool {
@@ -209,8 +221,9 @@ fn State.remove_traveler(edit self, tx: Tx, key: EntryKey) {
   if @is_over(key.0, race) {
     _ = @journeys.update(key, journey => { journey = journey.anonymous() })
   } else {
+    had_results = @has_results(key.0, race)
     @journeys.remove(key)
-    @settle(tx, key.0)
+    if not had_results { @settle(tx, key.0, results_in_by: tx.now) }
   }
 }
 
@@ -253,13 +266,14 @@ pub State is saved_state.Stored {
           ..earlier,
           has_started: earlier.has_started or later.has_started,
           has_closed: earlier.has_closed or later.has_closed,
+          week_starts: earlier.week_starts else later.week_starts,
           is_kept: later.is_kept,
         }
         (none, some(race)) => race.organizer == tx.user_id
         (some(race), none) => race.organizer == tx.user_id
           or (tx.user_id == ""
             and tx.members.get(race.organizer) is none
-            and tx.now >= race.week_ends())
+            and race.has_had_its_week(tx.now))
         (none, none) => true
       },
     )
@@ -274,6 +288,18 @@ pub State is saved_state.Stored {
       (id, _, race) => race is not none or not before.is_in_use(id, tx.now),
     )
     tx.guard_rule("a race isn't taken from its players", race_is_kept)
+
+    week_is_whole = races.all_changes(before.races, (id, old_race, new_race) => {
+      race = new_race else return true
+      start = race.week_starts else return true
+      earlier = old_race else return false
+      earlier.week_starts is not none
+        or (after.has_results(id, race)
+          and start >= race.closes_at()
+          and (start >= tx.now or before.has_results(id, earlier)))
+    })
+
+    tx.guard_rule("a race's week doesn't start before its close or its results", week_is_whole)
 
     setup_is_fixed =
       setups.all_changes(before.setups, (id, _, _) => races.has(id) != before.races.has(id))

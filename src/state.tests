@@ -32,9 +32,11 @@ fn enter(edit state: State, player: Str, race: Str = "race", traveler: Str = "Fo
 }
 
 // Returns whether the rules let `user_id` make this edit, when Ann has entered Olga's one race.
+// Its week counts from its close.
 fn is_allowed(user_id: Str, make_edit: fn(edit State), now: Moment = Moment.epoch()) -> Bool {
   var before = State {}
   add_race(edit before, "olga", "race")
+  _ = before.races.update("race", race => { race.week_starts = race.closes_at() })
   enter(edit before, "ann")
   (_, postcard) = sample_journey()
   before.postcards.put(("race", "ann", 0), Private("ann", postcard))
@@ -58,6 +60,7 @@ test "a job removes a race only once its organizer and its week are gone" {
   var tx = saved_state.fake_tx("", if is_early { week_ends - 1ms } else { week_ends })
   member = members.add_account(edit tx, "olga", members.no_password(), database)
   add_race(edit before, if is_member { member.id } else { "gone" }, "race")
+  _ = before.races.update("race", race => { race.week_starts = week_ends - 24h * 7 })
   var after = copy before
   after.remove_race("race", tx.now)
   saved_state.run_rules(before, after, edit tx)
@@ -67,7 +70,13 @@ test "a job removes a race only once its organizer and its week are gone" {
 test "a race isn't edited, or reopened once it has started" {
   var before = State {}, tx = saved_state.fake_tx("olga", Moment.epoch())
   add_race(edit before, "olga", "race")
-  started = Race { ..before.race("race").0, has_started: true, has_closed: true }
+  started = Race {
+    ..before.race("race").0,
+    has_started: true,
+    has_closed: true,
+    week_starts: Moment.epoch(),
+  }
+
   before.races.put("race", started)
   var after = copy before
   after.races.put(
@@ -75,6 +84,7 @@ test "a race isn't edited, or reopened once it has started" {
     each(
       Race { ..started, has_started: false },
       Race { ..started, has_closed: false },
+      Race { ..started, week_starts: none },
       Race { ..started, closes: 0 },
     ),
   )
@@ -139,6 +149,37 @@ test "a postcard stays as it was sent, for as long as its entry" {
 
 test "a race isn't taken from its players" {
   expect not is_allowed("olga", state => state.remove_race("race", Moment.epoch()))
+}
+
+test "a race's week doesn't start before its close or its results" {
+  closes = json.decode<NewRace>(dash).starts_at + 24h * 3
+  (now, is_finished, is_early) = (closes + each(-1h, 1h), each(true, false), each(true, false))
+  var before = State {}, tx = saved_state.fake_tx("", now)
+  add_race(edit before, "olga", "race")
+  _ = before.races.update("race", race => { race.has_started = true })
+  before.journeys.put(("race", "ann"), sample_journey().0)
+
+  var after = copy before
+  if is_finished { after.journeys.put(("race", "ann"), finished_journey()) }
+  start = max(closes, now) - if is_early { 1ms } else { 0s }
+  _ = after.races.update("race", race => { race.week_starts = start })
+  saved_state.run_rules(before, after, edit tx)
+  expect (tx.broken_rule is none) == (is_finished and not is_early)
+}
+
+test "if the last traveler under way leaves after the close, the week starts then" {
+  now = json.decode<NewRace>(dash).starts_at + 24h * 20
+  var state = State {}, tx = saved_state.fake_tx("ann", now)
+  add_race(edit state, "olga", "race")
+  _ = state.races.update("race", race => {
+    race.has_started = true
+    race.has_closed = true
+  })
+
+  enter(edit state, "ann")
+  state.journeys.put(("race", "ann"), sample_journey().0)
+  state.remove_member(edit tx, "ann")
+  expect state.journeys.size() == 0 and state.race("race").0.week_starts == now
 }
 
 test "a race has at most 200 entries, and a member at most 1,000" {
