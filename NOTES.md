@@ -1,7 +1,7 @@
 # Notes
 
 ## Open questions
-- Should other members see the `leg` of a waiting traveler? The ticket gives each line one, but a run that's yet to be boarded is part of a plan, which rule 7 keeps private. So for now only the traveler's own player sees it, and everyone else, the organizer too, sees it from boarding. To show it to all, rule 7 needs an exception.
+None.
 
 ## Rules that must always hold
 1. My traveler boards only where they are, and only after arriving with the full transfer time to spare.
@@ -43,9 +43,10 @@
 - A departure at a time that the clocks skip doesn't run that day, and one that they repeat runs the first time. A skipped arrival time moves forward with the clocks, and a repeated one is the first after the departure.
 - A timetable is refused if any run of the race wouldn't arrive after it leaves. Names are matched exactly.
 - Entries close at `starts_at`, which is in the future and before the year 3000. Race time counts from the first whole minute. Arriving in the closing minute counts as finishing, whatever the penalties.
-- Travelers can lag behind the race's clock while the server is busy, or catching up after an outage. A race that has closed is `running`, with its clock stopped, until they've all caught up. Only then is it `over`, and it stays so even if the machine's clock is set back.
+- Travelers in every race can lag behind `race_clock` while the server is busy, or catching up after an outage. A race that has closed is `running`, with its clock stopped, until they've all caught up. Only then is it `over`, and it stays so even if the machine's clock is set back.
 - Finishers rank by time with penalties, and then by least spent. A dead heat shares its rank, and other travelers have none.
 - Of another player's traveler, the standings show only what has happened: where they are, the run that they're aboard, what they've spent, and any stop that they've decided to skip.
+- Only their own player sees a waiting traveler's `leg`. Rule 7 has no exception, even for the organizer.
 - A traveler who's aboard is listed at the city that they left. A postcard has no next departure if the traveler expects to miss it, or their race is over. It still lists a run that they've yet to drop.
 - A waiting traveler's `leg` goes by the same rule, on the board as it is now. So it also comes back if the run that they were to miss is announced late enough to catch.
 - Legs in `begin_with` that cost more than the purse are refused, as an entry's are. If they only cost more than the `budget`, there are no suggestions.
@@ -53,6 +54,7 @@
 - A race's week counts from its close or, if that's later, from the real time at which the server worked out its last traveler's result. If the last traveler under way is taken out because their player leaves, the results are in at that moment. Once begun, the week runs on while the server is down. A race whose results an older build worked out counts from its close.
 - A race can't be edited. One that others have entered can't be deleted until its week ends, and until then it outlasts its organizer's account. Any other goes with the account.
 - A player who leaves takes their traveler out of every race that isn't `over`. In one that is, their line stays in its place, ranked or not, without `traveler` and `agent`. Their names, entry, plan and postcards are deleted either way. The line isn't an entry, doesn't keep the race from being deleted, and goes with the race.
+- Any seed may be chosen, though a guessed or reused one gives the delays away.
 - An organizer may play. One who chose the seed could work out the delays, so a race says whether its organizer did.
 - Anyone may join. A member may have 20 races and 1,000 entries, whatever their size, with one entry in each race. A race takes 200 entries.
 - A race with no services has a size of 0, so it fits unless the stored races are already over `RACE_ROOM`.

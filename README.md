@@ -46,9 +46,9 @@ Races and postcards come in pages: pass a reply's `next` as `cursor`, with a `li
 | `cities` | Up to 200, each with a `name`, an IANA `zone` and its `transfer_minutes` |
 | `services` | Up to 1,000, each with a `name`, a `kind` (`train` or `ferry`), `from`, `to`, the local times at which it `departs` and `arrives`, the `days` on which it leaves (`mon` to `sun`) and a `fare`. `arrival_day` is how many local dates later it arrives: 0 by default, and perhaps -1 across the date line |
 | `delays` | Optional. The `percent` of runs that are late (20), by at most `max_minutes` (120), announced at most `max_notice_minutes` before they leave (120) |
-| `seed` | Optional, and otherwise random. It's published once the race closes |
+| `seed` | Optional, and otherwise random. It's published once the race closes. Any seed may be chosen, but one that's guessed or reused gives the delays away |
 | `skip_penalty_minutes` | Optional. What each skipped stop adds to a traveler's time. If it's left out, that's the race's whole length: `days` times 1,440 |
-| `speed` | Optional. How many race minutes pass in a real one (1), up to 86400 |
+| `speed` | Optional. How many race minutes pass in a real one (1), up to 86400. A busy server's travelers may lag behind `race_clock`, in every race and not just the fast ones |
 
 The replies to `POST /races` and `GET /races/:id` have `least_purse`, the smallest purse that could finish by the timetable, which is absent if none could. `can_finish` says whether the race's own purse could. Both ignore the limit of 500 legs, and a race that can't be finished is still accepted.
 
