@@ -198,6 +198,17 @@ spec fn State.has_no_new_entry(self, earlier: State) -> Bool {
   }
 }
 
+// The races are the same, but for weeks that have started.
+spec fn State.has_races_of(self, earlier: State) -> Bool {
+  every id: Text {
+    match (earlier.races.row(id), @races.row(id)) {
+      (some(was), some(race)) => race
+        == Race { ..was, week_starts: was.week_starts else race.week_starts }
+      (was, race) => was is none and race is none
+    }
+  }
+}
+
 pub fn State.remove_race(edit self, id: Str, now: Moment) {
   for key in @entries.all().under(id).keys() {
     invariant @has_no_new_entry(old self)
@@ -215,7 +226,7 @@ pub fn State.remove_entry(edit self, key: EntryKey, now: Moment) {
   if @postcards.count_under(key) > 0 { @discarded.put(key, now) }
 }
 
-// A race that's over keeps their line in its standings.
+// For a player who has left. A race that's over keeps their line in its standings.
 fn State.remove_traveler(edit self, tx: Tx, key: EntryKey) {
   race = @races.get(key.0) else panic("every entry has a race")
   if @is_over(key.0, race) {
@@ -235,6 +246,7 @@ pub fn State.remove_member(edit self, edit tx: Tx, _member_id: Str) {
 
   for key in @entries.all_with_key(it => it.player, tx.user_id).keys() {
     invariant @has_no_new_entry(old self)
+    invariant @has_races_of(old self)
 
     @remove_entry(key, tx.now)
     @remove_traveler(tx, key)
