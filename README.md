@@ -8,7 +8,7 @@ An HTTP service for a real-time travel race over invented trains and ferries. An
 
 The settings `HOST`, `PORT` and `DATA` change those places.
 
-The service is for a club whose members trust each other. Anyone who can reach it may join, and the quotas count races and entries, whatever their size. The largest race takes about 10 MB of memory, or about 65 MB with 200 of the longest entries and their postcards. A server that ran one peaked at about 120 MB, and the planning desk's searches can take up to 250 MB more.
+The service is for a club whose members trust each other. Anyone who can reach it may join, and a member's quotas count races and entries, whatever their size. The largest race takes about 10 MB of memory, or about 65 MB with 200 of the longest entries and their postcards. A server that ran one peaked at about 120 MB, and the planning desk's searches can take up to 250 MB more.
 
 The setting `RACE_ROOM` is the most that the sizes of all stored races may add up to, where a race's size is its number of services times its `days`. It's a whole number from 1 to 1,000,000,000, or the server doesn't start. The default of 2,000,000, or 20 of the largest races, is meant for 512 MB. A race that wouldn't fit gets 409, and a removed race frees its room. Data that's already over the limit still opens.
 
@@ -110,6 +110,7 @@ NOTES.md lists the rules that must always hold.
 
 *A race's setup,* if it's accepted
 - Its transfer times, purse, stops, start, length and skip penalty are exactly those that its organizer sent. A penalty that was left out is the race's whole length.
+- Its size, for `RACE_ROOM`, is its number of services times its `days`.
 - Each run has its service's cities and fare.
 
 *Itineraries and replanning* (src/trips.stet says what a trip is)
@@ -137,7 +138,7 @@ NOTES.md lists the rules that must always hold.
 
 *Results*
 - A race is `over` only once it has started and closed, and none of its travelers is still waiting or aboard. Neither its start nor its close is ever undone.
-- Once a traveler's race has ended, their line in the standings is the same for everyone and at any time. With no player, it loses `traveler` and `agent`, and nothing else. That its rank and place then stay too is only tested.
+- Once a traveler's race has ended, their line in the standings is the same for everyone and at any time, apart from its rank and place. A line that's kept for a player who has left loses only `traveler` and `agent`. That ranks and places stay once the race is `over` is only tested.
 
 *A `leg` in the standings*
 - While a traveler is aboard, it's the run that they boarded, whoever is looking.
