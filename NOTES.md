@@ -4,26 +4,20 @@
 None.
 
 ## Rules that must always hold
-1. My traveler boards only where they are, and only after arriving with the full transfer time to spare.
+1. My traveler boards only where they are, and only after arriving with the full transfer time to spare. After dropping a run, they never board one that left before that minute.
 2. My traveler never spends more than the purse, and pays only for what they ride.
-3. After a missed connection or a dropped run, my traveler takes the earliest arrival that my instructions can afford, counting the penalty for a skip.
-4. Nobody, traveler or player, learns of a delay before it's announced.
+3. After a missed connection or a dropped run, my traveler takes the earliest arrival that my instructions can afford, counting the penalty for a skip. They never skip a stop when, by the delays announced, keeping it on the same budget gives as good a total time.
+4. Nobody, traveler or player, learns of a delay or acts on it before it's announced. The planning desk tells nothing at all of the delays or the seed.
 5. Everyone meets the same delays, and the result is the same even if the server was down for a while.
 6. Crossing a time zone never adds or removes a minute of race time.
-7. Nobody else can read or change my plan, and nobody can change one once the race has started.
-8. A race isn't called over until its results are in.
-9. My traveler never skips a stop when, by the delays announced, keeping it on the same budget gives as good a total time.
-10. A traveler who drops a run acts only on delays already announced, and never boards a run that left before that minute.
-11. A race that outlasts its organizer's account goes by itself, with its entries and postcards, when its week ends. One whose organizer is still a member never does.
-12. A race's transfer times, purse, stops and length are exactly those that its organizer sent.
-13. Every suggestion meets my request, and is accepted as an itinerary while entries are open. If nothing is late, my traveler finishes in just its `race_minutes`, having spent just its `fare`.
-14. No itinerary that meets my request is sooner than a suggestion and no dearer, or cheaper and no later.
-15. The planning desk tells me nothing of the delays, the seed or anyone else's plan.
-16. While my traveler is aboard, their `leg` in the standings is the run that they boarded.
-17. A `leg` never disagrees with the departure board.
-18. No race is accepted that would take the stored races past `RACE_ROOM`, even when several are sent at once.
-19. Once a race is `over`, its standings never change while it's stored, except that a player who leaves loses their names.
-20. A race that others have entered is kept for a week of real time after its results are in.
+7. Nobody else can change my plan or learn of it, not even the organizer, and not through the planning desk. Nobody can change a plan once the race has started.
+8. A race isn't called `over` until its results are in. From then on its standings never change while it's stored, except that a player who leaves loses their names.
+9. A race that others have entered is kept for a week of real time after its results are in. If it has outlasted its organizer's account, it then goes by itself, with its entries and postcards. One whose organizer is still a member never does.
+10. A race's transfer times, purse, stops and length are exactly those that its organizer sent.
+11. Every suggestion meets my request, and is accepted as an itinerary while entries are open. If nothing is late, my traveler finishes in just its `race_minutes`, having spent just its `fare`.
+12. No itinerary that meets my request is sooner than a suggestion and no dearer, or cheaper and no later.
+13. A `leg` in the standings never disagrees with the departure board. While my traveler is aboard, it's the run that they boarded.
+14. No race is accepted that would take the stored races past `RACE_ROOM`, even when several are sent at once.
 
 ## Other rules
 - A service goes from one city to one other. Every change takes the city's transfer time, but the first boarding needs none.
@@ -46,7 +40,6 @@ None.
 - Travelers in every race can lag behind `race_clock` while the server is busy, or catching up after an outage. A race that has closed is `running`, with its clock stopped, until they've all caught up. Only then is it `over`, and it stays so even if the machine's clock is set back.
 - Finishers rank by time with penalties, and then by least spent. A dead heat shares its rank, and other travelers have none.
 - Of another player's traveler, the standings show only what has happened: where they are, the run that they're aboard, what they've spent, and any stop that they've decided to skip.
-- Only their own player sees a waiting traveler's `leg`. Rule 7 has no exception, even for the organizer.
 - A traveler who's aboard is listed at the city that they left. A postcard has no next departure if the traveler expects to miss it, or their race is over. It still lists a run that they've yet to drop.
 - A waiting traveler's `leg` goes by the same rule, on the board as it is now. So it also comes back if the run that they were to miss is announced late enough to catch.
 - Legs in `begin_with` that cost more than the purse are refused, as an entry's are. If they only cost more than the `budget`, there are no suggestions.
