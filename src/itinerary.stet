@@ -3,13 +3,15 @@ import error
 import json { Json }
 import time { Date }
 import ./course { Name, Obstacle, Position, RunId }
+import ./refusals { invalid }
 import ./setup { Setup }
-import ./timetable { invalid }
 import ./trips { Place, fares, is_plan, one_more_leg, place_after, transfer_time }
+
+pub const max_legs = 500
 
 // `date` is the local date of departure.
 pub data Leg is Json { service: Name, date: Date }
-pub type Itinerary = List<Leg> where 1 <= it.size <= 500
+pub type Itinerary = List<Leg> where 1 <= it.size <= max_legs
 
 table complaint(obstacle: Obstacle) -> Literal {
   :elsewhere => "doesn't leave from where the traveler would be"

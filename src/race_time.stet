@@ -6,6 +6,7 @@ import zone { Zone }
 pub type Minute = Int
 
 const ms_per_minute = 60_000
+pub const minutes_per_day = 1_440
 
 pub fn minute_of(moment: Moment) -> Minute { moment.ms().floor_div(ms_per_minute) }
 

@@ -11,10 +11,11 @@ import ./delays { Odds }
 import ./desk
 import ./paging { Page, Wanted }
 import ./race_time { Present, moment_of, present }
+import ./refusals { invalid }
 import ./searches
 import ./setup { NewRace, Setup }
 import ./state { database, Phase, Race }
-import ./timetable { Cities, Services, invalid }
+import ./timetable { Cities, Services }
 
 pub fn add_routes(edit router: http.Router<Text>) {
   router.with(http.Options { max_body: 2_000_000 }, group => group.write("POST /races", create))

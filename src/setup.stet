@@ -3,8 +3,9 @@ import error
 import json { Json }
 import ./course { CityId, Course, Minutes, Money, Name }
 import ./delays { Odds, Schedule, SealedSeed, Seed }
-import ./race_time { RaceClock, Speed, StartTime }
-import ./timetable { Cities, Services, Timetable, invalid }
+import ./race_time { RaceClock, Speed, StartTime, minutes_per_day }
+import ./refusals { invalid }
+import ./timetable { Cities, Services, Timetable }
 
 pub type Days = Int where 1 <= it <= 100
 pub type CityList = List<Name> where 2 <= it.size <= 30
@@ -49,7 +50,7 @@ pub spec fn Setup.has_timetable_of(self, other: Setup) -> Bool {
 
 // The room that the race takes on the server.
 pub fn Setup.size(self) -> Size {
-  @timetable.services.size * ((@course.closes - @course.opens) / 1440)
+  @timetable.services.size * ((@course.closes - @course.opens) / minutes_per_day)
 }
 
 // What the planning desk goes by.
@@ -122,7 +123,7 @@ fn NewRace.course(self, timetable: Timetable) -> Course {
     route.push(city)
   }
 
-  (opens, length) = (@clock().first_minute(), @days * 1440)
+  (opens, length) = (@clock().first_minute(), @days * minutes_per_day)
   skip_penalty = if @skip_penalty_minutes is some(sent) {
     error.check_field("skip_penalty_minutes", sent, "is null")
   } else {

@@ -4,7 +4,7 @@ import server/http { Request, SignedIn }
 import server/verbs { Verbs }
 import ./course { Minutes, Money, Name }
 import ./desk { Choice, trade_offs }
-import ./itinerary { Leg, book_beginning, names_runs }
+import ./itinerary { Leg, book_beginning, max_legs, names_runs }
 import ./planner { Terms }
 import ./quotes { Quote, quote }
 import ./searches
@@ -17,8 +17,6 @@ pub fn add_routes(edit router: http.Router<Text>) {
     group => group.read("POST /races/:id/suggestions", ask),
   )
 }
-
-const max_legs = 500  // as in an entry's Itinerary
 
 type FirstLegs = List<Leg> where it.size <= max_legs
 type ServiceNames = List<Name> where it.size <= 1_000

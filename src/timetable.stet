@@ -1,11 +1,11 @@
 // The organizer's timetable, in local times, and how it's laid out as dated runs.
-import error
 import json { Json }
 import time { Date, TimeOfDay }
 import tzdata
 import zone { LocalTime, Zone }
 import ./course { CityId, Minutes, Money, Name, Run }
 import ./race_time { Minute, local_text, minute_of, moment_of }
+import ./refusals { invalid }
 
 pub type ZoneName = Text where tzdata.load(it) is not none, "must be a zone such as Europe/Paris"
 pub type ClockTime = TimeOfDay where it.second == 0 and it.ms == 0, "must be a whole minute"
@@ -35,10 +35,6 @@ pub type Cities = List<City> where it.size <= 200
 pub type Services = List<Service> where it.size <= 1_000
 
 pub data Timetable { cities: Cities, services: Services }
-
-pub fn invalid(field: Str, take reason: error.Sentence) -> error.Error {
-  error.with_field(error.bad_request(reason), field)
-}
 
 // `field` says where in the request the name was, in case there's no such city.
 pub fn Timetable.city_named(self, name: Str, field: Str) -> CityId {

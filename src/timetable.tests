@@ -1,3 +1,5 @@
+import error
+
 fn at(text: Str) -> Minute {
   minute_of(time.parse("{text}:00Z") else panic("that's a time"))
 }
