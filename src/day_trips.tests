@@ -1,6 +1,6 @@
 // A one-day race that's small enough to follow by hand. It opens on Monday 2027-03-08 at 00:00, and
 // goes from A by way of C to D.
-import ./scenes { plan }
+import ./samples { plan }
 
 pub const day_trip = """
   \{"name":"Monday","starts_at":"2027-03-08T00:00:00Z","days":1,"purse":500,"route":["A","C","D"],

@@ -1,5 +1,5 @@
 import ./day_trips { day_trip }
-import ./scenes { dash }
+import ./samples { dash }
 import ./setup { NewRace }
 
 // Books legs such as "Packet/1", which leaves on March 1, and returns any complaint.

@@ -1,7 +1,7 @@
 import json
 import sim
 import tasks
-import ./scenes { dash, sample_journey }
+import ./samples { dash, sample_journey }
 import ./setup { NewRace }
 
 test "a traveler is woken at the real time of each step" {

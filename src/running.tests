@@ -1,7 +1,7 @@
 import json
 import server/members
 import server/saved_state
-import ./scenes { dash, finished_journey, sample_journey }
+import ./samples { dash, finished_journey, sample_journey }
 import ./setup { NewRace }
 import ./state { Race }
 

@@ -1,5 +1,5 @@
 import ./day_trips { day_trip }
-import ./scenes { stormy_dash, twin_dashes }
+import ./samples { stormy_dash, twin_dashes }
 import ./timetable { Weekday }
 
 // Each run's delay, and the race minute at which the board first shows it.

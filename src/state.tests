@@ -3,7 +3,7 @@
 import json
 import server/members
 import ./itinerary { Leg }
-import ./scenes { dash, finished_journey, sample_journey, stormy_dash }
+import ./samples { dash, finished_journey, sample_journey, stormy_dash }
 import ./setup { NewRace }
 
 with settings.Given = settings.give(RaceRoom { size: 1_000 })

@@ -1,20 +1,7 @@
-// What the tests of the server share. A scene begins on Monday 2027-03-01, just after 09:00 UTC.
+// The races, plans and travelers that the tests share.
 import json
-import server/scenarios { TestClient, anonymous, as_user }
 import ./journey { Journey, Postcard, set_out }
 import ./setup { NewRace }
-
-pub fn sign_up(name: Str) -> TestClient {
-  as_user(name).with_login(anonymous().post("/join", "name={name}&password={name}+password", :form))
-}
-
-// Logs in afresh, since a session doesn't last as long as a race can.
-pub fn log_in(name: Str) -> TestClient {
-  as_user(name)
-    .with_login(anonymous().post("/login", "name={name}&password={name}+password", :form))
-}
-
-pub fn leave(name: Str) { expect log_in(name).delete("/me").status() == 204 }
 
 // From Dover by Calais and Paris to Rome. The Local leaves Calais just as the Packet's passengers
 // have had their time to transfer.
@@ -46,11 +33,6 @@ pub const twin_dashes = [
   stormy_dash.replace("fogg", "seed 409"),
   stormy_dash.replace("fogg", "seed 418"),
 ]
-
-// Returns the race's path.
-pub fn organize(organizer: TestClient, race: Str = dash) -> Text {
-  "/races/{organizer.post("/races", race).text_at("id")}"
-}
 
 // An entry, which by default takes Monday's Packet, Local and Sleeper, for 95 coins.
 pub fn plan(

@@ -1,0 +1,152 @@
+// The `leg` in a line of the standings.
+import json
+import server/scenarios { TestClient, kill, start, wait }
+import ../day_trips { day_plan, day_trip, short_trip, with_late }
+import ../setup { NewRace }
+import ./club { moment, organize, sign_up, with_server }
+
+with scenarios
+
+const first_on_time = `{"service":"First","kind":"train","date":"2027-03-08","from":"A","to":"B","departs":"2027-03-08T08:00:00+00:00","arrives":"2027-03-08T09:00:00+00:00","minutes":60,"delay_minutes":0,"fare":10}`
+
+const first_late = `{"service":"First","kind":"train","date":"2027-03-08","from":"A","to":"B","departs":"2027-03-08T08:00:00+00:00","arrives":"2027-03-08T09:40:00+00:00","minutes":100,"delay_minutes":40,"fare":10}`
+
+const later_on_time = `{"service":"Later","kind":"train","date":"2027-03-08","from":"B","to":"C","departs":"2027-03-08T11:00:00+00:00","arrives":"2027-03-08T12:00:00+00:00","minutes":60,"delay_minutes":0,"fare":10}`
+
+const later_late = `{"service":"Later","kind":"train","date":"2027-03-08","from":"B","to":"C","departs":"2027-03-08T11:48:00+00:00","arrives":"2027-03-08T12:48:00+00:00","minutes":60,"delay_minutes":48,"fare":10}`
+
+// Ann has entered Olga's race, and Bo hasn't.
+data Club { race: Text, olga: TestClient, ann: TestClient, bo: TestClient }
+
+fn Club.new(trip: Str = short_trip, services: Str = "First Second") -> Club {
+  (olga, ann, bo) = (sign_up("olga"), sign_up("ann"), sign_up("bo"))
+  race = organize(olga, trip)
+  expect ann.put("{race}/entry", day_plan("", services)).status() == 204
+  Club { race, olga, ann, bo }
+}
+
+// Waits until this time on the race's day, in UTC, and returns Ann's line as the member sees it.
+fn Club.line_at(self, time_of_day: Str, member: TestClient) -> json.Doc {
+  wait(max(moment("2027-03-08T{time_of_day}:01Z") - Clock.now(), 0s))
+  json.parse(member.get("{@race}/standings").json_at("travelers.0"))
+}
+
+fn leg_in(line: json.Doc) -> Text? { line.root().get("leg").map(leg => leg.json()) }
+
+fn Club.board_line(self, index: Int) -> Text {
+  @bo.get("{@race}/departures?date=2027-03-08").json_at("departures.{index}")
+}
+
+test "any member sees the run that a traveler is aboard, as the board has it" {
+  with_server(() => {
+    club = Club()
+    for (at, leg) in [
+      ("08:30", first_on_time),
+      ("08:41", first_on_time),
+      ("08:42", first_late),
+      ("08:45", first_late),
+    ] {
+      line = club.line_at(at, club.bo)
+      expect line.at("location").text() == "A" and line.at("aboard").text() == "First"
+      expect line.at("leg").json() == leg and club.board_line(0) == leg
+    }
+  })
+}
+
+test "only its player sees the run that a traveler is waiting for, unless they'll miss it" {
+  with_server(() => {
+    club = Club()
+    cases: List<(Text, Text, Text?)> = [
+      ("07:00", "A", first_on_time),
+      ("09:45", "B", none),
+      ("09:49", "B", none),
+      ("09:50", "B", later_on_time),
+      ("10:00", "B", later_on_time),
+      ("10:13", "B", later_on_time),
+      ("10:30", "B", later_late),
+      ("11:47", "B", later_late),
+    ]
+
+    for (at, city, leg) in cases {
+      line = club.line_at(at, club.ann)
+      expect line.at("status").text() == "waiting" and line.at("location").text() == city
+      expect leg_in(line) == leg and not line.at("aboard").has_value()
+      for other in [club.olga, club.bo] {
+        expect club.line_at(at, other).json() == line.json().replace(",\"leg\":{leg else ""}", "")
+      }
+    }
+  })
+}
+
+test "a run that's to be dropped is the leg until the traveler has replanned" {
+  with_server(() => {
+    club = Club(with_late(day_trip, :last_601_at_1011), "First Second Last")
+    expect club.line_at("11:59", club.ann).at("leg").at("delay_minutes").int() == 601
+    expect club.line_at("12:00", club.ann).at("leg").at("service").text() == "Evening"
+  })
+}
+
+test "whatever the delays, each leg is on the board, and is shown to those who may see it" (
+  seed: Int,
+) {
+  with_server(() => {
+    club = Club(short_trip.replace(`"54"`, "\"{seed}\""))
+    expect club.bo.put("{club.race}/entry", day_plan("", "First Later")).status() == 204
+    wait(moment("2027-03-08T07:00:01Z") - Clock.now())
+    for _ in 0..21 {
+      board = List.filled_by(3, index => club.board_line(index))
+      for (name, member) in [("ann", club.ann), ("bo", club.bo)] {
+        standings = json.parse(member.get("{club.race}/standings").body)
+        for line in standings.at("travelers").items() {
+          leg = line.get("leg")
+          if leg is some(run) { expect board.has(run.json()) }
+          if line.at("status").text() != "waiting" or line.at("agent").text() != name {
+            expect line.at("leg").at("service").as_text() == line.at("aboard").as_text()
+          } else if leg is some(run) {
+            expect run.at("from").text() == line.at("location").text()
+          }
+        }
+      }
+
+      wait(20m)
+    }
+  })
+}
+
+test "a leg outlasts a restart, and is gone at the finish" {
+  with_server(() => {
+    club = Club()
+    line = club.line_at("12:00", club.olga)
+    expect line.at("status").text() == "aboard" and line.at("leg").json() == later_late
+    kill()
+    start([])
+    expect club.line_at("12:00", club.olga).json() == line.json()
+    expect club.line_at("13:00", club.ann).json()
+      == `{"rank":1,"traveler":"Fogg","agent":"ann","status":"finished","location":"C","stops_visited":1,"skipped":[],"spent":20,"race_minutes":768,"total_minutes":768}`
+  })
+}
+
+test "a time zone changes a leg's local times, and none of its minutes" {
+  with_server(() => {
+    club = Club(
+      short_trip
+        .replace(`"C","zone":"UTC"`, `"C","zone":"Asia/Tokyo"`)
+        .replace(`"arrives":"10:00"`, `"arrives":"19:00"`)
+        .replace(`"arrives":"12:00"`, `"arrives":"21:00"`)
+    )
+    expect club.line_at("12:00", club.ann).at("leg").json()
+      == later_late.replace("12:48:00+00:00", "21:48:00+09:00")
+  })
+}
+
+test "a traveler who has given up has no leg" {
+  with_server(() => {
+    var trip = json.decode<NewRace>(short_trip)
+    trip.services = trip.services.filter(service => service.name != "Later")
+    club = Club(json.encode(trip))
+    line = club.line_at("10:00", club.ann)
+    expect line.at("status").text() == "gave_up" and leg_in(line) is none
+    expect club.ann.get("{club.race}/postcards").text_at("items.2.sent_at")
+      == "2027-03-08T09:50:00+00:00"
+  })
+}

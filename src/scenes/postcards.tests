@@ -1,0 +1,56 @@
+// What a traveler's postcards say.
+import server/scenarios { day, wait }
+import ../day_trips { day_plan, day_trip, without_later }
+import ../samples { plan }
+import ./club { organize, run_day_trip, sign_up, with_server }
+
+with scenarios
+
+test "a traveler sends postcards as the race goes on" {
+  with_server(() => {
+    (race, ann) = (organize(sign_up("olga")), sign_up("ann"))
+    _ = ann.put("{race}/entry", plan("Fogg"))
+    expect ann.get("{race}/postcards").int_at("items.size") == 0
+    wait(149m)
+    expect ann.get("{race}/postcards").int_at("items.size") == 1
+    wait(2m)
+    cards = ann.get("{race}/postcards")
+    expect cards.text_at("items.1.message")
+      == "Greetings from Calais! Next is the Local to Paris, on Monday 1 March at 13:00."
+    expect cards.text_at("items.1.sent_at") == "2027-03-01T12:30:00+01:00"
+    expect cards.int_at("items.1.race_minute") == 90
+    expect cards.int_at("items.1.spent") == 20 and cards.int_at("items.1.left") == 180
+    expect cards.text_at("items.1.next_departure.departs") == "2027-03-01T13:00:00+01:00"
+
+    wait(day)
+    cursor = ann.get("{race}/postcards?limit=3").text_at("next")
+    last = ann.get("{race}/postcards?cursor={cursor}")
+    expect last.text_at("items.0.location") == "Rome" and last.int_at("items.0.spent") == 95
+    expect last.int_at("items.0.race_minute") == 22 * 60
+    expect sign_up("bo").get("{race}/postcards").status() == 404
+  })
+}
+
+// Postcards are worded when they're read, so a change here would rewrite those already sent.
+test "a postcard says that a missed run was missed" {
+  (race, sequel) = each(
+    (day_trip, "so I've made new plans. Next is the Later to C, on Monday 8 March at 10:00."),
+    (without_later, "and I can't see a way to finish. I'm staying in B."),
+  )
+  (_, cards) = run_day_trip(race, :first_20_at_0830, day_plan())
+  expect cards.text_at("items.2.message") == "Missed the Second to C, {sequel}"
+}
+
+test "a traveler who drops a last side trip says why as they finish" {
+  race = day_trip
+    .replace(`["A","C","D"]`, `["A","D","C"]`)
+    .replace(
+      `"Evening","kind":"train","from":"C","to":"D"`,
+      `"Back","kind":"train","from":"D","to":"C"`,
+    )
+  entry = day_plan(`{"action":"skip_stop"}`, "First Second Last Back")
+  (_, cards) = run_day_trip(race, :last_601_at_1011, entry)
+  expect cards.text_at("items.3.sent_at") == "2027-03-08T12:00:00+00:00"
+  expect cards.text_at("items.3.message")
+    == "The Last to D was put off too late, but I've made it to C, and the finish! D will have to wait for another trip."
+}

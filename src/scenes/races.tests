@@ -1,0 +1,107 @@
+// Setting up a race, and looking at it and its departure board.
+import server/scenarios { anonymous, day, kill, move_clock, start, wait }
+import ../course { Minutes, Money }
+import ../race_time { Speed }
+import ../samples { dash, stormy_dash }
+import ../setup { Days }
+import ./club { moment, organize, sign_up, with_server }
+
+with scenarios
+
+test "a member can set up a race, which others can see after a restart" {
+  with_server(() => {
+    expect anonymous().post("/races", dash).status() == 401
+    (race, ann) = (organize(sign_up("olga")), sign_up("ann"))
+    kill()
+    start([])
+    expect ann.get("/races").text_at("items.0.name") == "Channel Dash"
+    shown = ann.get(race)
+    expect shown.text_at("phase") == "open" and shown.int_at("services.size") == 4
+    expect shown.json_at("route") == `["Dover","Paris","Rome"]`
+    expect ann.get("/races/unknown").status() == 404
+  })
+}
+
+test "a race is saved with the numbers that were sent, and closes by them" (
+  days: Days,
+  speed: Speed,
+  purse: Money,
+  penalty: Minutes,
+) {
+  with_server(() => {
+    olga = sign_up("olga")
+    sent = dash
+      .replace(`"skip_penalty_minutes":600`, "\"skip_penalty_minutes\":{penalty}")
+      .replace(`"days":3,"purse":200`, "\"days\":{days},\"speed\":{speed},\"purse\":{purse}")
+    race = organize(olga, sent)
+    (shown, starts_at) = (olga.get(race), moment("2027-03-01T10:00:00Z"))
+    expect shown.int_at("purse") == purse and shown.int_at("skip_penalty_minutes") == penalty
+    expect shown.int_at("speed") == speed
+    expect moment(shown.text_at("closes_at")) == starts_at + day * days
+
+    // The closing minute is part of the race. A session doesn't last as long as a race can.
+    move_clock(starts_at + (day * days + 1m) / speed - 10s - Clock.now())
+    ann = sign_up("ann")
+    wait(5s)
+    expect ann.get(race).text_at("phase") != "over"
+    wait(10s)
+    expect ann.get(race).text_at("phase") == "over"
+  })
+}
+
+test "a race that makes no sense is refused, with the field at fault" {
+  with_server(() => {
+    olga = sign_up("olga")
+    for (right, wrong, field) in [
+      ("2027-03-01T10", "2027-03-01T08", "starts_at"),
+      ("2027-03-01T10", "9999-12-31T10", "starts_at"),
+      ("Europe/London", "Europe/Atlantis", "cities[0].zone"),
+      (`"Paris","Rome"]`, `"Paris","Paris"]`, "route[2]"),
+      (`["Dover"`, `["Deal"`, "route[0]"),
+      (`"12:30"`, `"10:30"`, "services[0].arrives"),
+      (`"12:30"`, `"12:30:20"`, "services[0].arrives"),
+      (`"fare":20`, `"fare":-20`, "services[0].fare"),
+      (":600", ":null", "skip_penalty_minutes"),
+      (":600", ":-1", "skip_penalty_minutes"),
+    ] {
+      reply = olga.post("/races", dash.replace(right, wrong))
+      expect reply.status() == 400 and reply.text_at("field") == field
+    }
+  })
+}
+
+test "the seed is published only once the race is over" {
+  with_server(() => {
+    (race, ann) = (organize(sign_up("olga")), sign_up("ann"))
+    wait(day * 3)
+    expect ann.get(race).text_at("phase") == "running" and not ann.get(race).contains("fogg")
+    wait(2h)
+    expect ann.get(race).text_at("phase") == "over" and ann.get(race).text_at("seed") == "fogg"
+  })
+}
+
+test "the board lists a day's departures in local time" {
+  with_server(() => {
+    (race, ann) = (organize(sign_up("olga")), sign_up("ann"))
+    monday = ann.get("{race}/departures?date=2027-03-01")
+    expect monday.int_at("departures.size") == 4
+    expect monday.text_at("departures.0.departs") == "2027-03-01T10:00:00+00:00"
+    expect monday.text_at("departures.0.arrives") == "2027-03-01T12:30:00+01:00"
+    expect monday.int_at("departures.0.minutes") == 90
+    expect ann.get("{race}/departures?date=2027-03-02&city=Calais").int_at("departures.size") == 1
+    expect ann.get("{race}/departures?date=2027-03-02&city=Atlantis").status() == 400
+  })
+}
+
+test "the board shows a delay only once it's announced" {
+  with_server(() => {
+    olga = sign_up("olga")
+    (calm, stormy) = (organize(olga), organize(olga, stormy_dash))
+    (monday, tuesday) = ("departures?date=2027-03-01", "departures?date=2027-03-02")
+    wait(59m)
+    expect olga.get("{stormy}/{monday}").body == olga.get("{calm}/{monday}").body
+    wait(12h)
+    expect olga.get("{stormy}/{monday}").int_at("departures.0.delay_minutes") > 0
+    expect olga.get("{stormy}/{tuesday}").body == olga.get("{calm}/{tuesday}").body
+  })
+}

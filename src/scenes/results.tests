@@ -1,0 +1,178 @@
+// A race's results, and what becomes of them when a player leaves.
+import tasks
+import server/scenarios {
+  becomes_true, day, kill, move_clock, set_disk_fault, start, stored_rows, wait,
+}
+import ../round_trips { lenient_round_trip, tight_round_trip }
+import ../samples { dash, plan, stormy_dash }
+import ./club {
+  Day, Rivals, leave, log_in, moment, organize, set_clock_to_day, sign_up, wait_until, with_server,
+  hasty_wins, patient_gives_up, patient_is_second,
+}
+
+with scenarios
+
+type Player = ann | bo | cy
+type Happening = leaves(Player) | clock_set_to(Day) | crash
+type Happenings = List<Happening> where it.size <= 4
+
+fn without_names(standings: Str, traveler: Str, agent: Str) -> Text {
+  standings.replace("\"traveler\":\"{traveler}\",\"agent\":\"{agent}\",", "")
+}
+
+// Ann and Bo end in a dead heat, so it shows if their lines change places.
+fn check_results_stand(happenings: [Happening]) {
+  with_server(() => {
+    race = organize(sign_up("olga"), stormy_dash)
+    for player in Player.all {
+      entry = plan(player.name, if player is :cy { `{"action":"pay_more"}` } else { "" })
+      expect sign_up(player.name).put("{race}/entry", entry).status() == 204
+    }
+
+    var gone = List<Player>(), results: Text? = none
+    for happening in happenings {
+      match happening {
+        :leaves(player) => if not gone.has(player) {
+          leave(player.name)
+          gone.push(player)
+          results = results.map(body => without_names(body, player.name, player.name))
+        }
+        :clock_set_to(number) => {
+          set_clock_to_day(number)
+          wait(10s)
+        }
+        :crash => {
+          kill()
+          start([])
+        }
+      }
+
+      shown = log_in("olga").get("{race}/standings")
+      if results is some(body) {
+        expect shown.body == body
+      } else if shown.text_at("phase") == "over" {
+        expect shown.int_at("travelers.size") == 3 - gone.size
+        results = shown.body
+      }
+    }
+
+    expect results is not none
+  })
+}
+
+test "a race ends even if nobody finishes it, and whatever other races are doing" {
+  with_server(() => {
+    (olga, ann) = (sign_up("olga"), sign_up("ann"))
+
+    // A day leaves no time for a missed connection, or for runs that are weeks late.
+    (doomed, ending) = each(
+      (stormy_dash, "gave_up"),
+      (dash.replace(`"percent":0`, `"percent":100,"max_minutes":1000000`), "out_of_time"),
+    )
+    race =
+      organize(olga, doomed.replace(`"days":3`, `"days":1`).replace(`"purse":200`, `"purse":95`))
+    other = organize(olga, dash.replace(`"days":3`, `"days":14`))
+    expect ann.put("{race}/entry", plan("Fogg")).status() == 204
+    expect ann.put("{other}/entry", plan("Fogg").replace("03-01", "03-08")).status() == 204
+
+    wait(day + 2h)
+    results = ann.get("{race}/standings")
+    expect results.text_at("phase") == "over" and results.text_at("travelers.0.status") == ending
+  })
+}
+
+test "a winner who leaves once the race is over keeps their line, without its names" {
+  with_server(() => {
+    race = Rivals(lenient_round_trip).race
+    wait_until(day * 16)
+    bo = log_in("bo")
+    lines = "[{without_names(hasty_wins, "Hasty", "ann")},{patient_is_second}]"
+
+    set_disk_fault(:slow(100ms))  // so that her rows are still there at the first look
+    leave("ann")
+    expect bo.get("{race}/standings").json_at("travelers") == lines
+    set_disk_fault(:ok)
+    kill()
+    start([])
+    expect bo.get("{race}/standings").json_at("travelers") == lines
+
+    newcomer = sign_up("ann")
+    expect becomes_true(1m, () => bo.get(race).int_at("entries") == 1)
+    expect newcomer.get("{race}/standings").json_at("travelers") == lines
+    for part in ["/entry", "/postcards"] { expect newcomer.get(race + part).status() == 404 }
+  })
+}
+
+test "a player who leaves before the race is over has no line, even if they had finished" {
+  with_server(() => {
+    Rivals { race, bo, .. } = Rivals(lenient_round_trip)
+    wait_until(day * 2)
+    expect bo.get("{race}/standings").json_at("travelers.0") == hasty_wins
+    leave("ann")
+    wait_until(day * 16)
+    expect log_in("bo").get("{race}/standings").json_at("travelers")
+      == "[{patient_is_second.replace(`"rank":2`, `"rank":1`)}]"
+  })
+}
+
+test "a line with no rank stays too, and nothing else of its player's does" {
+  with_server(() => {
+    race = Rivals(tight_round_trip).race
+    wait_until(day * 12)
+    expect stored_rows("journeys").all(row => not row.value.contains(`"instructions":[]`))
+    for player in ["bo", "ann"] { leave(player) }
+    wait(1m)
+    olga = log_in("olga")
+    expect olga.get("{race}/standings").json_at("travelers.1")
+      == without_names(patient_gives_up, "Patient", "bo")
+    expect stored_rows("entries").is_empty() and stored_rows("postcards").is_empty()
+    for row in stored_rows("journeys") {
+      expect row.value.contains(`"legs":""`) and row.value.contains(`"instructions":[]`)
+      expect not row.value.contains("Hasty") and not row.value.contains("Patient")
+    }
+
+    expect olga.delete(race).status() == 204 and stored_rows("journeys").is_empty()
+  })
+}
+
+test "once a race is over, nothing changes its standings but the loss of a leaver's names" (
+  earlier: Happenings,
+  later: Happenings,
+) {
+  check_results_stand(earlier + [:clock_set_to(4)] + later)
+}
+
+test "results stand if a player leaves while the clock is set back" {
+  check_results_stand([:clock_set_to(4), :clock_set_to(1), :leaves(each(Player.all))])
+}
+
+test "a player who leaves just as the race ends is in all of its results or in none" {
+  lead = 100ms * each(-2..6)
+  with_server(() => {
+    olga = sign_up("olga")
+    race = organize(olga)
+    for name in ["ann", "bo"] {
+      expect sign_up(name).put("{race}/entry", plan(name)).status() == 204
+    }
+
+    ends = moment("2027-03-04T10:01:00Z")
+    move_clock(ends - 1m - Clock.now())
+    ann = log_in("ann")
+    wait(ends - lead - Clock.now())
+
+    set_disk_fault(:slow(100ms))
+    (left, seen) = tasks.all(
+      () => ann.delete("/me").status(),
+      () => List.filled_by(40, _ => {
+        wait(50ms)
+        olga.get("{race}/standings")
+      }),
+    )
+
+    results = seen.last() else panic("she looked")
+    expect left == 204 and results.text_at("phase") == "over" and not results.contains(`"ann"`)
+    for shown in seen.filter(reply => reply.text_at("phase") == "over") {
+      expect without_names(shown.body, "ann", "ann") == results.body
+    }
+  })
+}
