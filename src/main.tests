@@ -2,19 +2,17 @@
 import server/access_test { Customer }
 import server/request_search
 import server/scenarios { day, wait }
-import ./samples { plan, stormy_dash }
+import ./samples { next_weeks_dash_legs, plan, stormy_dash }
 import ./scenes/club { organize, sign_up, with_server }
+import ./setup { NewRace }
 
 // A member with an entry in one race that's running, and in one that's still open. The races use
 // every optional field, so that the generated requests do too.
 fn set_up_customer(name: Str) -> Customer {
   member = sign_up(name)
   for lead in [2s, day] {
-    race = stormy_dash
-      .replace("2027-03-01T10:00:00Z", "{Clock.now() + lead}")
-      .replace(`"days":3`, `"days":14,"speed":1`)
-      .replace(`"percent":100`, `"percent":100,"max_minutes":120,"max_notice_minutes":120`)
-    next_week = plan("{name}'s traveler").replace("03-01", "03-08")
+    race = NewRace { ..stormy_dash, starts_at: Clock.now() + lead, days: 14 }
+    next_week = plan(next_weeks_dash_legs, traveler: "{name}'s traveler")
     path = organize(member, race)
     expect member.put("{path}/entry", next_week).status() == 204
     expect member.get("{path}/departures?date=2027-03-08&city=Dover").status() == 200

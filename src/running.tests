@@ -1,8 +1,6 @@
-import json
 import server/members
 import server/saved_state
 import ./samples { dash, finished_journey, sample_journey }
-import ./setup { NewRace }
 import ./state { Race }
 
 test "a removed entry's postcards are swept up, and nobody else's are" {
@@ -19,14 +17,13 @@ test "a removed entry's postcards are swept up, and nobody else's are" {
 }
 
 test "a player who left before the end isn't in the results, even if their rows are still there" {
-  new = json.decode<NewRace>(dash)
-  setup = new.set_up("fresh")
-  var state = State {}, tx = saved_state.fake_tx("", new.starts_at + 24h * 4)
+  setup = dash.set_up("fresh")
+  var state = State {}, tx = saved_state.fake_tx("", dash.starts_at + 24h * 4)
   member = members.add_account(edit tx, "ann", members.no_password(), database).id
   race = Race {
     organizer: member,
-    name: new.name,
-    clock: new.clock(),
+    name: dash.name,
+    clock: dash.clock(),
     closes: setup.course.closes,
     has_started: true,
   }

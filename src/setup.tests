@@ -1,10 +1,9 @@
-import ./day_trips { day_trip }
-import ./samples { stormy_dash, twin_dashes }
+import ./samples { day_trip, stormy_dash, train, twin_dashes, with_service }
 import ./timetable { Weekday }
 
 // Each run's delay, and the race minute at which the board first shows it.
-fn announcements(race: Str, fresh_seed: Seed) -> List<(Int, Int)> {
-  Setup { course, schedule, .. } = json.decode<NewRace>(race).set_up(fresh_seed)
+fn announcements(race: NewRace, fresh_seed: Seed) -> List<(Int, Int)> {
+  Setup { course, schedule, .. } = race.set_up(fresh_seed)
   List.filled_by(schedule.board_at(0).run_count(), id => {
     for now in course.opens - 1..course.closes {
       board = schedule.board_at(now)
@@ -20,7 +19,7 @@ fn announcements(race: Str, fresh_seed: Seed) -> List<(Int, Int)> {
 test "a known seed gives a known race, whether the organizer or the server chose it" {
   expect announcements(stormy_dash, "unused")
     == [(111, 65), (108, 4), (30, 406), (73, 1152), (27, 1406), (14, 1772), (61, 2527)]
-  expect announcements(stormy_dash.replace(`"seed":"fogg",`, ""), "Passepartout à Suez")
+  expect announcements(NewRace { ..stormy_dash, seed: none }, "Passepartout à Suez")
     == [(71, 68), (59, 242), (64, 198), (18, 1266), (51, 1424), (72, 1653), (13, 2366)]
 }
 
@@ -30,10 +29,11 @@ test "the twin races begin alike, and then differ" {
 }
 
 test "a daily service runs from the race's first minute to its last" (days: Days) {
-  edges = day_trip
-    .replace(`"08:00"`, `"00:00"`)
-    .replace(`"18:00","arrives":"20:00"`, `"23:59","arrives":"00:00","arrival_day":1`)
-  var race = NewRace { ..json.decode<NewRace>(edges), days }
+  first_minute = train("First", "A", "B", "00:00", "09:00")
+  last_minute = train("Evening", "C", "D", "23:59", "00:00", arrival_day: 1)
+  var race = NewRace { ..day_trip, days }
+  race = with_service(race, "First", service => { service = first_minute })
+  race = with_service(race, "Evening", service => { service = last_minute })
   for edit service in race.services { service.days = copy Weekday.all[..] }
   expect race.set_up("unused").schedule.run_count() == days * race.services.size
 }
@@ -42,7 +42,7 @@ test "a race's delays are drawn with the odds and the seed that were sent" (
   odds: Odds,
   seed: Seed,
 ) {
-  race = NewRace { ..json.decode<NewRace>(stormy_dash), delays: odds, seed }
+  race = NewRace { ..stormy_dash, delays: odds, seed }
   Setup { course, schedule, .. } = race.set_up("unused")
   runs = List.filled_by(schedule.run_count(), id => schedule.scheduled(id))
   expect schedule == Schedule(runs, run => odds.draw(seed, run, course.opens))

@@ -8,8 +8,7 @@ import ./setup { NewRace }
 
 with settings.Given = settings.give(RaceRoom { size: 1_000 })
 
-fn add_race(edit state: State, organizer: Str, id: Str, text: Str = dash) {
-  new = json.decode<NewRace>(text)
+fn add_race(edit state: State, organizer: Str, id: Str, new: NewRace = dash) {
   made = new.set_up("fresh")
   state.races.put(id, Race {
     organizer,
@@ -47,7 +46,7 @@ fn is_allowed(user_id: Str, make_edit: fn(edit State), now: Moment = Moment.epoc
 }
 
 test "only its organizer adds or removes a race" {
-  later = json.decode<NewRace>(dash).starts_at + 24h * 10
+  later = dash.starts_at + 24h * 10
   expect is_allowed("olga", state => state.remove_race("race", later), now: later)
   expect not is_allowed("bo", state => state.remove_race("race", later), now: later)
   expect not is_allowed("bo", state => add_race(edit state, "olga", "other"))
@@ -55,7 +54,7 @@ test "only its organizer adds or removes a race" {
 
 test "a job removes a race only once its organizer and its week are gone" {
   (is_member, is_early) = (each(true, false), each(true, false))
-  week_ends = json.decode<NewRace>(dash).starts_at + 24h * 10
+  week_ends = dash.starts_at + 24h * 10
   var before = State {}
   var tx = saved_state.fake_tx("", if is_early { week_ends - 1ms } else { week_ends })
   member = members.add_account(edit tx, "olga", members.no_password(), database)
@@ -109,7 +108,7 @@ test "a player changes only their own entry" {
 }
 
 test "no plan is saved once its race has started" {
-  start = json.decode<NewRace>(dash).starts_at
+  start = dash.starts_at
   expect is_allowed("ann", state => enter(edit state, "ann", traveler: "Fix"), now: start - 1ms)
   expect not is_allowed("ann", state => enter(edit state, "ann", traveler: "Fix"), now: start)
 }
@@ -152,7 +151,7 @@ test "a race isn't taken from its players" {
 }
 
 test "a race's week doesn't start before its close or its results" {
-  closes = json.decode<NewRace>(dash).starts_at + 24h * 3
+  closes = dash.starts_at + 24h * 3
   (now, is_finished, is_early) = (closes + each(-1h, 1h), each(true, false), each(true, false))
   var before = State {}, tx = saved_state.fake_tx("", now)
   add_race(edit before, "olga", "race")
@@ -168,7 +167,7 @@ test "a race's week doesn't start before its close or its results" {
 }
 
 test "if the last traveler under way leaves after the close, the week starts then" {
-  now = json.decode<NewRace>(dash).starts_at + 24h * 20
+  now = dash.starts_at + 24h * 20
   var state = State {}, tx = saved_state.fake_tx("ann", now)
   add_race(edit state, "olga", "race")
   _ = state.races.update("race", race => {
@@ -200,9 +199,9 @@ test "a race has at most 200 entries, and a member at most 1,000" {
 
 test "entries are shut once the race's clock has started, even by a fraction of a millisecond" {
   var state = State {}
-  add_race(edit state, "olga", "race", dash.replace("10:00:00Z", "10:00:00.0005Z"))
+  add_race(edit state, "olga", "race", NewRace { ..dash, starts_at: dash.starts_at + 500us })
   (race, setup) = state.race("race")
-  now = json.decode<NewRace>(dash).starts_at
+  now = dash.starts_at
   expect race.clock.minute_at(now) == setup.course.opens
   expect not race.takes_entries(now) and race.takes_entries(now - 1ms)
 }

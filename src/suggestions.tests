@@ -1,33 +1,17 @@
 // Compares the desk with a slow model that follows README.md's words, on small random races.
 import random
-import time { Date, TimeOfDay }
+import time { Date }
 import ./course { RunId }
-import ./day_trips { desk_trip }
 import ./desk { least_purse }
 import ./itinerary { book }
+import ./samples { desk_trip, hop, ring }
 import ./setup { NewRace }
-import ./timetable { City, Service, Weekday }
 import ./traveler { Traveler }
 import ./worlds { Trip, every_trip }
 
-// Both times are in minutes after midnight on the day that it leaves.
-fn daily(name: Str, from: Str, to: Str, departs: Int, arrives: Int, fare: Int) -> Service {
-  Service {
-    name,
-    kind: :train,
-    from,
-    to,
-    departs: TimeOfDay.from_ms_since_midnight(departs * 60_000),
-    arrives: TimeOfDay.from_ms_since_midnight(arrives % 1440 * 60_000),
-    arrival_day: arrives / 1440,
-    days: copy Weekday.all[..],
-    fare,
-  }
-}
-
 // Its runs crowd into the race's last 40 minutes, so that ties and tight changes are common.
 fn random_race(edit rng: random.Rng) -> NewRace {
-  var race = json.decode<NewRace>(desk_trip)
+  var race = copy desk_trip
   names = race.cities.map(city => city.name)
   race.purse = rng.below(30)
   race.route = ["A D", "A C D", "A B A", "A C A C"][rng.below(4)].words().map(name => copy name)
@@ -35,7 +19,7 @@ fn random_race(edit rng: random.Rng) -> NewRace {
   race.services = List.filled_by(40, i => {
     (from, departs) = (rng.below(4), 1400 + rng.below(40))
     to = (from + rng.between(1, 3)) % 4
-    daily("{i}", names[from], names[to], departs, departs + rng.between(1, 6), rng.below(9))
+    hop("{i}", names[from], names[to], departs, departs + rng.between(1, 6), rng.below(9))
   })
 
   race
@@ -126,24 +110,13 @@ test "the model is compared where there's no suggestion, one and several" {
   for size in 0..=3 { expect counts.count(count => count == size) >= 5 }
 }
 
-// A race around a ring of 200 cities that takes this many legs, of a minute and a coin each.
-fn ring(legs: Int) -> NewRace {
-  NewRace {
-    ..json.decode<NewRace>(desk_trip),
-    purse: 1_000,
-    cities: List.filled_by(200, i => City { name: "{i}", zone: "UTC", transfer_minutes: 0 }),
-    route: [0, 150, 300, 450, legs].map(i => "{i % 200}"),
-    services: List.filled_by(legs, i => daily("{i}", "{i % 200}", "{(i + 1) % 200}", i, i + 1, 1)),
-  }
-}
-
 test "a suggestion with over 500 legs is left out, counting those that it begins with" {
   legs = each(500, 501)
   var race = ring(legs)
 
   // A slower way, which saves a leg and two coins.
   race.services.push(
-    daily("Slow", race.services[legs - 2].from, race.services[legs - 1].to, 600, 700, 0)
+    hop("Slow", race.services[legs - 2].from, race.services[legs - 1].to, 600, 700, 0)
   )
   setup = race.set_up("unused").without_delays()
   begin_with = written(setup, List.filled_by(each(0, 498), id => id))
@@ -159,9 +132,8 @@ test "the least purse ignores the limit on legs, and may be far more than any pu
 }
 
 test "there are five suggestions, unless another limit is given" {
-  services = List.filled_by(12, i => daily("{i}", "A", "D", 0, 60 + i, 50 - i))
-  setup =
-    NewRace { ..json.decode<NewRace>(desk_trip), route: ["A", "D"], services }.set_up("unused")
+  services = List.filled_by(12, i => hop("{i}", "A", "D", 0, 60 + i, 50 - i))
+  setup = NewRace { ..desk_trip, route: ["A", "D"], services }.set_up("unused")
 
   expect suggest(setup, json.decode<Wishes>(`{}`)).size == 5
   expect suggest(setup, Wishes { limit: 10 }).size == 10

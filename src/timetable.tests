@@ -1,10 +1,7 @@
 import error
+import ./samples { moment, time_of_day }
 
-fn at(text: Str) -> Minute {
-  minute_of(time.parse("{text}:00Z") else panic("that's a time"))
-}
-
-fn clock_time(text: Str) -> ClockTime { TimeOfDay.parse(text) else panic("that's a time of day") }
+fn at(text: Str) -> Minute { minute_of(moment("{text}:00Z")) }
 
 // One daily ferry, from Here to There.
 fn crossing(from: Str, departs: Str, to: Str, arrives: Str, arrival_day: Int = 0) -> Timetable {
@@ -19,8 +16,8 @@ fn crossing(from: Str, departs: Str, to: Str, arrives: Str, arrival_day: Int = 0
         kind: :ferry,
         from: "Here",
         to: "There",
-        departs: clock_time(departs),
-        arrives: clock_time(arrives),
+        departs: time_of_day(departs),
+        arrives: time_of_day(arrives),
         arrival_day,
         days: copy Weekday.all[..],
         fare: 1,

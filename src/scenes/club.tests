@@ -1,11 +1,10 @@
 // What the scenes in this folder share. A scene runs the real server on a simulated network, disk
 // and clock, and begins on Monday 2027-03-01, just after 09:00 UTC.
-import time
+import json
 import server/scenarios { Reply, TestClient, anonymous, as_user, day, move_clock, wait }
-import ../day_trips { Late, with_late }
 import ../main
-import ../round_trips { round_plan }
-import ../samples { dash }
+import ../samples { Late, dash, just_wait, moment, plan, round_legs, skip_stop, with_late }
+import ../setup { NewRace }
 
 pub const hasty_wins = `{"rank":1,"traveler":"Hasty","agent":"ann","status":"finished","location":"L","stops_visited":1,"skipped":["T"],"spent":20,"race_minutes":960,"total_minutes":2400}`
 
@@ -17,8 +16,6 @@ pub const patient_gives_up = `{"traveler":"Patient","agent":"bo","status":"gave_
 pub type Day = Int where 0 <= it <= 20
 
 pub fn with_server(scenario: fn()) { scenarios.run(main.main, scenario) }
-
-pub fn moment(text: Str) -> Moment { time.parse(text) else panic("that's a time") }
 
 pub fn sign_up(name: Str) -> TestClient {
   as_user(name).with_login(anonymous().post("/join", "name={name}&password={name}+password", :form))
@@ -32,13 +29,17 @@ pub fn log_in(name: Str) -> TestClient {
 
 pub fn leave(name: Str) { expect log_in(name).delete("/me").status() == 204 }
 
+pub fn post_race(organizer: TestClient, race: NewRace) -> Reply {
+  organizer.post("/races", json.encode(race))
+}
+
 // Returns the race's path.
-pub fn organize(organizer: TestClient, race: Str = dash) -> Text {
-  "/races/{organizer.post("/races", race).text_at("id")}"
+pub fn organize(organizer: TestClient, race: NewRace = dash) -> Text {
+  "/races/{post_race(organizer, race).text_at("id")}"
 }
 
 // Runs a day trip with one traveler to its end, and returns the standings and the postcards.
-pub fn run_day_trip(trip: Str, late: Late, entry: Str) -> (Reply, Reply) {
+pub fn run_day_trip(trip: NewRace, late: Late, entry: Str) -> (Reply, Reply) {
   var replies: (Reply, Reply)? = none
   with_server(() => {
     (race, ann) = (organize(sign_up("olga"), with_late(trip, late)), sign_up("ann"))
@@ -53,11 +54,11 @@ pub fn run_day_trip(trip: Str, late: Late, entry: Str) -> (Reply, Reply) {
 // Ann and Bo have entered Olga's round trip. Ann's traveler may skip a stop, and Bo's will wait.
 pub data Rivals { race: Text, olga: TestClient, ann: TestClient, bo: TestClient }
 
-pub fn Rivals.new(trip: Str) -> Rivals {
+pub fn Rivals.new(trip: NewRace) -> Rivals {
   (olga, ann, bo) = (sign_up("olga"), sign_up("ann"), sign_up("bo"))
   race = organize(olga, trip)
-  expect ann.put("{race}/entry", round_plan("Hasty", "skip_stop")).status() == 204
-  expect bo.put("{race}/entry", round_plan("Patient", "wait")).status() == 204
+  expect ann.put("{race}/entry", plan(round_legs, skip_stop, "Hasty")).status() == 204
+  expect bo.put("{race}/entry", plan(round_legs, just_wait, "Patient")).status() == 204
   Rivals { race, olga, ann, bo }
 }
 

@@ -2,9 +2,10 @@
 import json
 import tasks
 import server/scenarios { Reply, anonymous, day, stored_rows, wait }
-import ../day_trips { day_plan, desk_trip }
+import ../delays { Odds }
+import ../samples { day_legs, desk_trip, itinerary, moment, plan, with_finish_in_tokyo }
 import ../setup { NewRace }
-import ./club { moment, organize, sign_up, with_server }
+import ./club { organize, post_race, sign_up, with_server }
 
 with scenarios
 
@@ -14,10 +15,8 @@ const usual_three: List<Text> = [
   "First Later Evening 1440 25",
 ]
 
-// The field that asks to begin with these services of a day trip.
-fn begin_with(services: Str) -> Text {
-  "\"begin_with\":{json.parse(day_plan("", services)).at("itinerary").json()}"
-}
+// The field that asks to begin with these legs.
+fn begin_with(legs: Str) -> Text { "\"begin_with\":{itinerary(legs)}" }
 
 // Writes each suggestion as its legs, its minutes and its fare, as in "Direct Flyer 720 90".
 fn suggested(reply: Reply) -> List<Text> {
@@ -35,7 +34,7 @@ test "a player can see what their own plan comes to" {
   with_server(() => {
     (olga, ann) = (sign_up("olga"), sign_up("ann"))
     race = organize(olga, desk_trip)
-    expect ann.put("{race}/entry", day_plan()).status() == 204
+    expect ann.put("{race}/entry", plan(day_legs)).status() == 204
     preview = ann.get("{race}/entry/preview")
     expect preview.json_at("itinerary") == ann.get("{race}/entry").json_at("itinerary")
     expect preview.int_at("race_minutes") == 840 and preview.int_at("fare") == 60
@@ -49,7 +48,7 @@ test "a player can see what their own plan comes to" {
     ].map(((line, more)) => board.json_at("departures.{line}").replace("}", ",{more}}"))
     expect preview.json_at("legs") == "[{legs.join(",")}]"
 
-    whole = ann.post("{race}/suggestions", "\{{begin_with("First Second Last")}}")
+    whole = ann.post("{race}/suggestions", "\{{begin_with(day_legs)}}")
     expect whole.json_at("suggestions") == "[{preview.body}]"
 
     expect olga.get("{race}/entry/preview").status() == 404
@@ -66,8 +65,8 @@ test "the desk suggests the soonest itinerary, and then ever cheaper ones" {
       "First Second Last 840 60",
       "First Second Evening 1440 45",
     ]
-    not_later = begin_with("First") + `,"avoid":["Later"]`
-    already_chosen = begin_with("First Second") + `,"avoid":["Second"],"spare_minutes":21`
+    not_later = begin_with("First/8") + `,"avoid":["Later"]`
+    already_chosen = begin_with("First/8 Second/8") + `,"avoid":["Second"],"spare_minutes":21`
     cases: List<(Text, List<Text>)> = [
       ("", usual_three),
       (`"begin_with":[],"avoid":[]`, usual_three),
@@ -84,8 +83,8 @@ test "the desk suggests the soonest itinerary, and then ever cheaper ones" {
       (not_later + `,"spare_minutes":1`, []),
       (already_chosen, by_second[1..]),
       (already_chosen + `,"budget":39`, []),
-      (begin_with("First Second Last") + `,"budget":60,"spare_minutes":999`, by_second[1..2]),
-      (begin_with("First Second Last") + `,"budget":59`, []),
+      (begin_with(day_legs) + `,"budget":60,"spare_minutes":999`, by_second[1..2]),
+      (begin_with(day_legs) + `,"budget":59`, []),
     ]
 
     for (fields, expected) in cases {
@@ -97,14 +96,14 @@ test "the desk suggests the soonest itinerary, and then ever cheaper ones" {
 test "the desk refuses bad input, with the field at fault" {
   with_server(() => {
     ann = sign_up("ann")
-    race = organize(ann, desk_trip.replace(`"purse":100`, `"purse":89`))
+    race = organize(ann, NewRace { ..desk_trip, purse: 89 })
     for (fields, field) in [
-      (begin_with("First Flyer"), "begin_with[1]"),
-      (begin_with("Direct Flyer"), "begin_with[1]"),
-      (begin_with("Direct Last Evening"), "begin_with[2]"),
-      (begin_with("Zeppelin"), "begin_with[0].service"),
-      (begin_with("First").replace("03-08", "03-09"), "begin_with[0].date"),
-      (begin_with("First ".repeat(501)), "begin_with"),
+      (begin_with("First/8 Flyer/8"), "begin_with[1]"),
+      (begin_with("Direct/8 Flyer/8"), "begin_with[1]"),
+      (begin_with("Direct/8 Last/8 Evening/8"), "begin_with[2]"),
+      (begin_with("Zeppelin/8"), "begin_with[0].service"),
+      (begin_with("First/9"), "begin_with[0].date"),
+      (begin_with("First/8 ".repeat(501)), "begin_with"),
       (`"avoid":["Later","Zeppelin"]`, "avoid[1]"),
       (`"avoid":` + json.encode(List.filled(1001, "Later")), "avoid"),
       (`"limit":0`, "limit"),
@@ -125,12 +124,7 @@ test "the desk refuses bad input, with the field at fault" {
 
 test "a time zone changes a suggestion's local times, and none of its minutes" {
   with_server(() => {
-    to_tokyo = desk_trip
-      .replace(`"D","zone":"UTC"`, `"D","zone":"Asia/Tokyo"`)
-      .replace(`"09:30","arrives":"10:00"`, `"09:30","arrives":"19:00"`)
-      .replace(`"arrives":"12:00"`, `"arrives":"21:00"`)
-      .replace(`"arrives":"14:00"`, `"arrives":"23:00"`)
-      .replace(`"arrives":"00:00"`, `"arrives":"09:00"`)
+    to_tokyo = with_finish_in_tokyo(desk_trip, "D")
     ann = sign_up("ann")
     reply = ann.post("{organize(ann, to_tokyo)}/suggestions", `{}`)
     expect suggested(reply) == usual_three
@@ -142,11 +136,13 @@ test "a time zone changes a suggestion's local times, and none of its minutes" {
 test "the desk answers the same at any time, whatever the delays, the seed and others' plans" {
   with_server(() => {
     (olga, ann) = (sign_up("olga"), sign_up("ann"))
-    calm =
-      organize(olga, desk_trip.replace(`"max_minutes":601`, `"percent":0`).replace("SEED", "calm"))
-    stormy = organize(olga, desk_trip.replace(`"max_minutes":601`, `"percent":100`))
-    for race in [calm, stormy] { expect ann.put("{race}/entry", day_plan()).status() == 204 }
-    expect olga.put("{stormy}/entry", day_plan("", "Direct Flyer")).status() == 204
+    calm = organize(olga, NewRace { ..desk_trip, delays: Odds { percent: 0 }, seed: "calm" })
+    stormy = organize(olga, NewRace { ..desk_trip, delays: Odds { percent: 100 } })
+    for race in [calm, stormy] {
+      expect ann.put("{race}/entry", plan(day_legs)).status() == 204
+    }
+
+    expect olga.put("{stormy}/entry", plan("Direct/8 Flyer/8")).status() == 204
     (suggestions, preview) = (ann.post("{calm}/suggestions", `{}`), ann.get("{calm}/entry/preview"))
     expect suggested(suggestions) == usual_three and preview.int_at("fare") == 60
 
@@ -164,7 +160,7 @@ test "the desk answers the same at any time, whatever the delays, the seed and o
 test "a suggestion can be entered as it is, and then ends as it said" {
   with_server(() => {
     ann = sign_up("ann")
-    race = organize(ann, desk_trip.replace(`"max_minutes":601`, `"percent":0`))
+    race = organize(ann, NewRace { ..desk_trip, delays: Odds { percent: 0 } })
     (reply, chosen) = (ann.post("{race}/suggestions", `{}`), "suggestions.{each(0..3)}")
     expect stored_rows("entries").is_empty()
     entry = "\{\"traveler\":\"Fogg\",\"itinerary\":{reply.json_at("{chosen}.itinerary")}}"
@@ -199,25 +195,27 @@ test "several members can use the desk at once, even as the race is deleted" {
 test "a race says what the least purse is that could finish it, and whether its own could" {
   with_server(() => {
     (olga, ann) = (sign_up("olga"), sign_up("ann"))
-    usual = json.decode<NewRace>(desk_trip)
-    var dear = copy usual, free = NewRace { ..usual, purse: 0 }
+    var dear = copy desk_trip, free = NewRace { ..desk_trip, purse: 0 }
     for edit service in dear.services { service.fare = 1_000_000_000 }
     for edit service in free.services { service.fare = 0 }
     cases: List<(NewRace, Int?, Bool)> = [
-      (usual, 25, true),
-      (NewRace { ..usual, purse: 25 }, 25, true),
-      (NewRace { ..usual, purse: 24 }, 25, false),
+      (desk_trip, 25, true),
+      (NewRace { ..desk_trip, purse: 25 }, 25, true),
+      (NewRace { ..desk_trip, purse: 24 }, 25, false),
       (dear, 2_000_000_000, false),
       (free, 0, true),
       (
-        NewRace { ..usual, services: usual.services.filter(service => service.from != "C") },
+        NewRace {
+          ..desk_trip,
+          services: desk_trip.services.filter(service => service.from != "C"),
+        },
         none,
         false,
       ),
     ]
 
     for (sent, least_purse, can_finish) in cases {
-      created = olga.post("/races", json.encode(sent))
+      created = post_race(olga, sent)
       expect created.status() == 201
       race = "/races/{created.text_at("id")}"
       for reply in [created, ann.get(race)] {

@@ -1,6 +1,6 @@
 // Entering a race, and changing or withdrawing the entry.
 import server/scenarios { move_clock, wait }
-import ../samples { plan }
+import ../samples { dash_legs, plan }
 import ./club { organize, sign_up, with_server }
 
 with scenarios
@@ -9,15 +9,20 @@ test "a player can change or withdraw an entry until the race starts" {
   with_server(() => {
     (race, ann, bo) = (organize(sign_up("olga")), sign_up("ann"), sign_up("bo"))
     entry = "{race}/entry"
-    final_plan = plan("Aouda", `{"action":"pay_more","max_extra":5}`)
-    expect ann.put(entry, plan("Fogg")).status() == 204
+    final_plan = plan(dash_legs, `{"action":"pay_more","max_extra":5}`, "Aouda")
+    expect ann.put(entry, plan(dash_legs)).status() == 204
       and ann.put(entry, final_plan).status() == 204
     expect bo.get(entry).status() == 404
-    expect bo.put(entry, plan("Fix")).status() == 204 and bo.delete(entry).status() == 204
+    expect bo.put(entry, plan(dash_legs, traveler: "Fix")).status() == 204
+      and bo.delete(entry).status() == 204
     expect bo.get(race).int_at("entries") == 1
 
     wait(1h)
-    for reply in [ann.put(entry, plan("Fogg")), ann.delete(entry), bo.put(entry, plan("Fix"))] {
+    for reply in [
+      ann.put(entry, plan(dash_legs)),
+      ann.delete(entry),
+      bo.put(entry, plan(dash_legs, traveler: "Fix")),
+    ] {
       expect reply.status() == 409 and reply.text_at("error") == "race_started"
     }
 
@@ -28,11 +33,12 @@ test "a player can change or withdraw an entry until the race starts" {
 test "a plan that can't work is refused" {
   with_server(() => {
     (race, ann) = (organize(sign_up("olga")), sign_up("ann"))
-    expect ann.put("{race}/entry", plan("Fogg").replace("Local", "Sleeper")).text_at("field")
+    expect ann.put("{race}/entry", plan("Packet/1 Sleeper/1 Sleeper/1")).text_at("field")
       == "itinerary[1]"
-    expect ann.put("{race}/entry", plan("Fogg", `{"action":"wait","max_extra":5}`)).status() == 400
-    expect ann.put("{race}/entry", plan("Fogg", `{"action":"fly"}`)).status() == 400
-    expect ann.put("/races/unknown/entry", plan("Fogg")).status() == 404
+    expect ann.put("{race}/entry", plan(dash_legs, `{"action":"wait","max_extra":5}`)).status()
+      == 400
+    expect ann.put("{race}/entry", plan(dash_legs, `{"action":"fly"}`)).status() == 400
+    expect ann.put("/races/unknown/entry", plan(dash_legs)).status() == 404
     expect ann.get("{race}/entry").status() == 404
   })
 }
@@ -40,11 +46,11 @@ test "a plan that can't work is refused" {
 test "a race that has started stays shut if the machine's clock is set back" {
   with_server(() => {
     (race, ann) = (organize(sign_up("olga")), sign_up("ann"))
-    _ = ann.put("{race}/entry", plan("Fogg"))
+    _ = ann.put("{race}/entry", plan(dash_legs))
     wait(3h)
     move_clock(-150m)
     expect ann.get("{race}/standings").text_at("phase") == "running"
-    expect ann.put("{race}/entry", plan("Fix")).status() == 409
+    expect ann.put("{race}/entry", plan(dash_legs, traveler: "Fix")).status() == 409
     expect ann.delete("{race}/entry").status() == 409
   })
 }

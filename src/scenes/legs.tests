@@ -1,9 +1,12 @@
 // The `leg` in a line of the standings.
 import json
 import server/scenarios { TestClient, kill, start, wait }
-import ../day_trips { day_plan, day_trip, short_trip, with_late }
+import ../samples {
+  day_legs, day_trip, moment, plan, short_legs, short_trip, with_finish_in_tokyo, with_late,
+  without_service,
+}
 import ../setup { NewRace }
-import ./club { moment, organize, sign_up, with_server }
+import ./club { organize, sign_up, with_server }
 
 with scenarios
 
@@ -18,16 +21,16 @@ const later_late = `{"service":"Later","kind":"train","date":"2027-03-08","from"
 // Ann has entered Olga's race, and Bo hasn't.
 data Club { race: Text, olga: TestClient, ann: TestClient, bo: TestClient }
 
-fn Club.new(trip: Str = short_trip, services: Str = "First Second") -> Club {
+fn Club.new(trip: NewRace = short_trip, legs: Str = short_legs) -> Club {
   (olga, ann, bo) = (sign_up("olga"), sign_up("ann"), sign_up("bo"))
   race = organize(olga, trip)
-  expect ann.put("{race}/entry", day_plan("", services)).status() == 204
+  expect ann.put("{race}/entry", plan(legs)).status() == 204
   Club { race, olga, ann, bo }
 }
 
 // Waits until this time on the race's day, in UTC, and returns Ann's line as the member sees it.
-fn Club.line_at(self, time_of_day: Str, member: TestClient) -> json.Doc {
-  wait(max(moment("2027-03-08T{time_of_day}:01Z") - Clock.now(), 0s))
+fn Club.line_at(self, clock_time: Str, member: TestClient) -> json.Doc {
+  wait(max(moment("2027-03-08T{clock_time}:01Z") - Clock.now(), 0s))
   json.parse(member.get("{@race}/standings").json_at("travelers.0"))
 }
 
@@ -80,7 +83,7 @@ test "only its player sees the run that a traveler is waiting for, unless they'l
 
 test "a run that's to be dropped is the leg until the traveler has replanned" {
   with_server(() => {
-    club = Club(with_late(day_trip, :last_601_at_1011), "First Second Last")
+    club = Club(with_late(day_trip, :last_601_at_1011), day_legs)
     expect club.line_at("11:59", club.ann).at("leg").at("delay_minutes").int() == 601
     expect club.line_at("12:00", club.ann).at("leg").at("service").text() == "Evening"
   })
@@ -90,8 +93,8 @@ test "whatever the delays, each leg is on the board, and is shown to those who m
   seed: Int,
 ) {
   with_server(() => {
-    club = Club(short_trip.replace(`"54"`, "\"{seed}\""))
-    expect club.bo.put("{club.race}/entry", day_plan("", "First Later")).status() == 204
+    club = Club(NewRace { ..short_trip, seed: "{seed}" })
+    expect club.bo.put("{club.race}/entry", plan("First/8 Later/8")).status() == 204
     wait(moment("2027-03-08T07:00:01Z") - Clock.now())
     for _ in 0..21 {
       board = List.filled_by(3, index => club.board_line(index))
@@ -128,12 +131,7 @@ test "a leg outlasts a restart, and is gone at the finish" {
 
 test "a time zone changes a leg's local times, and none of its minutes" {
   with_server(() => {
-    club = Club(
-      short_trip
-        .replace(`"C","zone":"UTC"`, `"C","zone":"Asia/Tokyo"`)
-        .replace(`"arrives":"10:00"`, `"arrives":"19:00"`)
-        .replace(`"arrives":"12:00"`, `"arrives":"21:00"`)
-    )
+    club = Club(with_finish_in_tokyo(short_trip, "C"))
     expect club.line_at("12:00", club.ann).at("leg").json()
       == later_late.replace("12:48:00+00:00", "21:48:00+09:00")
   })
@@ -141,9 +139,7 @@ test "a time zone changes a leg's local times, and none of its minutes" {
 
 test "a traveler who has given up has no leg" {
   with_server(() => {
-    var trip = json.decode<NewRace>(short_trip)
-    trip.services = trip.services.filter(service => service.name != "Later")
-    club = Club(json.encode(trip))
+    club = Club(without_service(short_trip, "Later"))
     line = club.line_at("10:00", club.ann)
     expect line.at("status").text() == "gave_up" and leg_in(line) is none
     expect club.ann.get("{club.race}/postcards").text_at("items.2.sent_at")

@@ -1,11 +1,9 @@
 // How long a race is kept, and who can remove it.
 import tasks
 import server/scenarios { day, kill, start, stored_rows, wait }
-import ../day_trips { day_plan, day_trip }
-import ../round_trips { round_trip }
-import ../samples { plan }
+import ../samples { dash_legs, day_legs, day_trip, moment, plan, round_trip }
 import ./club {
-  Day, Rivals, leave, log_in, moment, organize, set_clock_to_day, sign_up, wait_until, with_server,
+  Day, Rivals, leave, log_in, organize, set_clock_to_day, sign_up, wait_until, with_server,
 }
 
 with scenarios
@@ -26,7 +24,7 @@ fn check_lifetime(events: Events) {
   with_server(() => {
     (olga, ann, _) = (sign_up("olga"), sign_up("ann"), sign_up("bo"))
     race = organize(olga)
-    expect ann.put("{race}/entry", plan("Fogg")).status() == 204
+    expect ann.put("{race}/entry", plan(dash_legs)).status() == 204
 
     var has_olga = true, has_ann = true, is_deleted = false, today = 0, latest = 0, week_ends = 10
     for event in events + [:clock_set_to(10), :clock_set_to(20), :week_passes] {
@@ -76,7 +74,7 @@ test "an organizer can delete a race that's empty, or a week past its close" {
   with_server(() => {
     (olga, ann) = (sign_up("olga"), sign_up("ann"))
     (empty, entered) = (organize(olga), organize(olga))
-    _ = ann.put("{entered}/entry", plan("Fogg"))
+    _ = ann.put("{entered}/entry", plan(dash_legs))
     expect ann.delete(empty).status() == 403 and olga.delete(empty).status() == 204
     wait(day * 10)
     expect olga.delete(entered).status() == 409
@@ -95,7 +93,7 @@ test "when a race is entered and deleted at once, just one of the two succeeds" 
     race = organize(olga)
     statuses = simulate(only: [], () => tasks.map_index(2, i => {
       if i == 0 {
-        ann.put("{race}/entry", plan("Fogg")).status()
+        ann.put("{race}/entry", plan(dash_legs)).status()
       } else {
         olga.delete(race).status()
       }
@@ -109,7 +107,7 @@ test "a race outlasts its organizer's account, and a player who leaves takes onl
   with_server(() => {
     (olga, ann, bo) = (sign_up("olga"), sign_up("ann"), sign_up("bo"))
     (empty, race) = (organize(olga), organize(olga))
-    for player in [ann, bo] { _ = player.put("{race}/entry", plan("Fogg")) }
+    for player in [ann, bo] { _ = player.put("{race}/entry", plan(dash_legs)) }
     wait(3h)
     expect olga.call("DELETE", "/me", `{"password":"olga password"}`).status() == 204
     expect bo.call("DELETE", "/me", `{"password":"bo password"}`).status() == 204
@@ -125,7 +123,7 @@ test "an organizer who was a race's only player takes it with them" {
   with_server(() => {
     olga = sign_up("olga")
     race = organize(olga)
-    expect olga.put("{race}/entry", plan("Fogg")).status() == 204
+    expect olga.put("{race}/entry", plan(dash_legs)).status() == 204
       and olga.delete("/me").status() == 204
     wait(5m)
     expect sign_up("ann").get(race).status() == 404
@@ -136,7 +134,10 @@ test "a race whose organizer has left goes a week after it closes" {
   with_server(() => {
     (olga, ann) = (sign_up("olga"), sign_up("ann"))
     (orphan, kept) = (organize(olga, day_trip), organize(sign_up("bo"), day_trip))
-    for race in [orphan, kept] { expect ann.put("{race}/entry", day_plan()).status() == 204 }
+    for race in [orphan, kept] {
+      expect ann.put("{race}/entry", plan(day_legs)).status() == 204
+    }
+
     expect olga.delete("/me").status() == 204
 
     parts = ["", "/entry", "/postcards", "/standings"]
@@ -218,7 +219,7 @@ test "a race goes if its organizer leaves just as its week ends" {
   with_server(() => {
     (olga, ann) = (sign_up("olga"), sign_up("ann"))
     race = organize(olga)
-    expect ann.put("{race}/entry", plan("Fogg")).status() == 204
+    expect ann.put("{race}/entry", plan(dash_legs)).status() == 204
     wait(day)
     kill()
     wait(day * 10)

@@ -1,7 +1,7 @@
 // What a traveler's postcards say.
 import server/scenarios { day, wait }
-import ../day_trips { day_plan, day_trip, without_later }
-import ../samples { plan }
+import ../samples { dash_legs, day_legs, day_trip, plan, skip_stop, train, without_service }
+import ../setup { NewRace }
 import ./club { organize, run_day_trip, sign_up, with_server }
 
 with scenarios
@@ -9,7 +9,7 @@ with scenarios
 test "a traveler sends postcards as the race goes on" {
   with_server(() => {
     (race, ann) = (organize(sign_up("olga")), sign_up("ann"))
-    _ = ann.put("{race}/entry", plan("Fogg"))
+    _ = ann.put("{race}/entry", plan(dash_legs))
     expect ann.get("{race}/postcards").int_at("items.size") == 0
     wait(149m)
     expect ann.get("{race}/postcards").int_at("items.size") == 1
@@ -35,20 +35,16 @@ test "a traveler sends postcards as the race goes on" {
 test "a postcard says that a missed run was missed" {
   (race, sequel) = each(
     (day_trip, "so I've made new plans. Next is the Later to C, on Monday 8 March at 10:00."),
-    (without_later, "and I can't see a way to finish. I'm staying in B."),
+    (without_service(day_trip, "Later"), "and I can't see a way to finish. I'm staying in B."),
   )
-  (_, cards) = run_day_trip(race, :first_20_at_0830, day_plan())
+  (_, cards) = run_day_trip(race, :first_20_at_0830, plan(day_legs))
   expect cards.text_at("items.2.message") == "Missed the Second to C, {sequel}"
 }
 
 test "a traveler who drops a last side trip says why as they finish" {
-  race = day_trip
-    .replace(`["A","C","D"]`, `["A","D","C"]`)
-    .replace(
-      `"Evening","kind":"train","from":"C","to":"D"`,
-      `"Back","kind":"train","from":"D","to":"C"`,
-    )
-  entry = day_plan(`{"action":"skip_stop"}`, "First Second Last Back")
+  var race = without_service(NewRace { ..day_trip, route: ["A", "D", "C"] }, "Evening")
+  race.services.push(train("Back", "D", "C", "18:00", "20:00"))
+  entry = plan("{day_legs} Back/8", skip_stop)
   (_, cards) = run_day_trip(race, :last_601_at_1011, entry)
   expect cards.text_at("items.3.sent_at") == "2027-03-08T12:00:00+00:00"
   expect cards.text_at("items.3.message")

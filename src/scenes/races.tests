@@ -1,21 +1,30 @@
 // Setting up a race, and looking at it and its departure board.
+import json
 import server/scenarios { anonymous, day, kill, move_clock, start, wait }
 import ../course { Minutes, Money }
 import ../race_time { Speed }
-import ../samples { dash, stormy_dash }
-import ../setup { Days }
-import ./club { moment, organize, sign_up, with_server }
+import ../samples { dash, dash_json, moment, stormy_dash }
+import ../setup { Days, NewRace }
+import ./club { organize, sign_up, with_server }
 
 with scenarios
 
+// The dash, with the JSON at a path such as "cities.0.zone" replaced. It needn't be a valid race.
+fn dash_with(path: Str, value: Str) -> Text {
+  var race = json.decode<json.Tree>(dash_json)
+  race.edit_at(path.split('.').list(), field => { field = json.decode<json.Tree>(value) })
+    else panic("the dash has that field")
+  race.json()
+}
+
 test "a member can set up a race, which others can see after a restart" {
   with_server(() => {
-    expect anonymous().post("/races", dash).status() == 401
-    (race, ann) = (organize(sign_up("olga")), sign_up("ann"))
+    expect anonymous().post("/races", dash_json).status() == 401
+    (id, ann) = (sign_up("olga").post("/races", dash_json).text_at("id"), sign_up("ann"))
     kill()
     start([])
     expect ann.get("/races").text_at("items.0.name") == "Channel Dash"
-    shown = ann.get(race)
+    shown = ann.get("/races/{id}")
     expect shown.text_at("phase") == "open" and shown.int_at("services.size") == 4
     expect shown.json_at("route") == `["Dover","Paris","Rome"]`
     expect ann.get("/races/unknown").status() == 404
@@ -30,11 +39,8 @@ test "a race is saved with the numbers that were sent, and closes by them" (
 ) {
   with_server(() => {
     olga = sign_up("olga")
-    sent = dash
-      .replace(`"skip_penalty_minutes":600`, "\"skip_penalty_minutes\":{penalty}")
-      .replace(`"days":3,"purse":200`, "\"days\":{days},\"speed\":{speed},\"purse\":{purse}")
-    race = organize(olga, sent)
-    (shown, starts_at) = (olga.get(race), moment("2027-03-01T10:00:00Z"))
+    race = organize(olga, NewRace { ..dash, days, speed, purse, skip_penalty_minutes: penalty })
+    (shown, starts_at) = (olga.get(race), dash.starts_at)
     expect shown.int_at("purse") == purse and shown.int_at("skip_penalty_minutes") == penalty
     expect shown.int_at("speed") == speed
     expect moment(shown.text_at("closes_at")) == starts_at + day * days
@@ -52,19 +58,19 @@ test "a race is saved with the numbers that were sent, and closes by them" (
 test "a race that makes no sense is refused, with the field at fault" {
   with_server(() => {
     olga = sign_up("olga")
-    for (right, wrong, field) in [
-      ("2027-03-01T10", "2027-03-01T08", "starts_at"),
-      ("2027-03-01T10", "9999-12-31T10", "starts_at"),
-      ("Europe/London", "Europe/Atlantis", "cities[0].zone"),
-      (`"Paris","Rome"]`, `"Paris","Paris"]`, "route[2]"),
-      (`["Dover"`, `["Deal"`, "route[0]"),
-      (`"12:30"`, `"10:30"`, "services[0].arrives"),
-      (`"12:30"`, `"12:30:20"`, "services[0].arrives"),
-      (`"fare":20`, `"fare":-20`, "services[0].fare"),
-      (":600", ":null", "skip_penalty_minutes"),
-      (":600", ":-1", "skip_penalty_minutes"),
+    for (path, wrong, field) in [
+      ("starts_at", `"2027-03-01T08:00:00Z"`, "starts_at"),
+      ("starts_at", `"9999-12-31T10:00:00Z"`, "starts_at"),
+      ("cities.0.zone", `"Europe/Atlantis"`, "cities[0].zone"),
+      ("route.2", `"Paris"`, "route[2]"),
+      ("route.0", `"Deal"`, "route[0]"),
+      ("services.0.arrives", `"10:30"`, "services[0].arrives"),
+      ("services.0.arrives", `"12:30:20"`, "services[0].arrives"),
+      ("services.0.fare", "-20", "services[0].fare"),
+      ("skip_penalty_minutes", "null", "skip_penalty_minutes"),
+      ("skip_penalty_minutes", "-1", "skip_penalty_minutes"),
     ] {
-      reply = olga.post("/races", dash.replace(right, wrong))
+      reply = olga.post("/races", dash_with(path, wrong))
       expect reply.status() == 400 and reply.text_at("field") == field
     }
   })

@@ -1,13 +1,14 @@
 // What travelers do about a missed connection, or a run that's put off past the close.
 import json
 import server/scenarios { day, move_clock, wait }
-import ../day_trips { Late, day_plan, day_trip, without_evening, without_later }
-import ../round_trips { lenient_round_trip, round_trip, tight_round_trip }
-import ../samples { plan, stormy_dash }
+import ../samples {
+  Late, dash_legs, day_legs, day_trip, lenient_round_trip, plan, round_trip, skip_stop, stormy_dash,
+  tight_round_trip, time_of_day, train, with_service, without_service,
+}
 import ../setup { NewRace }
 import ./club {
-  Rivals, organize, run_day_trip, sign_up, wait_until, with_server, hasty_wins, patient_gives_up,
-  patient_is_second,
+  Rivals, hasty_wins, organize, patient_gives_up, patient_is_second, run_day_trip, sign_up,
+  wait_until, with_server,
 }
 
 with scenarios
@@ -18,14 +19,17 @@ const skip_unless_late = `{"action":"skip_stop","max_late_minutes":0}`
 
 test "three travelers miss the same connection, and each follows their own instructions" {
   with_server(() => {
-    mail = `{"name":"Mail","kind":"train","from":"Calais","to":"Rome","departs":"17:00","arrives":"05:00","arrival_day":1,"days":["mon"],"fare":150}`
-    with_shortcut = stormy_dash
-      .replace(`"fare":60}`, `"fare":60},` + mail)
-      .replace(`"skip_penalty_minutes":600`, `"skip_penalty_minutes":60`)
+    var with_shortcut = NewRace { ..stormy_dash, skip_penalty_minutes: 60 }
+    with_shortcut.services.push(
+      train("Mail", "Calais", "Rome", "17:00", "05:00", fare: 150, arrival_day: 1)
+    )
     race = organize(sign_up("olga"), with_shortcut)
     players = [("ann", "wait"), ("bo", "pay_more"), ("cy", "skip_stop")].map(((name, action)) => {
       player = sign_up(name)
-      _ = player.put("{race}/entry", plan(action, json.object().put("action", action).finish()))
+      _ = player.put(
+        "{race}/entry",
+        plan(dash_legs, json.object().put("action", action).finish(), action),
+      )
       player
     })
 
@@ -52,8 +56,8 @@ test "three travelers miss the same connection, and each follows their own instr
 
 test "a stop is skipped only if that beats keeping it, penalty and all" {
   (penalty, skipped, spent, total) = each((1440, 0, 30, 840), (60, 0, 30, 840), (59, 1, 20, 839))
-  race = day_trip.replace(":1440", ":{penalty}")
-  (results, cards) = run_day_trip(race, :first_20_at_0830, day_plan(`{"action":"skip_stop"}`))
+  race = NewRace { ..day_trip, skip_penalty_minutes: penalty }
+  (results, cards) = run_day_trip(race, :first_20_at_0830, plan(day_legs, skip_stop))
   expect results.int_at("travelers.0.total_minutes") == total
   expect results.int_at("travelers.0.skipped.size") == skipped
   expect results.int_at("travelers.0.spent") == spent
@@ -79,12 +83,10 @@ test "unless a penalty was sent, no finisher who skips a stop beats the time of 
   days: RoundTripDays,
   seed: Int,
 ) {
-  var trip = json.decode<NewRace>(round_trip)
-  trip.days = days
-  trip.seed = "{seed}"
+  var trip = NewRace { ..round_trip, days, seed: "{seed}" }
   trip.delays.percent = 60
   with_server(() => {
-    race = Rivals(json.encode(trip)).race
+    race = Rivals(trip).race
     move_clock(day * (7 + days))
     wait(10s)
     results = json.parse(sign_up("cy").get("{race}/standings").body)
@@ -112,14 +114,15 @@ test "a stop is still skipped for a small penalty, or if no route keeps it" {
 }
 
 test "a skip's penalty doesn't count as lateness" {
-  (results, _) = run_day_trip(without_later, :first_20_at_0830, day_plan(skip_unless_late))
+  race = without_service(day_trip, "Later")
+  (results, _) = run_day_trip(race, :first_20_at_0830, plan(day_legs, skip_unless_late))
   expect results.json_at("travelers.0.skipped") == `["C"]`
   expect results.int_at("travelers.0.total_minutes") == 2220
 }
 
 test "if keeping the stop is better but too late, the instruction fails" {
-  race = day_trip.replace(`"arrives":"11:00"`, `"arrives":"12:00"`)
-  (results, cards) = run_day_trip(race, :first_20_at_0830, day_plan(skip_unless_late))
+  race = with_service(day_trip, "Later", later => { later.arrives = time_of_day("12:00") })
+  (results, cards) = run_day_trip(race, :first_20_at_0830, plan(day_legs, skip_unless_late))
   expect results.int_at("travelers.0.total_minutes") == 1200
   expect cards.text_at("items.2.instruction") == "wait"
   expect cards.text_at("items.2.next_departure.service") == "Later"
@@ -128,7 +131,7 @@ test "if keeping the stop is better but too late, the instruction fails" {
 
 test "a run that's put off past the close is dropped as the transfer ends, or when it was to leave" {
   (late, dropped_at) = each((Late.last_601_at_1010, "10:10"), (Late.last_601_at_1011, "12:00"))
-  (results, cards) = run_day_trip(day_trip, late, day_plan())
+  (results, cards) = run_day_trip(day_trip, late, plan(day_legs))
   expect results.text_at("travelers.0.status") == "finished"
   expect results.int_at("travelers.0.total_minutes") == 1200
   expect results.int_at("travelers.0.spent") == 30
@@ -139,7 +142,8 @@ test "a run that's put off past the close is dropped as the transfer ends, or wh
 }
 
 test "a traveler who drops a run gives up if nothing else can finish" {
-  (results, cards) = run_day_trip(without_evening, :last_601_at_1010, day_plan())
+  race = without_service(day_trip, "Evening")
+  (results, cards) = run_day_trip(race, :last_601_at_1010, plan(day_legs))
   expect results.text_at("travelers.0.status") == "gave_up"
   expect results.int_at("travelers.0.spent") == 20
   expect cards.text_at("items.3.sent_at") == "2027-03-08T10:10:00+00:00"
@@ -148,12 +152,12 @@ test "a traveler who drops a run gives up if nothing else can finish" {
 }
 
 test "a late run is waited for if it arrives in the closing minute" {
-  (results, _) = run_day_trip(day_trip, :last_600_at_1010, day_plan())
+  (results, _) = run_day_trip(day_trip, :last_600_at_1010, plan(day_legs))
   expect results.int_at("travelers.0.total_minutes") == 1440
 }
 
 test "a run isn't dropped by a traveler who's already aboard" {
-  (results, _) = run_day_trip(day_trip, :last_601_at_1201, day_plan())
+  (results, _) = run_day_trip(day_trip, :last_601_at_1201, plan(day_legs))
   expect results.text_at("travelers.0.status") == "out_of_time" and not results.contains(`"leg"`)
   expect results.int_at("travelers.0.spent") == 30
 }

@@ -3,11 +3,15 @@ import tasks
 import server/scenarios {
   becomes_true, day, kill, move_clock, set_disk_fault, start, stored_rows, wait,
 }
-import ../round_trips { lenient_round_trip, tight_round_trip }
-import ../samples { dash, plan, stormy_dash }
+import ../delays { Odds }
+import ../samples {
+  dash, dash_legs, lenient_round_trip, moment, next_weeks_dash_legs, pay_more, plan, stormy_dash,
+  tight_round_trip,
+}
+import ../setup { NewRace }
 import ./club {
-  Day, Rivals, leave, log_in, moment, organize, set_clock_to_day, sign_up, wait_until, with_server,
-  hasty_wins, patient_gives_up, patient_is_second,
+  Day, Rivals, hasty_wins, leave, log_in, organize, patient_gives_up, patient_is_second,
+  set_clock_to_day, sign_up, wait_until, with_server,
 }
 
 with scenarios
@@ -25,7 +29,7 @@ fn check_results_stand(happenings: [Happening]) {
   with_server(() => {
     race = organize(sign_up("olga"), stormy_dash)
     for player in Player.all {
-      entry = plan(player.name, if player is :cy { `{"action":"pay_more"}` } else { "" })
+      entry = plan(dash_legs, if player is :cy { pay_more } else { "" }, player.name)
       expect sign_up(player.name).put("{race}/entry", entry).status() == 204
     }
 
@@ -67,13 +71,12 @@ test "a race ends even if nobody finishes it, and whatever other races are doing
     // A day leaves no time for a missed connection, or for runs that are weeks late.
     (doomed, ending) = each(
       (stormy_dash, "gave_up"),
-      (dash.replace(`"percent":0`, `"percent":100,"max_minutes":1000000`), "out_of_time"),
+      (NewRace { ..dash, delays: Odds { percent: 100, max_minutes: 1_000_000 } }, "out_of_time"),
     )
-    race =
-      organize(olga, doomed.replace(`"days":3`, `"days":1`).replace(`"purse":200`, `"purse":95`))
-    other = organize(olga, dash.replace(`"days":3`, `"days":14`))
-    expect ann.put("{race}/entry", plan("Fogg")).status() == 204
-    expect ann.put("{other}/entry", plan("Fogg").replace("03-01", "03-08")).status() == 204
+    race = organize(olga, NewRace { ..doomed, days: 1, purse: 95 })
+    other = organize(olga, NewRace { ..dash, days: 14 })
+    expect ann.put("{race}/entry", plan(dash_legs)).status() == 204
+    expect ann.put("{other}/entry", plan(next_weeks_dash_legs)).status() == 204
 
     wait(day + 2h)
     results = ann.get("{race}/standings")
@@ -152,7 +155,7 @@ test "a player who leaves just as the race ends is in all of its results or in n
     olga = sign_up("olga")
     race = organize(olga)
     for name in ["ann", "bo"] {
-      expect sign_up(name).put("{race}/entry", plan(name)).status() == 204
+      expect sign_up(name).put("{race}/entry", plan(dash_legs, traveler: name)).status() == 204
     }
 
     ends = moment("2027-03-04T10:01:00Z")

@@ -1,17 +1,16 @@
 // RACE_ROOM, which limits the size of all the stored races together.
-import json
 import tasks
 import server/scenarios { TestClient, anonymous, day, run_command, start, stored_rows, wait }
 import ../main
-import ../samples { dash, plan }
+import ../samples { dash, dash_legs, plan }
 import ../setup { NewRace }
-import ./club { organize, sign_up, with_server }
+import ./club { organize, post_race, sign_up, with_server }
 
 with scenarios
 
 const no_room = "The server has no room for this race."
 
-fn dash_of(days: Int) -> Text { dash.replace(`"days":3`, "\"days\":{days}") }
+fn dash_of(days: Int) -> NewRace { NewRace { ..dash, days } }
 
 type SmallRoom = Int where 1 <= it <= 40
 type FewServices = Int where 0 <= it <= 4
@@ -25,14 +24,18 @@ test "a race is refused if there's no room, and those that are stored go on" {
     start(["RACE_ROOM=100"])
     (olga, ann) = (sign_up("olga"), sign_up("ann"))
     long = organize(olga, dash_of(days: 15))
-    refused = ann.post("/races", dash_of(days: 11))
+    refused = post_race(ann, dash_of(days: 11))
     expect refused.status() == 409 and refused.text_at("message") == no_room
     short = organize(ann, dash_of(days: 10))
-    expect ann.post("/races", dash.replace("01T10", "01T08")).text_at("field") == "starts_at"
+    expect post_race(ann, NewRace { ..dash, starts_at: dash.starts_at - 2h }).text_at("field")
+      == "starts_at"
 
     start(["RACE_ROOM=10"])
-    expect ann.post("/races", dash_of(days: 1)).text_at("message") == no_room
-    for race in [long, short] { expect ann.put("{race}/entry", plan("Fogg")).status() == 204 }
+    expect post_race(ann, dash_of(days: 1)).text_at("message") == no_room
+    for race in [long, short] {
+      expect ann.put("{race}/entry", plan(dash_legs)).status() == 204
+    }
+
     wait(day * 11)
     expect ann.get("{short}/standings").int_at("travelers.0.rank") == 1
     expect ann.get(short).text_at("phase") == "over" and ann.delete(short).status() == 204
@@ -60,7 +63,7 @@ test "a member with too many races is told so, even if there's also no room" {
   scenarios.run(main.main, settings: ["RACE_ROOM=80"], () => {
     olga = sign_up("olga")
     for _ in 0..20 { _ = organize(olga, dash_of(days: 1)) }
-    expect olga.post("/races", dash).text_at("message") == "You have too many races."
+    expect post_race(olga, dash).text_at("message") == "You have too many races."
   })
 }
 
@@ -77,10 +80,10 @@ test "races are accepted just when they fit, whoever sends them and however many
       match step {
         :send_at_once(batch) => {
           replies = tasks.map_index(batch.size, i => {
-            var race = json.decode<NewRace>(dash_of(days: batch[i].1))
+            var race = dash_of(days: batch[i].1)
             race.starts_at = Clock.now() + 1h
             race.services = race.services[..batch[i].0]
-            members[i].post("/races", json.encode(race))
+            post_race(members[i], race)
           })
 
           sizes = batch.map(((services, days)) => services * days)

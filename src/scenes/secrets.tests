@@ -1,14 +1,17 @@
 // Each test runs in two worlds that differ in a secret, and expects outsiders to see the same.
 import server/scenarios { Reply, TestClient, anonymous, wait }
 import server/two_worlds
-import ../samples { plan, stormy_dash, twin_dashes }
-import ./club { organize, sign_up, with_server }
+import ../samples { dash_legs, just_wait, pay_more, plan, stormy_dash, twin_dashes }
+import ../setup { NewRace }
+import ./club { organize, post_race, sign_up, with_server }
 
 with scenarios
 
-fn organize_and_enter(organizer: TestClient, race: Str, if_missed: Str) -> Reply {
-  created = organizer.post("/races", race)
-  _ = organizer.put("/races/{created.text_at("id")}/entry", plan("Fix", if_missed))
+const by_arrow = "Packet/1 Arrow/1 Sleeper/1"
+
+fn organize_and_enter(organizer: TestClient, race: NewRace, if_missed: Str) -> Reply {
+  created = post_race(organizer, race)
+  _ = organizer.put("/races/{created.text_at("id")}/entry", plan(dash_legs, if_missed, "Fix"))
   created
 }
 
@@ -17,15 +20,12 @@ test "before the start, nobody else can tell what Ann's plan is" {
   two_worlds.run(with_server, worlds => {
     (olga, ann, bo) = (sign_up("olga"), sign_up("ann"), sign_up("bo"))
     race = organize(olga)
-    _ = bo.put("{race}/entry", plan("Fix"))
+    _ = bo.put("{race}/entry", plan(dash_legs, traveler: "Fix"))
     _ = worlds.secretly_either(
       owner: ann,
       outsiders: [olga, bo, anonymous()],
-      () => ann.put("{race}/entry", plan("Fogg")),
-      () => ann.put(
-        "{race}/entry",
-        plan("Fogg", `{"action":"pay_more"}`).replace("Local", "Arrow"),
-      ),
+      () => ann.put("{race}/entry", plan(dash_legs)),
+      () => ann.put("{race}/entry", plan(by_arrow, pay_more)),
     )
   })
 }
@@ -37,15 +37,12 @@ test "during the race, nobody else can tell what Ann means to do next" {
   two_worlds.run(with_server, worlds => {
     (olga, ann, bo) = (sign_up("olga"), sign_up("ann"), sign_up("bo"))
     race = organize(olga, stormy_dash)
-    _ = bo.put("{race}/entry", plan("Fix"))
+    _ = bo.put("{race}/entry", plan(dash_legs, traveler: "Fix"))
     _ = worlds.secretly_either(
       owner: ann,
       outsiders: [olga, bo, anonymous()],
-      () => ann.put("{race}/entry", plan("Fogg", `{"action":"wait"}`)),
-      () => ann.put(
-        "{race}/entry",
-        plan("Fogg", `{"action":"pay_more"}`).replace("Local", "Arrow"),
-      ),
+      () => ann.put("{race}/entry", plan(dash_legs, just_wait)),
+      () => ann.put("{race}/entry", plan(by_arrow, pay_more)),
     )
 
     wait(1h)
@@ -70,11 +67,11 @@ test "nobody can tell two seeds apart until a delay that differs is announced" {
       owner: olga,
       outsiders: [ann],
       () => organize_and_enter(olga, twin_dashes[0], ""),
-      () => organize_and_enter(olga, twin_dashes[1], `{"action":"wait"}`),
+      () => organize_and_enter(olga, twin_dashes[1], just_wait),
     )
 
     race = "/races/{created.text_at("id")}"
-    expect ann.put("{race}/entry", plan("Fogg", `{"action":"pay_more"}`)).status() == 204
+    expect ann.put("{race}/entry", plan(dash_legs, pay_more)).status() == 204
     for _ in 0..9 {
       wait(30m)
       for part in ["", "/departures?date=2027-03-01", "/postcards", "/standings"] {
