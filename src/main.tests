@@ -3,7 +3,7 @@ import server/access_test { Customer }
 import server/request_search
 import server/scenarios { day, wait }
 import ./samples { next_weeks_dash_legs, plan, stormy_dash }
-import ./scenes/club { organize, sign_up, with_server }
+import ./scenes/club { enter, organize, sign_up, with_server }
 import ./setup { NewRace }
 
 // A member with an entry in one race that's running, and in one that's still open. The races use
@@ -14,7 +14,7 @@ fn set_up_customer(name: Str) -> Customer {
     race = NewRace { ..stormy_dash, starts_at: Clock.now() + lead, days: 14 }
     next_week = plan(next_weeks_dash_legs, traveler: "{name}'s traveler")
     path = organize(member, race)
-    expect member.put("{path}/entry", next_week).status() == 204
+    enter(member, path, next_week)
     expect member.get("{path}/departures?date=2027-03-08&city=Dover").status() == 200
     wishes = `{"begin_with":[{"service":"Packet","date":"2027-03-08"}],"budget":150,"spare_minutes":0,"avoid":["Arrow"],"limit":3}`
     expect member.post("{path}/suggestions", wishes).int_at("suggestions.size") == 1

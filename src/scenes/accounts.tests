@@ -1,14 +1,16 @@
 // Joining, logging in and out, and leaving.
 import server/scenarios { day, wait }
-import ./club { sign_up, with_server }
+import ./club { leave, sign_up, with_server }
 
 with scenarios
 
-test "an old session needs the password to delete the account" {
+test "deleting an account needs the password from ten minutes after logging in" {
   with_server(() => {
-    ann = sign_up("ann")
-    wait(day)
+    (ann, bo) = (sign_up("ann"), sign_up("bo"))
+    wait(590s)
+    expect bo.delete("/me").status() == 204
+    wait(each(20s, day))
     expect ann.delete("/me").status() == 403
-    expect ann.call("DELETE", "/me", `{"password":"ann password"}`).status() == 204
+    leave(ann)
   })
 }

@@ -5,7 +5,7 @@ import server/scenarios { Reply, anonymous, day, stored_rows, wait }
 import ../delays { Odds }
 import ../samples { day_legs, desk_trip, itinerary, moment, plan, with_finish_in_tokyo }
 import ../setup { NewRace }
-import ./club { organize, post_race, sign_up, with_server }
+import ./club { Club, enter, organize, post_race, sign_up, wait_until, with_server }
 
 with scenarios
 
@@ -32,9 +32,8 @@ fn suggested(reply: Reply) -> List<Text> {
 
 test "a player can see what their own plan comes to" {
   with_server(() => {
-    (olga, ann) = (sign_up("olga"), sign_up("ann"))
-    race = organize(olga, desk_trip)
-    expect ann.put("{race}/entry", plan(day_legs)).status() == 204
+    Club { race, olga, ann, .. } = Club(desk_trip)
+    enter(ann, race, plan(day_legs))
     preview = ann.get("{race}/entry/preview")
     expect preview.json_at("itinerary") == ann.get("{race}/entry").json_at("itinerary")
     expect preview.int_at("race_minutes") == 840 and preview.int_at("fare") == 60
@@ -59,7 +58,7 @@ test "a player can see what their own plan comes to" {
 
 test "the desk suggests the soonest itinerary, and then ever cheaper ones" {
   with_server(() => {
-    (race, ann) = (organize(sign_up("olga"), desk_trip), sign_up("ann"))
+    Club { race, ann, .. } = Club(desk_trip)
     by_second: List<Text> = [
       "First Second Flyer 720 90",
       "First Second Last 840 60",
@@ -138,16 +137,14 @@ test "the desk answers the same at any time, whatever the delays, the seed and o
     (olga, ann) = (sign_up("olga"), sign_up("ann"))
     calm = organize(olga, NewRace { ..desk_trip, delays: Odds { percent: 0 }, seed: "calm" })
     stormy = organize(olga, NewRace { ..desk_trip, delays: Odds { percent: 100 } })
-    for race in [calm, stormy] {
-      expect ann.put("{race}/entry", plan(day_legs)).status() == 204
-    }
+    for race in [calm, stormy] { enter(ann, race, plan(day_legs)) }
 
-    expect olga.put("{stormy}/entry", plan("Direct/8 Flyer/8")).status() == 204
+    enter(olga, stormy, plan("Direct/8 Flyer/8"))
     (suggestions, preview) = (ann.post("{calm}/suggestions", `{}`), ann.get("{calm}/entry/preview"))
     expect suggested(suggestions) == usual_three and preview.int_at("fare") == 60
 
     for at in ["2027-03-07T23:59:00Z", "2027-03-08T12:00:00Z", "2027-03-10T00:00:00Z"] {
-      wait(moment(at) - Clock.now())
+      wait_until(moment(at))
       expect ann.post("{stormy}/suggestions", `{}`).body == suggestions.body
       expect ann.get("{stormy}/entry/preview").body == preview.body
       expect ann.get(stormy).int_at("least_purse") == 25
@@ -164,7 +161,7 @@ test "a suggestion can be entered as it is, and then ends as it said" {
     (reply, chosen) = (ann.post("{race}/suggestions", `{}`), "suggestions.{each(0..3)}")
     expect stored_rows("entries").is_empty()
     entry = "\{\"traveler\":\"Fogg\",\"itinerary\":{reply.json_at("{chosen}.itinerary")}}"
-    expect ann.put("{race}/entry", entry).status() == 204
+    enter(ann, race, entry)
 
     wait(day * 8)
     results = ann.get("{race}/standings")

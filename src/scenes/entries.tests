@@ -1,20 +1,20 @@
 // Entering a race, and changing or withdrawing the entry.
 import server/scenarios { move_clock, wait }
-import ../samples { dash_legs, plan }
-import ./club { organize, sign_up, with_server }
+import ../samples { dash, dash_legs, plan }
+import ./club { Club, enter, with_server }
 
 with scenarios
 
 test "a player can change or withdraw an entry until the race starts" {
   with_server(() => {
-    (race, ann, bo) = (organize(sign_up("olga")), sign_up("ann"), sign_up("bo"))
+    Club { race, ann, bo, .. } = Club(dash)
     entry = "{race}/entry"
     final_plan = plan(dash_legs, `{"action":"pay_more","max_extra":5}`, "Aouda")
-    expect ann.put(entry, plan(dash_legs)).status() == 204
-      and ann.put(entry, final_plan).status() == 204
+    enter(ann, race, plan(dash_legs))
+    enter(ann, race, final_plan)
     expect bo.get(entry).status() == 404
-    expect bo.put(entry, plan(dash_legs, traveler: "Fix")).status() == 204
-      and bo.delete(entry).status() == 204
+    enter(bo, race, plan(dash_legs, traveler: "Fix"))
+    expect bo.delete(entry).status() == 204
     expect bo.get(race).int_at("entries") == 1
 
     wait(1h)
@@ -32,7 +32,7 @@ test "a player can change or withdraw an entry until the race starts" {
 
 test "a plan that can't work is refused" {
   with_server(() => {
-    (race, ann) = (organize(sign_up("olga")), sign_up("ann"))
+    Club { race, ann, .. } = Club(dash)
     expect ann.put("{race}/entry", plan("Packet/1 Sleeper/1 Sleeper/1")).text_at("field")
       == "itinerary[1]"
     expect ann.put("{race}/entry", plan(dash_legs, `{"action":"wait","max_extra":5}`)).status()
@@ -45,8 +45,8 @@ test "a plan that can't work is refused" {
 
 test "a race that has started stays shut if the machine's clock is set back" {
   with_server(() => {
-    (race, ann) = (organize(sign_up("olga")), sign_up("ann"))
-    _ = ann.put("{race}/entry", plan(dash_legs))
+    Club { race, ann, .. } = Club(dash)
+    enter(ann, race, plan(dash_legs))
     wait(3h)
     move_clock(-150m)
     expect ann.get("{race}/standings").text_at("phase") == "running"

@@ -1,12 +1,13 @@
 // The `leg` in a line of the standings.
 import json
+import time
 import server/scenarios { TestClient, kill, start, wait }
 import ../samples {
   day_legs, day_trip, moment, plan, short_legs, short_trip, with_finish_in_tokyo, with_late,
   without_service,
 }
 import ../setup { NewRace }
-import ./club { organize, sign_up, with_server }
+import ./club { Club, enter, wait_until, with_server }
 
 with scenarios
 
@@ -18,31 +19,33 @@ const later_on_time = `{"service":"Later","kind":"train","date":"2027-03-08","fr
 
 const later_late = `{"service":"Later","kind":"train","date":"2027-03-08","from":"B","to":"C","departs":"2027-03-08T11:48:00+00:00","arrives":"2027-03-08T12:48:00+00:00","minutes":60,"delay_minutes":48,"fare":10}`
 
-// Ann has entered Olga's race, and Bo hasn't.
-data Club { race: Text, olga: TestClient, ann: TestClient, bo: TestClient }
-
-fn Club.new(trip: NewRace = short_trip, legs: Str = short_legs) -> Club {
-  (olga, ann, bo) = (sign_up("olga"), sign_up("ann"), sign_up("bo"))
-  race = organize(olga, trip)
-  expect ann.put("{race}/entry", plan(legs)).status() == 204
-  Club { race, olga, ann, bo }
+// Ann has entered this race, and Bo hasn't.
+fn with_ann_in(trip: NewRace = short_trip, legs: Str = short_legs) -> Club {
+  club = Club(trip)
+  enter(club.ann, club.race, plan(legs))
+  club
 }
 
-// Waits until this time on the race's day, in UTC, and returns Ann's line as the member sees it.
+// Waits until a second after this time on the race's first day, in UTC.
+fn Club.wait_until_after(self, clock_time: Str) {
+  wait_until(moment("{time.date(@starts_at)}T{clock_time}:01Z"))
+}
+
+// Returns Ann's line as the member sees it at that time.
 fn Club.line_at(self, clock_time: Str, member: TestClient) -> json.Doc {
-  wait(max(moment("2027-03-08T{clock_time}:01Z") - Clock.now(), 0s))
+  @wait_until_after(clock_time)
   json.parse(member.get("{@race}/standings").json_at("travelers.0"))
 }
 
 fn leg_in(line: json.Doc) -> Text? { line.root().get("leg").map(leg => leg.json()) }
 
 fn Club.board_line(self, index: Int) -> Text {
-  @bo.get("{@race}/departures?date=2027-03-08").json_at("departures.{index}")
+  @bo.get("{@race}/departures?date={time.date(@starts_at)}").json_at("departures.{index}")
 }
 
 test "any member sees the run that a traveler is aboard, as the board has it" {
   with_server(() => {
-    club = Club()
+    club = with_ann_in()
     for (at, leg) in [
       ("08:30", first_on_time),
       ("08:41", first_on_time),
@@ -58,7 +61,7 @@ test "any member sees the run that a traveler is aboard, as the board has it" {
 
 test "only its player sees the run that a traveler is waiting for, unless they'll miss it" {
   with_server(() => {
-    club = Club()
+    club = with_ann_in()
     cases: List<(Text, Text, Text?)> = [
       ("07:00", "A", first_on_time),
       ("09:45", "B", none),
@@ -83,7 +86,7 @@ test "only its player sees the run that a traveler is waiting for, unless they'l
 
 test "a run that's to be dropped is the leg until the traveler has replanned" {
   with_server(() => {
-    club = Club(with_late(day_trip, :last_601_at_1011), day_legs)
+    club = with_ann_in(with_late(day_trip, :last_601_at_1011), day_legs)
     expect club.line_at("11:59", club.ann).at("leg").at("delay_minutes").int() == 601
     expect club.line_at("12:00", club.ann).at("leg").at("service").text() == "Evening"
   })
@@ -93,9 +96,9 @@ test "whatever the delays, each leg is on the board, and is shown to those who m
   seed: Int,
 ) {
   with_server(() => {
-    club = Club(NewRace { ..short_trip, seed: "{seed}" })
-    expect club.bo.put("{club.race}/entry", plan("First/8 Later/8")).status() == 204
-    wait(moment("2027-03-08T07:00:01Z") - Clock.now())
+    club = with_ann_in(NewRace { ..short_trip, seed: "{seed}" })
+    enter(club.bo, club.race, plan("First/8 Later/8"))
+    club.wait_until_after("07:00")
     for _ in 0..21 {
       board = List.filled_by(3, index => club.board_line(index))
       for (name, member) in [("ann", club.ann), ("bo", club.bo)] {
@@ -118,7 +121,7 @@ test "whatever the delays, each leg is on the board, and is shown to those who m
 
 test "a leg outlasts a restart, and is gone at the finish" {
   with_server(() => {
-    club = Club()
+    club = with_ann_in()
     line = club.line_at("12:00", club.olga)
     expect line.at("status").text() == "aboard" and line.at("leg").json() == later_late
     kill()
@@ -131,7 +134,7 @@ test "a leg outlasts a restart, and is gone at the finish" {
 
 test "a time zone changes a leg's local times, and none of its minutes" {
   with_server(() => {
-    club = Club(with_finish_in_tokyo(short_trip, "C"))
+    club = with_ann_in(with_finish_in_tokyo(short_trip, "C"))
     expect club.line_at("12:00", club.ann).at("leg").json()
       == later_late.replace("12:48:00+00:00", "21:48:00+09:00")
   })
@@ -139,7 +142,7 @@ test "a time zone changes a leg's local times, and none of its minutes" {
 
 test "a traveler who has given up has no leg" {
   with_server(() => {
-    club = Club(without_service(short_trip, "Later"))
+    club = with_ann_in(without_service(short_trip, "Later"))
     line = club.line_at("10:00", club.ann)
     expect line.at("status").text() == "gave_up" and leg_in(line) is none
     expect club.ann.get("{club.race}/postcards").text_at("items.2.sent_at")

@@ -1,9 +1,9 @@
 // How long a race is kept, and who can remove it.
 import tasks
 import server/scenarios { day, kill, start, stored_rows, wait }
-import ../samples { dash_legs, day_legs, day_trip, moment, plan, round_trip }
+import ../samples { dash, dash_legs, day_legs, day_trip, plan, round_trip }
 import ./club {
-  Day, Rivals, leave, log_in, organize, set_clock_to_day, sign_up, wait_until, with_server,
+  Club, Day, enter, leave, log_in, organize, rivals, set_clock, sign_up, wait_until, with_server,
 }
 
 with scenarios
@@ -22,20 +22,19 @@ type Events = List<Event> where it.size <= 6
 // Ann needs it for a week from its close, or from when the server could first show her result.
 fn check_lifetime(events: Events) {
   with_server(() => {
-    (olga, ann, _) = (sign_up("olga"), sign_up("ann"), sign_up("bo"))
-    race = organize(olga)
-    expect ann.put("{race}/entry", plan(dash_legs)).status() == 204
+    Club { race, ann, .. } = Club(dash)
+    enter(ann, race, plan(dash_legs))
 
     var has_olga = true, has_ann = true, is_deleted = false, today = 0, latest = 0, week_ends = 10
     for event in events + [:clock_set_to(10), :clock_set_to(20), :week_passes] {
       match event {
         :olga_leaves => if has_olga {
-          leave("olga")
+          leave(log_in("olga"))
           _ = sign_up("olga")  // Someone else takes her name.
           has_olga = false
         }
         :ann_leaves => if has_ann {
-          leave("ann")
+          leave(log_in("ann"))
           has_ann = false
         }
         :olga_deletes => if has_olga and not is_deleted {
@@ -44,13 +43,13 @@ fn check_lifetime(events: Events) {
         }
         :clock_set_to(number) | :outage_until(number) => {
           if event is :outage_until(_) { kill() }
-          set_clock_to_day(number)
+          set_clock(dash.starts_at + day * number)
           if event is :outage_until(_) { start([]) }
           today = number
         }
         :week_passes => {
           today += 7
-          set_clock_to_day(today)
+          set_clock(dash.starts_at + day * today)
         }
       }
 
@@ -74,7 +73,7 @@ test "an organizer can delete a race that's empty, or a week past its close" {
   with_server(() => {
     (olga, ann) = (sign_up("olga"), sign_up("ann"))
     (empty, entered) = (organize(olga), organize(olga))
-    _ = ann.put("{entered}/entry", plan(dash_legs))
+    enter(ann, entered, plan(dash_legs))
     expect ann.delete(empty).status() == 403 and olga.delete(empty).status() == 204
     wait(day * 10)
     expect olga.delete(entered).status() == 409
@@ -89,8 +88,7 @@ test "an organizer can delete a race that's empty, or a week past its close" {
 
 test "when a race is entered and deleted at once, just one of the two succeeds" {
   with_server(() => {
-    (olga, ann) = (sign_up("olga"), sign_up("ann"))
-    race = organize(olga)
+    Club { race, olga, ann, .. } = Club(dash)
     statuses = simulate(only: [], () => tasks.map_index(2, i => {
       if i == 0 {
         ann.put("{race}/entry", plan(dash_legs)).status()
@@ -107,10 +105,10 @@ test "a race outlasts its organizer's account, and a player who leaves takes onl
   with_server(() => {
     (olga, ann, bo) = (sign_up("olga"), sign_up("ann"), sign_up("bo"))
     (empty, race) = (organize(olga), organize(olga))
-    for player in [ann, bo] { _ = player.put("{race}/entry", plan(dash_legs)) }
+    for player in [ann, bo] { enter(player, race, plan(dash_legs)) }
     wait(3h)
-    expect olga.call("DELETE", "/me", `{"password":"olga password"}`).status() == 204
-    expect bo.call("DELETE", "/me", `{"password":"bo password"}`).status() == 204
+    leave(olga)
+    leave(bo)
     wait(day)
     expect ann.get(empty).status() == 404 and ann.get(race).int_at("entries") == 1
     results = ann.get("{race}/standings")
@@ -123,8 +121,8 @@ test "an organizer who was a race's only player takes it with them" {
   with_server(() => {
     olga = sign_up("olga")
     race = organize(olga)
-    expect olga.put("{race}/entry", plan(dash_legs)).status() == 204
-      and olga.delete("/me").status() == 204
+    enter(olga, race, plan(dash_legs))
+    leave(olga)
     wait(5m)
     expect sign_up("ann").get(race).status() == 404
   })
@@ -134,14 +132,12 @@ test "a race whose organizer has left goes a week after it closes" {
   with_server(() => {
     (olga, ann) = (sign_up("olga"), sign_up("ann"))
     (orphan, kept) = (organize(olga, day_trip), organize(sign_up("bo"), day_trip))
-    for race in [orphan, kept] {
-      expect ann.put("{race}/entry", plan(day_legs)).status() == 204
-    }
+    for race in [orphan, kept] { enter(ann, race, plan(day_legs)) }
 
-    expect olga.delete("/me").status() == 204
+    leave(olga)
 
     parts = ["", "/entry", "/postcards", "/standings"]
-    wait(moment("2027-03-15T23:59:00Z") - Clock.now())
+    wait_until(day_trip.starts_at + day * 8 - 1m)
     for part in parts { expect ann.get(orphan + part).status() == 200 }
 
     is_down = each(false, true)
@@ -161,19 +157,19 @@ test "a race whose organizer has left goes a week after it closes" {
 test "a race's week counts from its last result, if an outage put that off" {
   has_organizer = each(false, true)
   with_server(() => {
-    race = Rivals(round_trip).race
-    wait_until(1h)
-    if not has_organizer { leave("olga") }
-    wait_until(day * 2)
+    Club { race, starts_at, .. } = rivals(round_trip)
+    wait_until(starts_at + 1h)
+    if not has_organizer { leave(log_in("olga")) }
+    wait_until(starts_at + day * 2)
     kill()
-    wait_until(day * 23)
+    wait_until(starts_at + day * 23)
     start([])
     wait(10s)
     expect log_in("ann").get(race).text_at("phase") == "over"
 
     // Once begun, the week runs on while the server is down.
     kill()
-    wait_until(day * 30 - 1m)
+    wait_until(starts_at + day * 30 - 1m)
     start([])
     (ann, parts) = (log_in("ann"), ["", "/standings", "/postcards"])
     for part in parts { expect ann.get(race + part).status() == 200 }
@@ -189,14 +185,14 @@ test "a race's week counts from its last result, if an outage put that off" {
 
 test "a race's week counts from its close, if its results were in by then" {
   with_server(() => {
-    race = Rivals(round_trip).race
-    wait_until(1h)
-    leave("olga")
+    Club { race, starts_at, .. } = rivals(round_trip)
+    wait_until(starts_at + 1h)
+    leave(log_in("olga"))
     (goes_down, phase) = each((day * 13, "running"), (day * 15 + 2m, "over"))
-    wait_until(goes_down)
+    wait_until(starts_at + goes_down)
     expect log_in("ann").get(race).text_at("phase") == phase
     kill()
-    wait_until(day * 23)
+    wait_until(starts_at + day * 23)
     start([])
     wait(10s)
     expect log_in("ann").get(race).status() == 404
@@ -217,15 +213,14 @@ test "a race that ran only after an outage has its week, whenever its organizer 
 
 test "a race goes if its organizer leaves just as its week ends" {
   with_server(() => {
-    (olga, ann) = (sign_up("olga"), sign_up("ann"))
-    race = organize(olga)
-    expect ann.put("{race}/entry", plan(dash_legs)).status() == 204
+    Club { race, olga, ann, .. } = Club(dash)
+    enter(ann, race, plan(dash_legs))
     wait(day)
     kill()
     wait(day * 10)
     simulate(only: [], () => {
       start([])  // The race's close and the end of its week are both due now.
-      expect olga.call("DELETE", "/me", `{"password":"olga password"}`).status() == 204
+      leave(olga)
     })
 
     wait(1m)

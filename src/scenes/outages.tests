@@ -1,8 +1,8 @@
 // A race goes the same way whatever happens to the server or its clock.
 import server/scenarios { becomes_true, day, kill, move_clock, set_disk_fault, start, wait }
-import ../samples { dash_legs, moment, pay_more, plan, stormy_dash }
+import ../samples { dash, dash_legs, moment, pay_more, plan, stormy_dash }
 import ../setup { NewRace }
-import ./club { organize, sign_up, with_server }
+import ./club { Club, enter, organize, sign_up, with_server }
 
 with scenarios
 
@@ -10,9 +10,8 @@ with scenarios
 fn stormy_postcards(speed: Int, meanwhile: fn()) -> Text {
   var cards = ""
   with_server(() => {
-    race = organize(sign_up("olga"), NewRace { ..stormy_dash, speed })
-    ann = sign_up("ann")
-    _ = ann.put("{race}/entry", plan(dash_legs, pay_more))
+    Club { race, ann, .. } = Club(NewRace { ..stormy_dash, speed })
+    enter(ann, race, plan(dash_legs, pay_more))
     meanwhile()
     cards = ann.get("{race}/postcards").body
   })
@@ -48,9 +47,7 @@ test "whatever fails during a race, no postcard is lost or sent twice" {
     quick = NewRace { ..stormy_dash, speed: 86_400 }
     steady = organize(olga, NewRace { ..quick, starts_at: moment("2027-03-01T09:00:05Z") })
     shaken = organize(olga, NewRace { ..quick, starts_at: moment("2027-03-01T09:00:12Z") })
-    for race in [steady, shaken] {
-      expect ann.put("{race}/entry", plan(dash_legs)).status() == 204
-    }
+    for race in [steady, shaken] { enter(ann, race, plan(dash_legs)) }
 
     wait(10s)
     simulate(() => wait(5s))
@@ -62,8 +59,8 @@ test "whatever fails during a race, no postcard is lost or sent twice" {
 
 test "a race that closed during an outage isn't called over until its results are in" {
   with_server(() => {
-    (race, ann) = (organize(sign_up("olga")), sign_up("ann"))
-    _ = ann.put("{race}/entry", plan(dash_legs))
+    Club { race, ann, .. } = Club(dash)
+    enter(ann, race, plan(dash_legs))
     wait(each(1m, 2h))  // The server goes down before the start, or during the race.
     kill()
     wait(day * 5)
@@ -79,8 +76,8 @@ test "a race that closed during an outage isn't called over until its results ar
 
 test "the race's clock stops at the close while the results come in" {
   with_server(() => {
-    (race, ann) = (organize(sign_up("olga")), sign_up("ann"))
-    _ = ann.put("{race}/entry", plan(dash_legs))
+    Club { race, ann, .. } = Club(dash)
+    enter(ann, race, plan(dash_legs))
     kill()
     wait(day * 5)
     set_disk_fault(:slow(100ms))

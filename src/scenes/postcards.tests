@@ -1,15 +1,15 @@
 // What a traveler's postcards say.
 import server/scenarios { day, wait }
-import ../samples { dash_legs, day_legs, day_trip, plan, skip_stop, train, without_service }
+import ../samples { dash, dash_legs, day_legs, day_trip, plan, skip_stop, train, without_service }
 import ../setup { NewRace }
-import ./club { organize, run_day_trip, sign_up, with_server }
+import ./club { Club, enter, run_day_trip, with_server }
 
 with scenarios
 
 test "a traveler sends postcards as the race goes on" {
   with_server(() => {
-    (race, ann) = (organize(sign_up("olga")), sign_up("ann"))
-    _ = ann.put("{race}/entry", plan(dash_legs))
+    Club { race, ann, bo, .. } = Club(dash)
+    enter(ann, race, plan(dash_legs))
     expect ann.get("{race}/postcards").int_at("items.size") == 0
     wait(149m)
     expect ann.get("{race}/postcards").int_at("items.size") == 1
@@ -27,7 +27,7 @@ test "a traveler sends postcards as the race goes on" {
     last = ann.get("{race}/postcards?cursor={cursor}")
     expect last.text_at("items.0.location") == "Rome" and last.int_at("items.0.spent") == 95
     expect last.int_at("items.0.race_minute") == 22 * 60
-    expect sign_up("bo").get("{race}/postcards").status() == 404
+    expect bo.get("{race}/postcards").status() == 404
   })
 }
 

@@ -1,11 +1,11 @@
 // Setting up a race, and looking at it and its departure board.
 import json
-import server/scenarios { anonymous, day, kill, move_clock, start, wait }
+import server/scenarios { anonymous, day, kill, start, wait }
 import ../course { Minutes, Money }
 import ../race_time { Speed }
 import ../samples { dash, dash_json, moment, stormy_dash }
 import ../setup { Days, NewRace }
-import ./club { organize, sign_up, with_server }
+import ./club { Club, organize, set_clock, sign_up, with_server }
 
 with scenarios
 
@@ -46,7 +46,7 @@ test "a race is saved with the numbers that were sent, and closes by them" (
     expect moment(shown.text_at("closes_at")) == starts_at + day * days
 
     // The closing minute is part of the race. A session doesn't last as long as a race can.
-    move_clock(starts_at + (day * days + 1m) / speed - 10s - Clock.now())
+    set_clock(starts_at + (day * days + 1m) / speed - 10s)
     ann = sign_up("ann")
     wait(5s)
     expect ann.get(race).text_at("phase") != "over"
@@ -76,9 +76,9 @@ test "a race that makes no sense is refused, with the field at fault" {
   })
 }
 
-test "the seed is published only once the race is over" {
+test "the seed is published only once the race has closed" {
   with_server(() => {
-    (race, ann) = (organize(sign_up("olga")), sign_up("ann"))
+    Club { race, ann, .. } = Club(dash)
     wait(day * 3)
     expect ann.get(race).text_at("phase") == "running" and not ann.get(race).contains("fogg")
     wait(2h)
@@ -88,7 +88,7 @@ test "the seed is published only once the race is over" {
 
 test "the board lists a day's departures in local time" {
   with_server(() => {
-    (race, ann) = (organize(sign_up("olga")), sign_up("ann"))
+    Club { race, ann, .. } = Club(dash)
     monday = ann.get("{race}/departures?date=2027-03-01")
     expect monday.int_at("departures.size") == 4
     expect monday.text_at("departures.0.departs") == "2027-03-01T10:00:00+00:00"

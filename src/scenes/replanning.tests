@@ -7,8 +7,8 @@ import ../samples {
 }
 import ../setup { NewRace }
 import ./club {
-  Rivals, hasty_wins, organize, patient_gives_up, patient_is_second, run_day_trip, sign_up,
-  wait_until, with_server,
+  Club, enter, hasty_wins, organize, patient_gives_up, patient_is_second, rivals, run_day_trip,
+  sign_up, wait_until, with_server,
 }
 
 with scenarios
@@ -26,10 +26,7 @@ test "three travelers miss the same connection, and each follows their own instr
     race = organize(sign_up("olga"), with_shortcut)
     players = [("ann", "wait"), ("bo", "pay_more"), ("cy", "skip_stop")].map(((name, action)) => {
       player = sign_up(name)
-      _ = player.put(
-        "{race}/entry",
-        plan(dash_legs, json.object().put("action", action).finish(), action),
-      )
+      enter(player, race, plan(dash_legs, json.object().put("action", action).finish(), action))
       player
     })
 
@@ -68,9 +65,9 @@ test "a stop is skipped only if that beats keeping it, penalty and all" {
 
 test "a penalty that's left out is the race's length, so a missed train wins nothing" {
   with_server(() => {
-    Rivals { race, bo, .. } = Rivals(round_trip)
+    Club { race, starts_at, bo, .. } = rivals(round_trip)
     expect bo.get(race).int_at("skip_penalty_minutes") == 21_600
-    wait_until(day * 16)
+    wait_until(starts_at + day * 16)
     results = sign_up("cy").get("{race}/standings")
     for line in ["travelers.0", "travelers.1"] {
       expect results.int_at("{line}.rank") == 1 and results.int_at("{line}.total_minutes") == 17_040
@@ -86,7 +83,7 @@ test "unless a penalty was sent, no finisher who skips a stop beats the time of 
   var trip = NewRace { ..round_trip, days, seed: "{seed}" }
   trip.delays.percent = 60
   with_server(() => {
-    race = Rivals(trip).race
+    race = rivals(trip).race
     move_clock(day * (7 + days))
     wait(10s)
     results = json.parse(sign_up("cy").get("{race}/standings").body)
@@ -106,9 +103,9 @@ test "a stop is still skipped for a small penalty, or if no route keeps it" {
     (tight_round_trip, 15_840, "{hasty_wins.replace("2400", "16800")},{patient_gives_up}"),
   )
   with_server(() => {
-    Rivals { race, bo, .. } = Rivals(trip)
+    Club { race, starts_at, bo, .. } = rivals(trip)
     expect bo.get(race).int_at("skip_penalty_minutes") == penalty
-    wait_until(day * 16)
+    wait_until(starts_at + day * 16)
     expect sign_up("cy").get("{race}/standings").json_at("travelers") == "[{lines}]"
   })
 }

@@ -1,17 +1,15 @@
 // A race's results, and what becomes of them when a player leaves.
 import tasks
-import server/scenarios {
-  becomes_true, day, kill, move_clock, set_disk_fault, start, stored_rows, wait,
-}
+import server/scenarios { becomes_true, day, kill, set_disk_fault, start, stored_rows, wait }
 import ../delays { Odds }
 import ../samples {
-  dash, dash_legs, lenient_round_trip, moment, next_weeks_dash_legs, pay_more, plan, stormy_dash,
+  dash, dash_legs, lenient_round_trip, next_weeks_dash_legs, pay_more, plan, stormy_dash,
   tight_round_trip,
 }
 import ../setup { NewRace }
 import ./club {
-  Day, Rivals, hasty_wins, leave, log_in, organize, patient_gives_up, patient_is_second,
-  set_clock_to_day, sign_up, wait_until, with_server,
+  Club, Day, enter, hasty_wins, leave, log_in, organize, patient_gives_up, patient_is_second,
+  rivals, set_clock, sign_up, wait_until, with_server,
 }
 
 with scenarios
@@ -30,19 +28,19 @@ fn check_results_stand(happenings: [Happening]) {
     race = organize(sign_up("olga"), stormy_dash)
     for player in Player.all {
       entry = plan(dash_legs, if player is :cy { pay_more } else { "" }, player.name)
-      expect sign_up(player.name).put("{race}/entry", entry).status() == 204
+      enter(sign_up(player.name), race, entry)
     }
 
     var gone = List<Player>(), results: Text? = none
     for happening in happenings {
       match happening {
         :leaves(player) => if not gone.has(player) {
-          leave(player.name)
+          leave(log_in(player.name))
           gone.push(player)
           results = results.map(body => without_names(body, player.name, player.name))
         }
         :clock_set_to(number) => {
-          set_clock_to_day(number)
+          set_clock(dash.starts_at + day * number)
           wait(10s)
         }
         :crash => {
@@ -75,8 +73,8 @@ test "a race ends even if nobody finishes it, and whatever other races are doing
     )
     race = organize(olga, NewRace { ..doomed, days: 1, purse: 95 })
     other = organize(olga, NewRace { ..dash, days: 14 })
-    expect ann.put("{race}/entry", plan(dash_legs)).status() == 204
-    expect ann.put("{other}/entry", plan(next_weeks_dash_legs)).status() == 204
+    enter(ann, race, plan(dash_legs))
+    enter(ann, other, plan(next_weeks_dash_legs))
 
     wait(day + 2h)
     results = ann.get("{race}/standings")
@@ -86,13 +84,13 @@ test "a race ends even if nobody finishes it, and whatever other races are doing
 
 test "a winner who leaves once the race is over keeps their line, without its names" {
   with_server(() => {
-    race = Rivals(lenient_round_trip).race
-    wait_until(day * 16)
+    Club { race, starts_at, .. } = rivals(lenient_round_trip)
+    wait_until(starts_at + day * 16)
     bo = log_in("bo")
     lines = "[{without_names(hasty_wins, "Hasty", "ann")},{patient_is_second}]"
 
     set_disk_fault(:slow(100ms))  // so that her rows are still there at the first look
-    leave("ann")
+    leave(log_in("ann"))
     expect bo.get("{race}/standings").json_at("travelers") == lines
     set_disk_fault(:ok)
     kill()
@@ -108,11 +106,11 @@ test "a winner who leaves once the race is over keeps their line, without its na
 
 test "a player who leaves before the race is over has no line, even if they had finished" {
   with_server(() => {
-    Rivals { race, bo, .. } = Rivals(lenient_round_trip)
-    wait_until(day * 2)
+    Club { race, starts_at, bo, .. } = rivals(lenient_round_trip)
+    wait_until(starts_at + day * 2)
     expect bo.get("{race}/standings").json_at("travelers.0") == hasty_wins
-    leave("ann")
-    wait_until(day * 16)
+    leave(log_in("ann"))
+    wait_until(starts_at + day * 16)
     expect log_in("bo").get("{race}/standings").json_at("travelers")
       == "[{patient_is_second.replace(`"rank":2`, `"rank":1`)}]"
   })
@@ -120,10 +118,10 @@ test "a player who leaves before the race is over has no line, even if they had 
 
 test "a line with no rank stays too, and nothing else of its player's does" {
   with_server(() => {
-    race = Rivals(tight_round_trip).race
-    wait_until(day * 12)
+    Club { race, starts_at, .. } = rivals(tight_round_trip)
+    wait_until(starts_at + day * 12)
     expect stored_rows("journeys").all(row => not row.value.contains(`"instructions":[]`))
-    for player in ["bo", "ann"] { leave(player) }
+    for player in ["bo", "ann"] { leave(log_in(player)) }
     wait(1m)
     olga = log_in("olga")
     expect olga.get("{race}/standings").json_at("travelers.1")
@@ -152,20 +150,17 @@ test "results stand if a player leaves while the clock is set back" {
 test "a player who leaves just as the race ends is in all of its results or in none" {
   lead = 100ms * each(-2..6)
   with_server(() => {
-    olga = sign_up("olga")
-    race = organize(olga)
-    for name in ["ann", "bo"] {
-      expect sign_up(name).put("{race}/entry", plan(dash_legs, traveler: name)).status() == 204
-    }
+    Club { race, starts_at, olga, ann, bo } = Club(dash)
+    for player in [ann, bo] { enter(player, race, plan(dash_legs, traveler: player.name)) }
 
-    ends = moment("2027-03-04T10:01:00Z")
-    move_clock(ends - 1m - Clock.now())
-    ann = log_in("ann")
-    wait(ends - lead - Clock.now())
+    ends = starts_at + day * 3 + 1m
+    set_clock(ends - 1m)
+    leaver = log_in("ann")  // so that checking her password doesn't hold her up
+    wait_until(ends - lead)
 
     set_disk_fault(:slow(100ms))
-    (left, seen) = tasks.all(
-      () => ann.delete("/me").status(),
+    (_, seen) = tasks.all(
+      () => leave(leaver),
       () => List.filled_by(40, _ => {
         wait(50ms)
         olga.get("{race}/standings")
@@ -173,7 +168,7 @@ test "a player who leaves just as the race ends is in all of its results or in n
     )
 
     results = seen.last() else panic("she looked")
-    expect left == 204 and results.text_at("phase") == "over" and not results.contains(`"ann"`)
+    expect results.text_at("phase") == "over" and not results.contains(`"ann"`)
     for shown in seen.filter(reply => reply.text_at("phase") == "over") {
       expect without_names(shown.body, "ann", "ann") == results.body
     }

@@ -4,7 +4,7 @@ import server/scenarios { TestClient, anonymous, day, run_command, start, stored
 import ../main
 import ../samples { dash, dash_legs, plan }
 import ../setup { NewRace }
-import ./club { organize, post_race, sign_up, with_server }
+import ./club { enter, organize, post_race, sign_up, with_server }
 
 with scenarios
 
@@ -32,9 +32,7 @@ test "a race is refused if there's no room, and those that are stored go on" {
 
     start(["RACE_ROOM=10"])
     expect post_race(ann, dash_of(days: 1)).text_at("message") == no_room
-    for race in [long, short] {
-      expect ann.put("{race}/entry", plan(dash_legs)).status() == 204
-    }
+    for race in [long, short] { enter(ann, race, plan(dash_legs)) }
 
     wait(day * 11)
     expect ann.get("{short}/standings").int_at("travelers.0.rank") == 1

@@ -1,9 +1,9 @@
 // Each test runs in two worlds that differ in a secret, and expects outsiders to see the same.
 import server/scenarios { Reply, TestClient, anonymous, wait }
 import server/two_worlds
-import ../samples { dash_legs, just_wait, pay_more, plan, stormy_dash, twin_dashes }
+import ../samples { dash, dash_legs, just_wait, pay_more, plan, stormy_dash, twin_dashes }
 import ../setup { NewRace }
-import ./club { organize, post_race, sign_up, with_server }
+import ./club { Club, enter, post_race, sign_up, with_server }
 
 with scenarios
 
@@ -18,9 +18,8 @@ fn organize_and_enter(organizer: TestClient, race: NewRace, if_missed: Str) -> R
 test "before the start, nobody else can tell what Ann's plan is" {
   set_time_limit(5m)
   two_worlds.run(with_server, worlds => {
-    (olga, ann, bo) = (sign_up("olga"), sign_up("ann"), sign_up("bo"))
-    race = organize(olga)
-    _ = bo.put("{race}/entry", plan(dash_legs, traveler: "Fix"))
+    Club { race, olga, ann, bo, .. } = Club(dash)
+    enter(bo, race, plan(dash_legs, traveler: "Fix"))
     _ = worlds.secretly_either(
       owner: ann,
       outsiders: [olga, bo, anonymous()],
@@ -35,9 +34,8 @@ test "before the start, nobody else can tell what Ann's plan is" {
 test "during the race, nobody else can tell what Ann means to do next" {
   set_time_limit(5m)
   two_worlds.run(with_server, worlds => {
-    (olga, ann, bo) = (sign_up("olga"), sign_up("ann"), sign_up("bo"))
-    race = organize(olga, stormy_dash)
-    _ = bo.put("{race}/entry", plan(dash_legs, traveler: "Fix"))
+    Club { race, olga, ann, bo, .. } = Club(stormy_dash)
+    enter(bo, race, plan(dash_legs, traveler: "Fix"))
     _ = worlds.secretly_either(
       owner: ann,
       outsiders: [olga, bo, anonymous()],
@@ -71,7 +69,7 @@ test "nobody can tell two seeds apart until a delay that differs is announced" {
     )
 
     race = "/races/{created.text_at("id")}"
-    expect ann.put("{race}/entry", plan(dash_legs, pay_more)).status() == 204
+    enter(ann, race, plan(dash_legs, pay_more))
     for _ in 0..9 {
       wait(30m)
       for part in ["", "/departures?date=2027-03-01", "/postcards", "/standings"] {
