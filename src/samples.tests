@@ -154,6 +154,8 @@ pub fn ring(legs: Int) -> NewRace {
   }
 }
 
+pub fn ring_legs(legs: Int) -> Text { List.filled_by(legs, i => "{i}/8").join(" ") }
+
 pub fn moment(text: Str) -> Moment { time.parse(text) else panic("that's a time") }
 
 pub fn time_of_day(text: Str) -> TimeOfDay {

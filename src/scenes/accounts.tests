@@ -1,6 +1,6 @@
 // Joining, logging in and out, and leaving.
 import server/scenarios { day, wait }
-import ./club { leave, sign_up, with_server }
+import ./club { leave, log_in, sign_up, with_server }
 
 with scenarios
 
@@ -12,5 +12,13 @@ test "deleting an account needs the password from ten minutes after logging in" 
     wait(each(20s, day))
     expect ann.delete("/me").status() == 403
     leave(ann)
+  })
+}
+
+test "logging out ends just the session that it's sent with" {
+  with_server(() => {
+    (first, second) = (sign_up("ann"), log_in("ann"))
+    expect second.post("/logout", "").status() == 204
+    expect second.get("/races").status() == 401 and first.get("/races").status() == 200
   })
 }

@@ -1,7 +1,7 @@
 // Entering a race, and changing or withdrawing the entry.
 import server/scenarios { move_clock, wait }
-import ../samples { dash, dash_legs, plan }
-import ./club { Club, enter, with_server }
+import ../samples { dash, dash_legs, pay_more, plan, ring, ring_legs }
+import ./club { Club, enter, organize, sign_up, with_server }
 
 with scenarios
 
@@ -40,6 +40,25 @@ test "a plan that can't work is refused" {
     expect ann.put("{race}/entry", plan(dash_legs, `{"action":"fly"}`)).status() == 400
     expect ann.put("/races/unknown/entry", plan(dash_legs)).status() == 404
     expect ann.get("{race}/entry").status() == 404
+  })
+}
+
+test "an entry has at most five instructions" {
+  with_server(() => {
+    Club { race, ann, .. } = Club(dash)
+    enter(ann, race, plan(dash_legs, List.filled(5, pay_more).join(",")))
+    refused = ann.put("{race}/entry", plan(dash_legs, List.filled(6, pay_more).join(",")))
+    expect refused.status() == 400 and refused.text_at("field") == "if_missed"
+    expect ann.get("{race}/entry").int_at("if_missed.size") == 5
+  })
+}
+
+test "an entry has at most 500 legs, even if the race takes more" {
+  with_server(() => {
+    ann = sign_up("ann")
+    enter(ann, organize(ann, ring(500)), plan(ring_legs(500)))
+    refused = ann.put("{organize(ann, ring(501))}/entry", plan(ring_legs(501)))
+    expect refused.status() == 400 and refused.text_at("field") == "itinerary"
   })
 }
 

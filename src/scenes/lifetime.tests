@@ -86,6 +86,17 @@ test "an organizer can delete a race that's empty, or a week past its close" {
   })
 }
 
+test "an organizer is told why a race that another has entered can't be deleted" {
+  with_server(() => {
+    Club { race, olga, ann, .. } = Club(dash)
+    enter(ann, race, plan(dash_legs))
+    refused = olga.delete(race)
+    expect refused.status() == 409 and refused.text_at("error") == "race_in_use"
+    expect refused.text_at("message")
+      == "a race with entries is kept until a week after it closes and its results are in"
+  })
+}
+
 test "when a race is entered and deleted at once, just one of the two succeeds" {
   with_server(() => {
     Club { race, olga, ann, .. } = Club(dash)

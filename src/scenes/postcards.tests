@@ -1,4 +1,5 @@
-// What a traveler's postcards say.
+// What a traveler's postcards say. They're worded when they're read, so a change to these words
+// would rewrite those already sent.
 import server/scenarios { day, wait }
 import ../samples { dash, dash_legs, day_legs, day_trip, plan, skip_stop, train, without_service }
 import ../setup { NewRace }
@@ -31,7 +32,23 @@ test "a traveler sends postcards as the race goes on" {
   })
 }
 
-// Postcards are worded when they're read, so a change here would rewrite those already sent.
+test "a postcard says where the traveler sets out, and when they fear for a connection" {
+  (_, cards) = run_day_trip(day_trip, :first_20_at_0830, plan(day_legs))
+  expect cards.text_at("items.0.message")
+    == "Bags packed in A! Next is the First to B, on Monday 8 March at 08:00."
+  expect cards.int_at("items.1.race_minute") == 560
+  expect not cards.json_at("items.1").contains("next_departure")
+  expect cards.text_at("items.1.message") == "Late into B, and I fear for my connection."
+}
+
+test "a traveler who runs out of time says how far they got" {
+  (_, cards) = run_day_trip(day_trip, :last_601_at_1201, plan(day_legs))
+  last = "items.{cards.int_at("items.size") - 1}"
+  expect cards.int_at("{last}.race_minute") == 1_440
+  expect cards.int_at("{last}.spent") == 30 and cards.int_at("{last}.left") == 470
+  expect cards.text_at("{last}.message") == "The race has closed, and I only got as far as C."
+}
+
 test "a postcard says that a missed run was missed" {
   (race, sequel) = each(
     (day_trip, "so I've made new plans. Next is the Later to C, on Monday 8 March at 10:00."),

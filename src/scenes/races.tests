@@ -1,11 +1,11 @@
 // Setting up a race, and looking at it and its departure board.
 import json
-import server/scenarios { anonymous, day, kill, start, wait }
+import server/scenarios { Reply, anonymous, day, kill, start, wait }
 import ../course { Minutes, Money }
 import ../race_time { Speed }
 import ../samples { dash, dash_json, moment, stormy_dash }
 import ../setup { Days, NewRace }
-import ./club { Club, organize, set_clock, sign_up, with_server }
+import ./club { Club, organize, set_clock, sign_up, wait_until, with_server }
 
 with scenarios
 
@@ -15,6 +15,10 @@ fn dash_with(path: Str, value: Str) -> Text {
   race.edit_at(path.split('.').list(), field => { field = json.decode<json.Tree>(value) })
     else panic("the dash has that field")
   race.json()
+}
+
+fn names_in(page: Reply) -> List<Text> {
+  List.filled_by(page.int_at("items.size"), i => page.text_at("items.{i}.name"))
 }
 
 test "a member can set up a race, which others can see after a restart" {
@@ -73,6 +77,42 @@ test "a race that makes no sense is refused, with the field at fault" {
       reply = olga.post("/races", dash_with(path, wrong))
       expect reply.status() == 400 and reply.text_at("field") == field
     }
+  })
+}
+
+test "races are listed newest first, a page at a time" {
+  with_server(() => {
+    olga = sign_up("olga")
+    for name in ["One", "Two", "Three"] { _ = organize(olga, NewRace { ..dash, name }) }
+    first = olga.get("/races?limit=2")
+    expect names_in(first) == ["Three", "Two"]
+    second = olga.get("/races?limit=2&cursor={first.text_at("next")}")
+    expect names_in(second) == ["One"] and not second.contains(`"next"`)
+
+    expect olga.get("/races?limit=200").status() == 200
+    for limit in [0, 201] {
+      refused = olga.get("/races?limit={limit}")
+      expect refused.status() == 400 and refused.text_at("field") == "limit"
+    }
+  })
+}
+
+test "a race says whether its organizer chose the seed, and otherwise gets a random one" {
+  with_server(() => {
+    olga = sign_up("olga")
+    (chosen, random) = (organize(olga, dash), organize(olga, NewRace { ..dash, seed: none }))
+    for has_closed in [false, true] {
+      if has_closed { wait_until(dash.starts_at + day * 3 + 2m) }
+      for (race, was_chosen) in [(chosen, true), (random, false)] {
+        shown = olga.get(race)
+        expect shown.json_at("organizer_chose_seed") == "{was_chosen}"
+        expect shown.contains(`"seed"`) == has_closed
+      }
+    }
+
+    expect olga.get(chosen).text_at("seed") == "fogg"
+    seed = olga.get(random).text_at("seed")
+    expect seed.size == 32 and seed.bytes.all(digit => digit is '0'..='9' | 'a'..='f')
   })
 }
 

@@ -62,6 +62,14 @@ fn check_results_stand(happenings: [Happening]) {
   })
 }
 
+test "a race that nobody entered ends with empty standings" {
+  with_server(() => {
+    Club { race, starts_at, ann, .. } = Club(dash)
+    wait_until(starts_at + day * 3 + 2m)
+    expect ann.get("{race}/standings").body == `{"phase":"over","travelers":[]}`
+  })
+}
+
 test "a race ends even if nobody finishes it, and whatever other races are doing" {
   with_server(() => {
     (olga, ann) = (sign_up("olga"), sign_up("ann"))
