@@ -16,6 +16,7 @@ import ./delays
 import ./departures
 import ./entries
 import ./journey
+import ./older_data
 import ./postcards
 import ./races
 import ./running
@@ -76,7 +77,7 @@ fn main() {
   with saved_state.Store = database.open(),
       slots.Slots = slots.SlotTable.new(),
       settings.Given = settings.give(room) {
-    running.close_overdue_races()
+    older_data.close_overdue_races()
 
     // Up to four cores serve requests. They share what's provided above, and each has its own
     // copy of anything that's created inside this call.

@@ -34,12 +34,12 @@ test "a player who left before the end isn't in the results, even if their rows 
   state.journeys.put(("race", "gone"), finished_journey())
 
   closes_first = each(true, false)
-  if closes_first { close_race(edit state, edit tx, "race") }
+  if closes_first { state.close_race(edit tx, "race") }
   while state.journeys.count_by(it => it.racing_in, "race") > 0 {
     wake(edit state, edit tx, ("race", member))
   }
 
-  if not closes_first { close_race(edit state, edit tx, "race") }
+  if not closes_first { state.close_race(edit tx, "race") }
   expect state.phase("race", state.race("race").0, tx.now) is :over
   expect state.journeys.size() == 1 and state.journeys.has(("race", member))
 }

@@ -8,7 +8,7 @@ import ./departures { Departure, describe, on_day }
 import ./journey { Journey }
 import ./race_time { Present, moment_of, present }
 import ./setup { Setup }
-import ./state { database, Phase, Race }
+import ./state { database, Phase, Race, has_line, names_on_line }
 import ./traveler { Status }
 
 pub fn add_routes(edit router: http.Router<Text>) { router.read("GET /races/:id/standings", show) }
@@ -42,9 +42,8 @@ fn show(caller: SignedIn<Text>, request: Request, id: Str) -> Standings {
     phase = state.phase(id, race, now.moment)
     var travelers = List<Standing>()
     for row in state.journeys.all().under(id) {
-      // A member who has just left still has rows, until a job gets to them.
       agent = members.get(row.key().1)?.name
-      if agent is none and phase is not :over { continue }
+      if not has_line(phase, agent) { continue }
       travelers.push(standing(race, setup, now, viewer, row.key().1, row.value(), agent))
     }
 
@@ -93,17 +92,15 @@ fn standing(
 
   (traveler, board) = (journey.progress(), race.board(setup, now))
   (course, cities) = (setup.course, setup.timetable.cities)
+  names = names_on_line(traveler.name, agent)
   var shown = Standing {
+    traveler: names?.traveler,
+    agent: names?.agent,
     status: status_name(traveler.status),
     location: cities[traveler.city].name,
     stops_visited: traveler.stops_visited,
     skipped: traveler.skipped.map(city => cities[city].name),
     spent: traveler.spent,
-  }
-
-  if traveler.name is not none and agent is not none {
-    shown.traveler = traveler.name
-    shown.agent = agent
   }
 
   if traveler.status is :aboard(id) {

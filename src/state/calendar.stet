@@ -1,9 +1,19 @@
 // A stored race, and its calendar.
 part of state
 
-// `has_started` keeps a race shut to entries even if the machine's clock is set back, and
-// `has_closed` keeps it over. `week_starts` is none until its results are in. `is_kept` means that
-// its organizer was still a member when its week ended, so it stays until they delete it or leave.
+// The last four fields record a race's stages:
+//
+//   Stage               When                                     What's saved
+//   1.  It starts       Its clock reaches its first minute       `has_started`
+//   2a. Results are in  No traveler is still waiting or aboard   `week_starts`
+//   2b. It closes       Its closing minute has passed            `has_closed`
+//   3.  Its week ends   Seven real days after `week_starts`      `is_kept`, or the race is removed
+//
+// A race is over once both 2a and 2b have happened. The results usually come first, and then the
+// week starts at the close. After an outage they can come second, and then it starts with them.
+//
+// The stages are saved so that a clock that's set back can't undo them. Only `is_kept` is ever
+// taken back, if the organizer leaves.
 pub data Race {
   organizer: Text,
   name: Name,
@@ -49,7 +59,8 @@ pub fn Race.seed(self, setup: Setup, now: Present) -> Text? {
   setup.seed.open_at(@clock.minute_at(now.moment))
 }
 
-// With a type of its own for each index, the compiler checks that a job runs it.
+// A job waits on the time of each stage but 2a, which comes with a traveler's last step. With a
+// type of its own for each index, the compiler checks that a job runs it.
 pub data Close {}
 pub data EndOfWeek {}
 

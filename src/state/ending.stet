@@ -1,4 +1,5 @@
-// How a race ends, and is removed.
+// How a race ends, in order: its results come in and it closes, its week ends, and it's removed.
+// `Race` in calendar.stet lays out those stages.
 part of state
 
 pub type Phase = open | running | over
@@ -26,19 +27,42 @@ fn State.has_results(self, id: Str, race: Race) -> Bool {
   race.has_started and @journeys.count_by(it => it.racing_in, id) == 0
 }
 
-// Call this after any edit that may have brought in a race's last result, or ended the race.
-pub fn State.settle(edit self, tx: Tx, id: Str, results_in_by: Moment) {
+// Call this after an edit that may have taken a race's last traveler off the road.
+pub fn State.note_results(edit self, tx: Tx, id: Str) {
   race = @races.get(id) else panic("only a stored race can end")
   if not @has_results(id, race) { return }
-  if race.week_starts is none {
-    @races.put(id, Race { ..race, week_starts: max(race.closes_at(), results_in_by) })
-  }
+  @start_week(id, max(race.closes_at(), tx.now))
+  if race.has_closed { @drop_leavers(tx, id) }
+}
 
-  if not race.has_closed { return }
+pub fn State.close_race(edit self, edit tx: Tx, id: Str) {
+  (race, _) = @race(id)
+  if tx.now < race.last_minute_ends() { panic("a race isn't closed early") }
 
-  // These players left before the end, and `remove_member` has yet to get to them.
-  for key in @journeys.all().under(id).keys() {
-    if tx.members.get(key.1) is none { @journeys.remove(key) }
+  tx.allow_when_full()
+  _ = @races.update(id, row => { row.has_closed = true })
+  if not @has_results(id, race) { return }
+
+  // If it had no travelers, then nobody's last step has started its week.
+  @start_week(id, race.closes_at())
+  @drop_leavers(tx, id)
+}
+
+// A week that has started keeps its start.
+fn State.start_week(edit self, id: Str, start: Moment) {
+  race = @races.get(id) else panic("only a stored race has a week")
+  if race.week_starts is none { @races.put(id, Race { ..race, week_starts: start }) }
+}
+
+// A race whose organizer is still a member stays until they delete it or leave.
+pub fn State.end_week(edit self, edit tx: Tx, id: Str) {
+  (race, _) = @race(id)
+  if not race.has_had_its_week(tx.now) { panic("a race's week isn't ended early") }
+
+  if tx.members.get(race.organizer) is none {
+    @remove_race(id, tx.now)
+  } else {
+    _ = @races.update(id, row => { row.is_kept = true })
   }
 }
 
