@@ -1,7 +1,6 @@
-import server/members
 import server/saved_state
 import ./samples { dash, finished_journey, sample_journey }
-import ./state { Race }
+import ./state { add_member, one_race }
 
 test "a removed entry's postcards are swept up, and nobody else's are" {
   var state = State {}, tx = saved_state.fake_tx("", Moment.epoch())
@@ -17,19 +16,9 @@ test "a removed entry's postcards are swept up, and nobody else's are" {
 }
 
 test "a player who left before the end isn't in the results, even if their rows are still there" {
-  setup = dash.set_up("fresh")
-  var state = State {}, tx = saved_state.fake_tx("", dash.starts_at + 24h * 4)
-  member = members.add_account(edit tx, "ann", members.no_password(), database).id
-  race = Race {
-    organizer: member,
-    name: dash.name,
-    clock: dash.clock(),
-    closes: setup.course.closes,
-    has_started: true,
-  }
-
-  state.races.put("race", race)
-  state.setups.put("race", Frozen.of(setup))
+  var tx = saved_state.fake_tx("", dash.starts_at + 24h * 4)
+  member = add_member(edit tx, "ann")
+  var state = one_race(:started, organizer: member)
   state.journeys.put(("race", member), sample_journey().0)
   state.journeys.put(("race", "gone"), finished_journey())
 
