@@ -7,7 +7,9 @@ import ./backup { Action, Instructions, NewPlan, Stranded, replan }
 import ./course { CityId, Course, Position, RunId }
 import ./delays { Board, Schedule }
 import ./race_time { Minute }
-import ./trips { Place, fares, is_plan, landing, leads_to_finish, stops_behind, trip_joins_up }
+import ./trips {
+  Place, fares, is_plan, landing, leads_to_finish, stops_behind, transfer_time, trip_joins_up,
+}
 
 pub type Status = waiting | aboard(RunId) | finished(Minute) | gave_up | out_of_time
 
@@ -93,87 +95,25 @@ pub fn Traveler.next_departure(self, board: Board) -> RunId? {
 pub fn Traveler.step(edit self, course: Course, board: Board) -> News? {
   require @due == board.now
 
-  spec schedule = board.schedule()
-  claim if (old self).is_on_course(course, schedule) { @is_on_course(course, schedule) }
-  claim if (old self).is_on_course(course, schedule) { plan_is_damaged never called }
+  // A traveler who's on course does just what's due at this minute. That's the main claim, and the
+  // others in this group add what it leaves out: what comes next, and where a race is finished.
+  spec was_on_course = (old self).is_on_course(course, board.schedule())
+  claim if was_on_course { is_right_step(old self, self, result, course, board) }
+  claim if was_on_course { @is_on_course(course, board.schedule()) }
+  claim if was_on_course { plan_is_damaged never called }
+  claim if was_on_course and @due is some(next) { next >= board.now }
+  claim if was_on_course { @looks_again_in_time(course, board.schedule()) }
+  claim if was_on_course { @finishes_properly(course, board.now) }
 
-  // They board only where they are, and only a run that really leaves once they're ready. That's
-  // the one time that they pay.
-  claim if old @status is not :aboard(_) and @status is :aboard(id) {
-    board.scheduled(id).from == old @position.city
-      and old @position.ready <= schedule.actual_departure(id) <= board.now
-      and @position.spent == old @position.spent + board.scheduled(id).fare
-      and @position.spent <= course.purse
-  } else {
-    @position.spent == old @position.spent
-  }
-
-  // They don't let a run of their plan leave without them, if they were ready for it and it's
-  // expected to arrive by the close.
-  claim if old @status is :waiting
-      and (old @legs).first() is some(id)
-      and board.now < course.closes
-      and old @position.ready <= schedule.actual_departure(id) <= board.now
-      and board.shown_arrival(id) <= course.closes {
-    @status == :aboard(id)
-  }
-
-  // Once they're ready, they neither board nor wait for a run that's known to arrive after the
-  // close.
-  claim if old @status is :waiting and old @position.ready <= board.now {
-    match @status {
-      :waiting => @legs.first() is some(id) and board.shown_arrival(id) <= course.closes
-      :aboard(id) => board.shown_arrival(id) <= course.closes
-      :finished(_) | :gave_up | :out_of_time => true
-    }
-  }
-
-  // Nor are they slow to find out: they wait past a run's timetabled departure only if it will
-  // really arrive in time.
-  claim if (old self).is_on_course(course, schedule)
-      and @status is :waiting
-      and @legs.first() is some(id)
-      and @due is some(next)
-      and next > max(@position.ready, schedule.planned_departure(id)) {
-    schedule.actual_arrival(id) <= course.closes
-  }
-
-  // They move only when their run has really arrived, and are ready a full transfer time later.
-  // After dropping a run, they're ready only from that minute.
-  claim if old @status is :aboard(id) and @status != old @status and @status is not :out_of_time {
-    @status is not :aboard(_)
-      and schedule.actual_arrival(id) <= board.now
-      and @position.city == board.scheduled(id).to
-      and @position.ready == schedule.actual_arrival(id) + course.transfer_minutes[@position.city]
-  } else {
-    @position.city == old @position.city
-      and @position.ready
-        == if result is some(:dropped(_, _)) { board.now } else { old @position.ready }
-  }
-
-  // The next step is at the first minute at which anything can happen, going by the board.
-  claim match @status {
-    :waiting if old @status is :aboard(_) => @due == min(@position.ready, course.closes)
-    :waiting => @legs.first() is some(id) and @due == board.shown_departure(id)
-    :aboard(id) => @due == min(board.shown_arrival(id), course.closes)
-    :finished(_) | :gave_up | :out_of_time => @due is none
-  }
-
-  // Each step does just what's due at its minute, and no minute at which something is due goes by.
-  claim if (old self).is_on_course(course, schedule) {
-    is_right_step(old self, self, result, course, board)
-  }
-
-  claim if (old self).is_on_course(course, schedule) and @due is some(next) { next >= board.now }
+  // These hold even for a traveler who isn't on course, as with damaged data. The first four also
+  // cover what `is_right_step` doesn't: the money, the place, the next step's minute and the
+  // instructions. The last two repeat parts of it, without its condition.
+  claim pays_only_to_board(old self, self, course, board)
+  claim moves_only_by_arriving(old self, self, result, course, board)
+  claim is_due_next(old self, self, course, board)
   claim @instructions == old @instructions
-
-  // Nobody finishes with a stop still ahead of them, away from the finish, or at another minute.
-  claim if (old self).is_on_course(course, schedule) and @status is :finished(minute) {
-    @position.next_stop == course.stops.size
-      and course.stops.last() == @position.city
-      and minute == board.now
-      and minute <= course.closes
-  }
+  claim catches_run(old self, self, course, board)
+  claim avoids_hopeless_runs(old self, self, course, board)
 
   news = @act(course, board)
   @due = @next_due(course, board, has_just_arrived: news is some(:arrived))
