@@ -1,15 +1,13 @@
 // Fills the default room with the largest races, on the built server with 512 MB. After a restart,
 // a traveler still has to finish, and a member to log in.
-import clock
 import exec
 import json { Json }
 import time
 import web
-import ./largest_race { City, Created, Leg, Login, join, largest_race, service, start }
+import ./driver { enter, join, log_in, organize, poll, standings, start, stop }
+import ./timetables { City, Leg, largest_race, service }
 
 data Refusal is Json { message: Text }
-data Standing is Json { status: Text }
-data Standings is Json { travelers: List<Standing> }
 
 // It lasts a day, which takes a real minute, and its one train takes 20 real seconds.
 fn small_race(starts_at: Moment) -> Text {
@@ -43,13 +41,11 @@ fn check_refused(organizer: web.Client) {
 }
 
 fn wait_for_status(player: web.Client, id: Str, status: Str) {
-  for _ in 0..600 {
-    lines = player.get_json<Standings>("/races/{id}/standings").travelers
-    if lines.any(line => line.status == status) { return }
-    _ = clock.sleep_until(Clock.now() + 100ms)
-  }
-
-  panic("the traveler stood still")
+  _ = poll(
+    "the traveler to move",
+    () => standings(player, id),
+    lines => { lines.any(line => line.status == status) },
+  )
 }
 
 fn main() {
@@ -57,28 +53,25 @@ fn main() {
   var server = start(memory_limit)
   (ann, bo) = (join("ann"), join("bo"))
   large = List.filled_by(20, i => {
-    race = largest_race(Clock.now() + 24h, percent_late: 100)
-    (if i < 10 { ann } else { bo }).post_json<Created>("/races", race).id
+    organize(if i < 10 { ann } else { bo }, largest_race(Clock.now() + 24h, percent_late: 100))
   })
 
   check_refused(ann)
-  _ = exec.stop(server, :term, 60s)
+  stop(server, 60s)
   server = start(memory_limit)
   check_refused(ann)
 
   _ = ann.request("/races/{large[0]}", web.Request { method: "DELETE" })
   starts_at = Clock.now() + 10s
-  id = ann.post_json<Created>("/races", small_race(starts_at)).id
+  id = organize(ann, small_race(starts_at))
   leg = Leg { service: "service 0", date: time.date(departure(starts_at)) }
   entry = json.object().put("traveler", "Fogg").put("itinerary", List.filled(1, leg)).finish()
-  _ = ann.request("/races/{id}/entry", web.Request { method: "PUT", body: :json(entry) })
+  enter(ann, id, entry)
 
   wait_for_status(ann, id, "aboard")
-  _ = exec.stop(server, :term, 60s)
+  stop(server, 60s)
   server = start(memory_limit)
   wait_for_status(ann, id, "finished")
-  login = Login { name: "ann", password: "a long password" }
-  _ = ann.request("/login", web.Request { method: "POST", body: :json(json.encode(login)) })
-
-  if exec.stop(server, :term, 60s) is not :exited(0) { panic("the server didn't stop cleanly") }
+  log_in(ann, "ann")
+  stop(server, 60s)
 }
