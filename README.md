@@ -169,7 +169,7 @@ After a missed connection, the traveler follows the first of up to five instruct
 - `pay_more` may spend `max_extra` more than those, or without it, all that's left.
 - `skip_stop` is like `pay_more`, and also leaves out the next stop if that's sooner even with the penalty added, or if no route on that budget keeps it.
 
-An instruction doesn't work if it finds no route, or if the one that it chose arrives over `max_late_minutes` after the timetable's time for the broken plan's last run. A penalty doesn't count as lateness. If none works, the traveler tries `wait`, then `pay_more` with all that's left, and then gives up.
+An instruction doesn't work if it finds no route, or if the one that it chose arrives over `max_late_minutes` after the timetable's time for the broken plan's last run. A penalty doesn't count as lateness. If none works, the traveler tries `wait`, then `pay_more` with all that's left, even past a `max_extra`, and then gives up.
 
 A waiting traveler looks at their next run when their transfer ends, or as the race starts, and again at its timetabled departure. If it's announced to arrive after the close, they drop it unpaid, and replan from that minute as after a missed connection. They wait for any other late run.
 
