@@ -26,7 +26,7 @@ README.md gives the rest.
 - A service goes from one city to one other, and its runs are never full or canceled.
 - A departure at a time that the clocks skip doesn't run that day, and one that they repeat runs the first time. A skipped arrival time moves forward with the clocks, and a repeated one is the first after the departure.
 - A timetable is refused if any run of the race wouldn't arrive after it leaves. Names are matched exactly.
-- A race's `starts_at` is in the future and before the year 3000. Race time counts from the first whole minute.
+- Entries close at `starts_at`, which is in the future and before the year 3000. Race time counts from the first whole minute.
 - A run has at most one delay. One that's announced after it has left makes only its arrival late. None is announced before the race starts.
 - A seed gives the same delays for the same race in every release. Once it's published, it also gives away those of runs that were still under way at the close.
 - A race with no services has a size of 0, so it fits unless the stored races are already over `RACE_ROOM`.
